@@ -1,0 +1,19 @@
+# Notes
+
+## Open questions
+- **Is a proposal outdated as soon as time has passed?** We say no. It stands until its ranges
+  change or the traffic stops supporting it, so a caller may take several windows to decide.
+- **Is it useless to split around a key that takes most of the traffic, but not all?** We split if
+  that takes a set share of the load (a quarter, by default) off the busier side, and otherwise
+  report the hot key, even if the rest of the range's traffic is heavy.
+
+## Rules that must always hold
+1. Every key is in exactly one range.
+2. My boundaries change only when I confirm a proposal, and then only as it says.
+3. An outdated proposal is refused, and the refusal changes nothing.
+4. I'm never told to merge ranges whose combined load would call for a split.
+5. A split is only proposed for a range that has stayed busy, and a merge for ranges that have
+   stayed quiet.
+6. A proposed split really divides the traffic and cuts few scans. So one hot key or an advancing
+   tail is reported, and not split.
+7. The sample of each range stays small, however much traffic I report.
