@@ -1,0 +1,49 @@
+// Divides the key space into ranges. Only the boundaries between them are stored, so as long as
+// those are in order, there's no way to represent a gap or an overlap.
+
+import ./span { Span, is_orderable }
+
+// Range i ends at boundary i, where range i + 1 starts.
+pub type Partition<K: Ordered + Copy + Owned> { pub readonly boundaries: List<K> }
+  claim is_rising(@boundaries)
+
+pub spec fn is_rising<K: Ordered + Exact>(keys: [K]) -> Bool {
+  every j in 0..keys.size {
+    every i in 0..j { keys[i] < keys[j] }
+  }
+}
+
+// The boundary at this index isn't greater than the one before it, or it's a NaN.
+pub data BoundaryOutOfOrder { index: Int }
+
+BoundaryOutOfOrder is Shown {
+  fn text(self) -> Text { "boundary {@index} is out of order" }
+}
+
+pub fn Partition.new(boundaries: [K]) -> Partition<K> fails BoundaryOutOfOrder {
+  claim succeeds == (is_rising(boundaries) and boundaries.all(key => is_orderable(key)))
+  claim if succeeds { result.boundaries == boundaries }
+
+  for index, key in boundaries {
+    invariant is_rising(boundaries[..index])
+
+    is_in_order = index == 0 or boundaries[index - 1] < key
+    if not is_in_order or not is_orderable(key) { fail BoundaryOutOfOrder { index } }
+  }
+
+  Partition { boundaries: copy boundaries }
+}
+
+pub fn Partition.span(self, index: Int) -> Span<K> {
+  require 0 <= index <= @boundaries.size
+
+  Span { start: @boundaries.get(index - 1), end: @boundaries.get(index) }
+}
+
+// Returns the index of the range that has this key.
+pub fn Partition.index_of(self, key: K) -> Int {
+  claim 0 <= result <= @boundaries.size
+  claim every index in 0..=@boundaries.size { @span(index).has(key) == (index == result) }
+
+  @boundaries.partition_point(boundary => boundary <= key)
+}
