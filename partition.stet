@@ -47,3 +47,16 @@ pub fn Partition.index_of(self, key: K) -> Int {
 
   @boundaries.partition_point(boundary => boundary <= key)
 }
+
+// Returns the indexes of the first and the last range that a scan reaches. An empty scan reaches
+// the range that has its start, since that's where a store would look.
+pub fn Partition.reached_by(self, scan: Span<K>) -> (Int, Int) {
+  claim 0 <= result.0 <= result.1 <= @boundaries.size
+  claim every key: K {
+    if scan.has(key) { result.0 <= @index_of(key) <= result.1 }
+  }
+
+  first = if scan.start is some(start) { @index_of(start) } else { 0 }
+  end = scan.end else return (first, @boundaries.size)
+  (first, first + @boundaries[first..].partition_point(boundary => boundary < end))
+}

@@ -23,3 +23,12 @@ test "every key is in exactly one range" (boundaries: Set<u8>, key: u8) {
     expect partition.span(index).has(key) == (index == partition.index_of(key))
   }
 }
+
+test "a scan doesn't reach the range that starts at its end" {
+  partition = Partition<Int>.new([10, 20, 30])
+  expect partition.reached_by(Span { start: 10, end: 20 }) == (1, 1)
+  expect partition.reached_by(Span { start: 9, end: 21 }) == (0, 2)
+  expect partition.reached_by(Span { start: none, end: 10 }) == (0, 0)
+  expect partition.reached_by(Span { start: 25, end: none }) == (2, 3)
+  expect partition.reached_by(Span { start: 20, end: 20 }) == (2, 2)
+}

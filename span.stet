@@ -10,4 +10,4 @@ fn Span.starts_after(self, key: K) -> Bool { @start is some(start) and key < sta
 fn Span.ends_by(self, key: K) -> Bool { @end is some(end) and end <= key }
 
 // False only for a key that is or holds a NaN, which has no place in any order.
-pub fn is_orderable<K: Ordered>(key: K) -> Bool { key == key }
+pub fn is_orderable<K: Equal>(key: K) -> Bool { key == key }

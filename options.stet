@@ -1,0 +1,26 @@
+// The settings of a splitter, and what they count as busy and as quiet.
+
+pub data Options {
+  // A range is busy when its load, in weight per second, is at least this.
+  busy_load: Int,
+  // A range is quiet when its load is less than this.
+  quiet_load: Int,
+} where 0 <= quiet_load <= busy_load and busy_load > 0
+
+// These two compare products, because loads that were rounded could add up to less than their true
+// total, and let through a merge that should be refused.
+pub fn Options.is_busy(self, weight: Int, elapsed: Duration) -> Bool {
+  claim result == (weight * 1_000_000 >= i128(@busy_load) * elapsed.micros())
+
+  reaches(@busy_load, weight, elapsed)
+}
+
+pub fn Options.is_quiet(self, weight: Int, elapsed: Duration) -> Bool {
+  claim result == (weight * 1_000_000 < i128(@quiet_load) * elapsed.micros())
+
+  not reaches(@quiet_load, weight, elapsed)
+}
+
+fn reaches(load: Int, weight: Int, elapsed: Duration) -> Bool {
+  i128(weight) * 1s.micros() >= i128(load) * elapsed.micros()
+}
