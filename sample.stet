@@ -1,0 +1,52 @@
+// A small random sample of a stream of weighted items.
+//
+// The stream's weight is cut into strides of equal length, and one unit of each stride is picked at
+// random. When the sample is full, one item of each pair is dropped and the stride doubles. So an
+// item's share of the sample follows its weight, even if it outweighs all the others, and an item
+// that isn't picked costs just an addition and a comparison.
+
+import random { Rng }
+
+// With fewer than 16 items, a sample says too little about where the traffic's middle is.
+pub type SampleSize = Int where it >= 16
+
+pub type Sample<T: Copy + Owned> {
+  pub readonly max_size: SampleSize,
+  pub readonly items: List<T> = [],
+  // The exact total, including the items that weren't picked.
+  pub readonly weight: Int = 0,
+  stride: Int = 1,
+  // Where the next unit to be picked is, counting from the start of the stream.
+  next_pick: Int = 0,
+}
+  claim @items.size < @max_size / 2 * 2
+  claim @weight >= 0
+  claim @stride >= 1 and @next_pick < (@items.size + 1) * @stride
+
+pub fn Sample.new(max_size: SampleSize) -> Sample<T> { Sample { max_size } }
+
+// Only calls make_item if the item is picked, since making one may copy a long key.
+pub fn Sample.add(edit self, weight: Size, edit rng: Rng, make_item: fn() -> T) {
+  claim @weight == old @weight + weight and @max_size == old @max_size
+
+  @weight += weight
+  while @next_pick < @weight {
+    decreases @weight - @next_pick
+
+    @items.push(make_item())
+    if @items.size == @max_size / 2 * 2 {
+      keep_one_of_each_pair(edit @items, edit rng)
+      @stride *= 2
+    }
+
+    @next_pick = @items.size * @stride + rng.below(@stride)
+  }
+}
+
+fn keep_one_of_each_pair<T>(edit items: List<T>, edit rng: Rng) {
+  claim items.size == old items.size / 2
+
+  pairs = items.size / 2
+  for pair in 0..pairs { items.swap(pair, 2 * pair + rng.below(2)) }
+  items.truncate(pairs)
+}
