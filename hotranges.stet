@@ -9,6 +9,8 @@ import ./span { is_orderable }
 import ./watch { Watch }
 
 pub type Options = options.Options
+pub type Percent = options.Percent
+pub type ReliefPercent = options.ReliefPercent
 pub type Span<K: Ordered + Copy + Owned> = span.Span<K>
 pub type Status = watch.Status
 pub type Weight = watch.Weight

@@ -1,10 +1,19 @@
 // The settings of a splitter, and what they count as busy and as quiet.
 
+pub type Percent = Int where 0 <= it <= 100
+
+// A perfect split takes away half of the load.
+pub type ReliefPercent = Int where 1 <= it <= 50
+
 pub data Options {
   // A range is busy when its load, in weight per second, is at least this.
   busy_load: Int,
   // A range is quiet when its load is less than this.
   quiet_load: Int,
+  // A split has to take at least this share of the range's load off its busier side.
+  min_relief_percent: ReliefPercent = 25,
+  // The scans that a split cuts may be at most this share of the range's load.
+  max_cut_percent: Percent = 25,
 } where 0 <= quiet_load <= busy_load and busy_load > 0
 
 // These two compare products, because loads that were rounded could add up to less than their true

@@ -5,6 +5,9 @@ pub data Span<K: Ordered + Copy + Owned> { start: K?, end: K? }
 
 pub fn Span.has(self, key: K) -> Bool { not @starts_after(key) and not @ends_by(key) }
 
+// Whether there would be keys on both sides of a boundary here, as far as the order can tell.
+pub fn Span.can_split_at(self, key: K) -> Bool { @has(key) and @start != key }
+
 fn Span.starts_after(self, key: K) -> Bool { @start is some(start) and key < start }
 
 fn Span.ends_by(self, key: K) -> Bool { @end is some(end) and end <= key }
