@@ -3,14 +3,18 @@
 
 pub module
 
+import random
 import ./options
 import ./partition { Partition }
+import ./sample
 import ./span { is_orderable }
-import ./watch { Watch }
+import ./watch { Watch, Window }
 
 pub type Options = options.Options
 pub type Percent = options.Percent
 pub type ReliefPercent = options.ReliefPercent
+pub type SampleSize = sample.SampleSize
+pub type WindowCount = options.WindowCount
 pub type Span<K: Ordered + Copy + Owned> = span.Span<K>
 pub type Status = watch.Status
 pub type Weight = watch.Weight
@@ -30,6 +34,25 @@ NoTimePassed is Shown {
   fn text(self) -> Text { "a window has to last longer than 0s" }
 }
 
+// The proposal doesn't stand, because its ranges or their traffic have changed.
+pub data Outdated {}
+
+Outdated is Shown {
+  fn text(self) -> Text { "the proposal is outdated" }
+}
+
+pub type Action = split
+
+pub data Proposal<K: Ordered + Copy + Owned> {
+  action: Action,
+  // The boundary to add.
+  at: K,
+  // The range to split.
+  span: Span<K>,
+  // The number of the window that led to it, which tells it from the same advice at another time.
+  window: Int,
+}
+
 // A range as of the last window. Its load is in weight per second, and is none while the range is
 // unmeasured.
 pub data Range<K: Ordered + Copy + Owned> { span: Span<K>, load: F64?, status: Status }
@@ -38,7 +61,9 @@ pub type Splitter<K: Ordered + Copy + Owned> {
   options: Options,
   partition: Partition<K>,
   // There's one for each range, in the order of their keys.
-  watches: List<Watch>,
+  watches: List<Watch<K>>,
+  rng: random.Rng,
+  windows_ended: Int = 0,
   // The length of the last window.
   elapsed: Duration = 0s,
 }
@@ -50,7 +75,8 @@ pub fn Splitter.new(options: Options, boundaries: [K] = []) -> Splitter<K>
   Splitter {
     options,
     partition: Partition.new(boundaries),
-    watches: List.filled(boundaries.size + 1, Watch.new()),
+    watches: List.filled(boundaries.size + 1, Watch.new(options, is_partial: false)),
+    rng: random.new(options.seed),
   }
 }
 
@@ -58,7 +84,7 @@ pub fn Splitter.new(options: Options, boundaries: [K] = []) -> Splitter<K>
 pub fn Splitter.record(edit self, key: K, weight: Weight = 1) {
   require is_orderable(key)
 
-  @watches[@partition.index_of(key)].record(weight)
+  @watches[@partition.index_of(key)].record(weight, edit @rng, () => :point(key))
 }
 
 // Reports a scan from `start` up to but not including `end`, where none means no limit. Each range
@@ -66,16 +92,54 @@ pub fn Splitter.record(edit self, key: K, weight: Weight = 1) {
 pub fn Splitter.record_scan(edit self, start: K?, end: K?, weight: Weight = 1) fails BackwardScan {
   require is_orderable(start), is_orderable(end)
 
-  if start is some(low) and end is some(high) and high < low { fail BackwardScan {} }
+  if start is some(low) and end is some(high) {
+    if high < low { fail BackwardScan {} }
+
+    // A store still has to look, to find that a scan is empty.
+    if high == low { return @record(low, weight) }
+  }
+
   (first, last) = @partition.reached_by(Span { start, end })
-  for index in first..=last { @watches[index].record(weight) }
+  for index in first..=last {
+    @watches[index].record(weight, edit @rng, () => :scan(Span { start, end }))
+  }
 }
 
 // Judges what was reported since the last call, which was `elapsed` ago, and opens a new window.
 pub fn Splitter.end_window(edit self, elapsed: Duration) fails NoTimePassed {
   if elapsed <= 0s { fail NoTimePassed {} }
-  for edit each in @watches { each.end_window(elapsed, @options) }
+  @windows_ended += 1
   @elapsed = elapsed
+  window = Window { number: @windows_ended, elapsed }
+  for index in 0..@watches.size {
+    @watches[index].end_window(window, @partition.span(index), @options)
+  }
+}
+
+// Returns the proposals that stand, in the order of their keys. No two are about the same range, so
+// confirming one doesn't outdate another.
+pub fn Splitter.proposals(self) -> List<Proposal<K>> {
+  var proposals = List<Proposal<K>>()
+  for index in 0..@watches.size {
+    if @split_proposal(index) is some(proposal) { proposals.push(proposal) }
+  }
+
+  proposals
+}
+
+// Whether confirm would accept this proposal now.
+pub fn Splitter.stands(self, proposal: Proposal<K>) -> Bool {
+  @split_proposal(@partition.index_of(proposal.at)) == proposal
+}
+
+// Changes the boundaries as the proposal says. The new ranges start with no history.
+pub fn Splitter.confirm(edit self, proposal: Proposal<K>) fails Outdated {
+  if not @stands(proposal) { fail Outdated {} }
+  index = @partition.index_of(proposal.at)
+  fresh = Watch<K>.new(@options, is_partial: @watches[index].open.weight > 0)
+  @partition.split(index, proposal.at)
+  @watches[index] = fresh
+  @watches.insert(index, fresh)
 }
 
 // Returns the keys at which one range ends and the next starts, in rising order.
@@ -99,4 +163,9 @@ fn Splitter.range_at(self, index: Int) -> Range<K> {
     load: @watches[index].last_weight.map(weight => F64(weight) / @elapsed.float_seconds()),
     status: @watches[index].status,
   }
+}
+
+fn Splitter.split_proposal(self, index: Int) -> Proposal<K>? {
+  split = try @watches[index].split
+  Proposal { action: :split, at: split.at, span: @partition.span(index), window: split.window }
 }

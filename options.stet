@@ -1,5 +1,10 @@
 // The settings of a splitter, and what they count as busy and as quiet.
 
+import ./sample { SampleSize }
+
+// One window can't tell a lasting load from a burst, or a steady spread of keys from a tail.
+pub type WindowCount = Int where it >= 2
+
 pub type Percent = Int where 0 <= it <= 100
 
 // A perfect split takes away half of the load.
@@ -10,10 +15,16 @@ pub data Options {
   busy_load: Int,
   // A range is quiet when its load is less than this.
   quiet_load: Int,
+  // How many windows in a row a range has to be busy before a split is proposed.
+  busy_windows: WindowCount = 3,
   // A split has to take at least this share of the range's load off its busier side.
   min_relief_percent: ReliefPercent = 25,
   // The scans that a split cuts may be at most this share of the range's load.
   max_cut_percent: Percent = 25,
+  // The most accesses that are kept from one window of one range.
+  sample_size: SampleSize = 128,
+  // The same seed and the same calls give the same proposals.
+  seed: Int = 0,
 } where 0 <= quiet_load <= busy_load and busy_load > 0
 
 // These two compare products, because loads that were rounded could add up to less than their true

@@ -48,8 +48,7 @@ pub fn Partition.index_of(self, key: K) -> Int {
   @boundaries.partition_point(boundary => boundary <= key)
 }
 
-// Returns the indexes of the first and the last range that a scan reaches. An empty scan reaches
-// the range that has its start, since that's where a store would look.
+// Returns the indexes of the first and the last range that a scan reaches.
 pub fn Partition.reached_by(self, scan: Span<K>) -> (Int, Int) {
   claim 0 <= result.0 <= result.1 <= @boundaries.size
   claim every key: K {
@@ -59,4 +58,12 @@ pub fn Partition.reached_by(self, scan: Span<K>) -> (Int, Int) {
   first = if scan.start is some(start) { @index_of(start) } else { 0 }
   end = scan.end else return (first, @boundaries.size)
   (first, first + @boundaries[first..].partition_point(boundary => boundary < end))
+}
+
+// Splits the range at this index in two, of which the second starts with `at`.
+pub fn Partition.split(edit self, index: Int, at: K) {
+  require 0 <= index <= @boundaries.size, @span(index).can_split_at(at)
+  claim @boundaries == (old @boundaries)[..index] + [at] + (old @boundaries)[index..]
+
+  @boundaries.insert(index, at)
 }

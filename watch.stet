@@ -1,6 +1,11 @@
-// What's known about the traffic of one range.
+// What's known about the traffic of one range, and whether to split it.
 
+import random { Rng }
 import ./options { Options }
+import ./sample { Sample }
+import ./span { Span }
+import ./split_point
+import ./traffic { Access, Traffic }
 
 // The cost of one access, in any unit that the options' loads use too.
 pub type Weight = Int where 0 <= it <= 0xffff_ffff
@@ -10,28 +15,66 @@ pub type Status =
   | unmeasured
   | quiet
   | normal
+  // It hasn't been busy for long enough to be split.
   | busy
+  // It has stayed busy, and a split is proposed.
+  | splittable
+  // It has stayed busy, but no key has divided its traffic in each of those windows.
+  | unsettled
 
-pub type Watch {
-  // The total for the window that's still open.
-  pub readonly weight: Int = 0,
+// A window that's just ending. They're numbered from 1.
+pub data Window { number: Int, elapsed: Duration }
+
+// A split that was first proposed at the end of this window.
+pub data Split<K: Ordered + Copy + Owned> { at: K, window: Int }
+
+pub type Watch<K: Ordered + Copy + Owned> {
+  // The traffic of the window that's still open.
+  pub readonly open: Sample<Access<K>>,
+  // Some of the open window's traffic came before this range existed. Judging the rest alone could
+  // make a busy range look quiet, so that window is left out.
+  pub readonly is_partial: Bool,
   // The total for the last window, if the range was watched for all of it.
   pub readonly last_weight: Int? = none,
+  // The latest windows, as long as they've all been busy, oldest first.
+  pub readonly busy_streak: List<Traffic<K>> = [],
   pub readonly status: Status = :unmeasured,
+  pub readonly split: Split<K>? = none,
 }
 
-pub fn Watch.new() -> Watch { Watch {} }
+pub fn Watch.new(options: Options, is_partial: Bool) -> Watch<K> {
+  Watch { open: Sample.new(options.sample_size), is_partial }
+}
 
-pub fn Watch.record(edit self, weight: Weight) { @weight += weight }
+pub fn Watch.record(edit self, weight: Weight, edit rng: Rng, make_access: fn() -> Access<K>) {
+  @open.add(weight, edit rng, make_access)
+}
 
-pub fn Watch.end_window(edit self, elapsed: Duration, options: Options) {
-  weight = replace(edit @weight, 0)
-  @last_weight = weight
-  @status = if options.is_busy(weight, elapsed) {
-    :busy
-  } else if options.is_quiet(weight, elapsed) {
-    :quiet
-  } else {
-    :normal
+pub fn Watch.end_window(edit self, window: Window, range: Span<K>, options: Options) {
+  if @is_partial {
+    self = Watch.new(options, is_partial: false)
+    return
   }
+
+  sample = replace(edit @open, Sample.new(options.sample_size))
+  @last_weight = sample.weight
+  if not options.is_busy(sample.weight, window.elapsed) {
+    @busy_streak = []
+    @split = none
+    @status = if options.is_quiet(sample.weight, window.elapsed) { :quiet } else { :normal }
+    return
+  }
+
+  if @busy_streak.size == options.busy_windows { @busy_streak.remove(0) }
+  @busy_streak.push(Traffic.of(sample.items))
+  if @busy_streak.size < options.busy_windows {
+    @status = :busy
+    return
+  }
+
+  // A split that still works is kept, so that sampling noise doesn't outdate it in every window.
+  if @split is some(split) and split_point.works(@busy_streak, split.at, options) { return }
+  at = split_point.choose(@busy_streak, range, options)
+  @split = at.map(key => Split { at: key, window: window.number })
+  @status = if @split is none { :unsettled } else { :splittable }
 }

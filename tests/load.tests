@@ -1,8 +1,7 @@
 // How accesses and scans add up to each range's load.
 
 import hotranges { BackwardScan, NoTimePassed, Options, Span, Splitter }
-
-const options = Options { busy_load: 100, quiet_load: 10 }
+import ./helpers { options }
 
 fn loads(splitter: Splitter<Int>) -> List<F64> { splitter.ranges().filter_map(range => range.load) }
 
