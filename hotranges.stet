@@ -4,6 +4,7 @@
 pub module
 
 import random
+import ./diagnosis
 import ./options
 import ./partition { Partition }
 import ./sample
@@ -16,7 +17,8 @@ pub type ReliefPercent = options.ReliefPercent
 pub type SampleSize = sample.SampleSize
 pub type WindowCount = options.WindowCount
 pub type Span<K: Ordered + Copy + Owned> = span.Span<K>
-pub type Status = watch.Status
+pub type Status<K: Ordered + Copy + Owned> = watch.Status<K>
+pub type Obstacle<K: Ordered + Copy + Owned> = diagnosis.Obstacle<K>
 pub type Weight = watch.Weight
 pub type BoundaryOutOfOrder = partition.BoundaryOutOfOrder
 
@@ -55,7 +57,7 @@ pub data Proposal<K: Ordered + Copy + Owned> {
 
 // A range as of the last window. Its load is in weight per second, and is none while the range is
 // unmeasured.
-pub data Range<K: Ordered + Copy + Owned> { span: Span<K>, load: F64?, status: Status }
+pub data Range<K: Ordered + Copy + Owned> { span: Span<K>, load: F64?, status: Status<K> }
 
 pub type Splitter<K: Ordered + Copy + Owned> {
   options: Options,

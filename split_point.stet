@@ -17,7 +17,7 @@ pub fn choose<K: Ordered + Copy + Owned>(
   claim if result is some(at) { range.can_split_at(at) and works(windows, at, options) }
 
   oldest = try windows.first()
-  (oldest.points + oldest.scan_starts + oldest.scan_ends)
+  (oldest.starts() + oldest.scan_ends)
     .filter(at => range.can_split_at(at) and works(windows, at, options))
     .max_by(at => score(windows, at))
 }

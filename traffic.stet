@@ -42,6 +42,12 @@ pub fn Traffic.divide(self, at: K) -> Division {
   Division { left, right, cut: @size - left - right }
 }
 
+// Counts the point accesses to this key.
+pub fn Traffic.hits(self, key: K) -> Int { count_up_to(@points, key) - count_below(@points, key) }
+
+// Returns the first key of each access that has one, in no particular order.
+pub fn Traffic.starts(self) -> List<K> { @points + @scan_starts }
+
 // The keys have to be sorted, for both of these.
 fn count_below<K: Ordered>(keys: [K], limit: K) -> Int { keys.partition_point(key => key < limit) }
 

@@ -1,6 +1,7 @@
 // What's known about the traffic of one range, and whether to split it.
 
 import random { Rng }
+import ./diagnosis { Obstacle, diagnose }
 import ./options { Options }
 import ./sample { Sample }
 import ./span { Span }
@@ -10,7 +11,7 @@ import ./traffic { Access, Traffic }
 // The cost of one access, in any unit that the options' loads use too.
 pub type Weight = Int where 0 <= it <= 0xffff_ffff
 
-pub type Status =
+pub type Status<K: Ordered + Copy + Owned> =
   // The range hasn't been watched for a whole window yet.
   | unmeasured
   | quiet
@@ -19,8 +20,8 @@ pub type Status =
   | busy
   // It has stayed busy, and a split is proposed.
   | splittable
-  // It has stayed busy, but no key has divided its traffic in each of those windows.
-  | unsettled
+  // It has stayed busy, but a split would be useless.
+  | unsplittable(Obstacle<K>)
 
 // A window that's just ending. They're numbered from 1.
 pub data Window { number: Int, elapsed: Duration }
@@ -38,7 +39,7 @@ pub type Watch<K: Ordered + Copy + Owned> {
   pub readonly last_weight: Int? = none,
   // The latest windows, as long as they've all been busy, oldest first.
   pub readonly busy_streak: List<Traffic<K>> = [],
-  pub readonly status: Status = :unmeasured,
+  pub readonly status: Status<K> = :unmeasured,
   pub readonly split: Split<K>? = none,
 }
 
@@ -74,7 +75,11 @@ pub fn Watch.end_window(edit self, window: Window, range: Span<K>, options: Opti
 
   // A split that still works is kept, so that sampling noise doesn't outdate it in every window.
   if @split is some(split) and split_point.works(@busy_streak, split.at, options) { return }
-  at = split_point.choose(@busy_streak, range, options)
-  @split = at.map(key => Split { at: key, window: window.number })
-  @status = if @split is none { :unsettled } else { :splittable }
+  if split_point.choose(@busy_streak, range, options) is some(at) {
+    @split = Split { at, window: window.number }
+    @status = :splittable
+  } else {
+    @split = none
+    @status = :unsplittable(diagnose(@busy_streak, range, options))
+  }
 }

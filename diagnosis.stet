@@ -1,0 +1,71 @@
+// Explains why a range that has stayed busy has no split that works. It doesn't decide whether to
+// split: that's settled by trying keys, which also rules out patterns that have no name here.
+
+import ./options { Options }
+import ./span { Span }
+import ./split_point
+import ./traffic { Traffic }
+
+pub type Obstacle<K: Ordered + Copy + Owned> =
+  // This key has taken more than half of the load.
+  | hot_key(K)
+  // The traffic has moved on to higher keys in every window, or to lower keys in every window.
+  | advancing_tail
+  // Scans run across every key that could balance the load.
+  | long_scans
+  // Anything else, such as a hot spot that jumps around.
+  | unsettled
+
+// The windows are oldest first.
+pub fn diagnose<K: Ordered + Copy + Owned>(
+  windows: [Traffic<K>],
+  range: Span<K>,
+  options: Options,
+) -> Obstacle<K> {
+  require windows.size >= 2
+
+  if hot_key(windows) is some(key) { return :hot_key(key) }
+  if is_tail(windows) { return :advancing_tail }
+  if is_held_by_scans(windows[windows.size - 1], range, options) { return :long_scans }
+  :unsettled
+}
+
+// Only the latest window's commonest key is tried, so that one that has cooled down isn't named.
+fn hot_key<K: Ordered + Copy + Owned>(windows: [Traffic<K>]) -> K? {
+  latest = try windows.last()
+  key = try latest.points.max_by(point => latest.hits(point))
+  hits = windows.sum(traffic => traffic.hits(key))
+  if 2 * hits > windows.sum(traffic => traffic.size) { key } else { none }
+}
+
+fn is_tail<K: Ordered + Copy + Owned>(windows: [Traffic<K>]) -> Bool {
+  keeps_moving(windows, (key, median) => key > median)
+    or keeps_moving(windows, (key, median) => key < median)
+}
+
+// Whether two thirds of each window's accesses start beyond the median of the window before. In
+// traffic that stays where it is, at most half would.
+fn keeps_moving<K: Ordered + Copy + Owned>(
+  windows: [Traffic<K>],
+  is_beyond: fn(K, K) -> Bool,
+) -> Bool {
+  for index in 1..windows.size {
+    earlier = windows[index - 1].starts().sorted()
+    median = earlier.get(earlier.size / 2) else return false
+    moved = windows[index].starts().count(key => is_beyond(key, median))
+    if 3 * moved < 2 * windows[index].size { return false }
+  }
+
+  true
+}
+
+// Whether there are enough scans to be in the way, and no key would split even this one window.
+fn is_held_by_scans<K: Ordered + Copy + Owned>(
+  traffic: Traffic<K>,
+  range: Span<K>,
+  options: Options,
+) -> Bool {
+  scans = traffic.size - traffic.points.size
+  100 * scans > min(options.max_cut_percent, options.min_relief_percent) * traffic.size
+    and split_point.choose([traffic], range, options) is none
+}
