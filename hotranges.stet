@@ -5,6 +5,7 @@ pub module
 
 import random
 import ./diagnosis
+import ./neighbors { Neighbors, are_fit_to_merge }
 import ./options
 import ./partition { Partition }
 import ./sample
@@ -43,13 +44,13 @@ Outdated is Shown {
   fn text(self) -> Text { "the proposal is outdated" }
 }
 
-pub type Action = split
+pub type Action = split | merge
 
 pub data Proposal<K: Ordered + Copy + Owned> {
   action: Action,
-  // The boundary to add.
+  // The boundary to add or to remove.
   at: K,
-  // The range to split.
+  // The range to split, or the one that the merge makes.
   span: Span<K>,
   // The number of the window that led to it, which tells it from the same advice at another time.
   window: Int,
@@ -64,12 +65,14 @@ pub type Splitter<K: Ordered + Copy + Owned> {
   partition: Partition<K>,
   // There's one for each range, in the order of their keys.
   watches: List<Watch<K>>,
+  neighbors: Neighbors,
   rng: random.Rng,
   windows_ended: Int = 0,
   // The length of the last window.
   elapsed: Duration = 0s,
 }
   claim @watches.size == @partition.boundaries.size + 1
+  claim @neighbors.pairs.size == @partition.boundaries.size
 
 // Starts with the ranges that these boundaries divide, or with one range for all keys.
 pub fn Splitter.new(options: Options, boundaries: [K] = []) -> Splitter<K>
@@ -78,6 +81,7 @@ pub fn Splitter.new(options: Options, boundaries: [K] = []) -> Splitter<K>
     options,
     partition: Partition.new(boundaries),
     watches: List.filled(boundaries.size + 1, Watch.new(options, is_partial: false)),
+    neighbors: Neighbors.new(boundaries.size),
     rng: random.new(options.seed),
   }
 }
@@ -110,12 +114,29 @@ pub fn Splitter.record_scan(edit self, start: K?, end: K?, weight: Weight = 1) f
 // Judges what was reported since the last call, which was `elapsed` ago, and opens a new window.
 pub fn Splitter.end_window(edit self, elapsed: Duration) fails NoTimePassed {
   if elapsed <= 0s { fail NoTimePassed {} }
+  for index in 0..@neighbors.pairs.size {
+    // A merge that a surge has outdated stays so, even if the whole window turns out to be quiet.
+    is_proposed = @neighbors.pairs[index].proposed_in is not none
+    if is_proposed and @has_surged(index) { @neighbors.restart(index) }
+  }
+
   @windows_ended += 1
   @elapsed = elapsed
   window = Window { number: @windows_ended, elapsed }
   for index in 0..@watches.size {
     @watches[index].end_window(window, @partition.span(index), @options)
   }
+
+  were_fit = List.filled_by(@neighbors.pairs.size, index => {
+    are_fit_to_merge(
+      @watches[index].last_weight,
+      @watches[index + 1].last_weight,
+      elapsed,
+      @options,
+    )
+  })
+
+  @neighbors.end_window(window.number, were_fit, @options)
 }
 
 // Returns the proposals that stand, in the order of their keys. No two are about the same range, so
@@ -124,6 +145,7 @@ pub fn Splitter.proposals(self) -> List<Proposal<K>> {
   var proposals = List<Proposal<K>>()
   for index in 0..@watches.size {
     if @split_proposal(index) is some(proposal) { proposals.push(proposal) }
+    if @merge_proposal(index) is some(proposal) { proposals.push(proposal) }
   }
 
   proposals
@@ -131,17 +153,21 @@ pub fn Splitter.proposals(self) -> List<Proposal<K>> {
 
 // Whether confirm would accept this proposal now.
 pub fn Splitter.stands(self, proposal: Proposal<K>) -> Bool {
-  @split_proposal(@partition.index_of(proposal.at)) == proposal
+  index = @partition.index_of(proposal.at)
+  match proposal.action {
+    :split => @split_proposal(index) == proposal
+    :merge => @merge_proposal(index - 1) == proposal
+  }
 }
 
 // Changes the boundaries as the proposal says. The new ranges start with no history.
 pub fn Splitter.confirm(edit self, proposal: Proposal<K>) fails Outdated {
   if not @stands(proposal) { fail Outdated {} }
   index = @partition.index_of(proposal.at)
-  fresh = Watch<K>.new(@options, is_partial: @watches[index].open.weight > 0)
-  @partition.split(index, proposal.at)
-  @watches[index] = fresh
-  @watches.insert(index, fresh)
+  match proposal.action {
+    :split => @split(index, proposal.at)
+    :merge => @merge(index - 1)
+  }
 }
 
 // Returns the keys at which one range ends and the next starts, in rising order.
@@ -170,4 +196,38 @@ fn Splitter.range_at(self, index: Int) -> Range<K> {
 fn Splitter.split_proposal(self, index: Int) -> Proposal<K>? {
   split = try @watches[index].split
   Proposal { action: :split, at: split.at, span: @partition.span(index), window: split.window }
+}
+
+// Returns the merge of the range at this index with the next one, if that stands.
+fn Splitter.merge_proposal(self, index: Int) -> Proposal<K>? {
+  window = try (try @neighbors.pairs.get(index)).proposed_in
+  if @has_surged(index) { return none }
+  merged = Span<K> { start: @partition.span(index).start, end: @partition.span(index + 1).end }
+  Proposal { action: :merge, at: @partition.boundaries[index], span: merged, window }
+}
+
+// Whether the range at this index and the next one have already had enough traffic in the open
+// window to be busy as one. That window is taken to be as long as the last.
+fn Splitter.has_surged(self, index: Int) -> Bool {
+  @options.is_busy(@watches[index].open.weight + @watches[index + 1].open.weight, @elapsed)
+}
+
+fn Splitter.split(edit self, index: Int, at: K) {
+  require 0 <= index < @watches.size, @partition.span(index).can_split_at(at)
+
+  fresh = Watch<K>.new(@options, is_partial: @watches[index].open.weight > 0)
+  @watches[index] = fresh
+  @watches.insert(index, fresh)
+  @partition.split(index, at)
+  @neighbors.add_boundary(index)
+}
+
+fn Splitter.merge(edit self, index: Int) {
+  require 0 <= index < @partition.boundaries.size
+
+  is_partial = @watches[index].open.weight > 0 or @watches[index + 1].open.weight > 0
+  @watches[index] = Watch.new(@options, is_partial)
+  @watches.remove(index + 1)
+  @partition.merge(index)
+  @neighbors.remove_boundary(index)
 }

@@ -17,6 +17,8 @@ pub data Options {
   quiet_load: Int,
   // How many windows in a row a range has to be busy before a split is proposed.
   busy_windows: WindowCount = 3,
+  // How many windows in a row two neighbors have to be quiet before a merge is proposed.
+  quiet_windows: WindowCount = 10,
   // A split has to take at least this share of the range's load off its busier side.
   min_relief_percent: ReliefPercent = 25,
   // The scans that a split cuts may be at most this share of the range's load.

@@ -67,3 +67,11 @@ pub fn Partition.split(edit self, index: Int, at: K) {
 
   @boundaries.insert(index, at)
 }
+
+// Merges the range at this index with the next one.
+pub fn Partition.merge(edit self, index: Int) {
+  require 0 <= index < @boundaries.size
+  claim @boundaries == (old @boundaries)[..index] + (old @boundaries)[index + 1..]
+
+  @boundaries.remove(index)
+}

@@ -1,6 +1,6 @@
 import hotranges { Options, Proposal, Splitter }
 
-pub const options = Options { busy_load: 100, quiet_load: 10 }
+pub const options = Options { busy_load: 100, quiet_load: 10, quiet_windows: 4 }
 
 // Runs windows of one second, each with `count` accesses. `key` is given the number of the access,
 // which goes on rising from one window to the next.
