@@ -170,6 +170,18 @@ pub fn Splitter.confirm(edit self, proposal: Proposal<K>) fails Outdated {
   }
 }
 
+// Withdraws a proposal, if it stands, until its ranges have earned it all over again. Decline a
+// merge that you'll never want, since it keeps its two ranges from merging with their other
+// neighbors.
+pub fn Splitter.decline(edit self, proposal: Proposal<K>) {
+  if not @stands(proposal) { return }
+  index = @partition.index_of(proposal.at)
+  match proposal.action {
+    :split => @watches[index].withdraw_split()
+    :merge => @neighbors.restart(index - 1)
+  }
+}
+
 // Returns the keys at which one range ends and the next starts, in rising order.
 pub fn Splitter.boundaries(self) -> [K] { @partition.boundaries }
 

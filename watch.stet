@@ -83,3 +83,10 @@ pub fn Watch.end_window(edit self, window: Window, range: Span<K>, options: Opti
     @status = :unsplittable(diagnose(@busy_streak, range, options))
   }
 }
+
+// The range has to stay busy all over again before it gets another proposal.
+pub fn Watch.withdraw_split(edit self) {
+  @busy_streak = []
+  @split = none
+  @status = :busy
+}

@@ -111,3 +111,15 @@ test "when the traffic stops, every split is undone, and no old proposal comes b
   run(edit splitter, 3, 1000, spread)
   expect splitter.confirm(first) fails Outdated {}
 }
+
+test "declining a merge lets its ranges merge with their other neighbors" {
+  var splitter = Splitter<Int>.new(options, [1, 2, 3, 4])
+  for _ in 0..30 {
+    splitter.end_window(1s)
+    for proposal in splitter.proposals() {
+      if proposal.at == 1 { splitter.decline(proposal) } else { splitter.confirm(proposal) }
+    }
+  }
+
+  expect splitter.boundaries() == [1]
+}

@@ -119,3 +119,16 @@ test "splitting goes on until no range is busy" {
   expect splitter.ranges().all(range => range.status == :normal)
   expect splitter.ranges().size <= 20
 }
+
+test "a declined split is outdated, and another has to be earned" {
+  var splitter = busy_splitter()
+  declined = only_proposal(splitter)
+  splitter.decline(declined)
+  run(edit splitter, 2, 1000, spread)
+  expect splitter.proposals().is_empty()
+  run(edit splitter, 1, 1000, spread)
+  expect splitter.confirm(declined) fails Outdated {}
+
+  splitter.decline(declined)
+  expect splitter.confirm(only_proposal(splitter)) succeeds
+}
