@@ -1,6 +1,8 @@
 // How accesses and scans add up to each range's load.
 
-import hotranges { BackwardScan, NoTimePassed, Options, Span, Splitter }
+import hotranges {
+  BackwardScan, BoundaryOutOfOrder, NoTimePassed, Options, Outdated, Span, Splitter,
+}
 import ./helpers { options }
 
 fn loads(splitter: Splitter<Int>) -> List<F64> { splitter.ranges().filter_map(range => range.load) }
@@ -60,4 +62,11 @@ test "keys can be tuples or floats" {
   expect rows.range_of(("orders", 499)).span.start is none
   expect rows.range_of(("users", 1)).span.end is none
   expect Splitter<F64>.new(options, [0.5]).range_of(F64.infinity()).span.start == 0.5
+}
+
+test "a failure says what was wrong" {
+  expect "{BackwardScan {}}" == "a scan can't end before it starts"
+  expect "{NoTimePassed {}}" == "a window has to last longer than 0s"
+  expect "{Outdated {}}" == "the proposal is outdated"
+  expect "{BoundaryOutOfOrder { index: 2 }}" == "boundary 2 is out of order"
 }
