@@ -63,8 +63,9 @@ pub data Range<K: Ordered + Copy + Owned> { span: Span<K>, load: F64?, status: S
 pub type Splitter<K: Ordered + Copy + Owned> {
   options: Options,
   partition: Partition<K>,
-  // There's one for each range, in the order of their keys.
-  watches: List<Watch<K>>,
+  // There's one for each range, in the order of their keys. They're boxed because a split or a
+  // merge shifts all the later ones.
+  watches: List<Box<Watch<K>>>,
   neighbors: Neighbors,
   rng: random.Rng,
   windows_ended: Int = 0,
@@ -80,7 +81,7 @@ pub fn Splitter.new(options: Options, boundaries: [K] = []) -> Splitter<K>
   Splitter {
     options,
     partition: Partition.new(boundaries),
-    watches: List.filled(boundaries.size + 1, Watch.new(options, is_partial: false)),
+    watches: List.filled(boundaries.size + 1, Box.of(Watch<K>.new(options, is_partial: false))),
     neighbors: Neighbors.new(boundaries.size),
     rng: random.new(options.seed),
   }
@@ -227,7 +228,7 @@ fn Splitter.has_surged(self, index: Int) -> Bool {
 fn Splitter.split(edit self, index: Int, at: K) {
   require 0 <= index < @watches.size, @partition.span(index).can_split_at(at)
 
-  fresh = Watch<K>.new(@options, is_partial: @watches[index].open.weight > 0)
+  fresh = Box.of(Watch<K>.new(@options, is_partial: @watches[index].open.weight > 0))
   @watches[index] = fresh
   @watches.insert(index, fresh)
   @partition.split(index, at)
@@ -238,7 +239,7 @@ fn Splitter.merge(edit self, index: Int) {
   require 0 <= index < @partition.boundaries.size
 
   is_partial = @watches[index].open.weight > 0 or @watches[index + 1].open.weight > 0
-  @watches[index] = Watch.new(@options, is_partial)
+  @watches[index] = Box.of(Watch<K>.new(@options, is_partial))
   @watches.remove(index + 1)
   @partition.merge(index)
   @neighbors.remove_boundary(index)

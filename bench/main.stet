@@ -1,0 +1,55 @@
+// Times each call on small and large partitions.
+
+import hotranges { Options, Splitter }
+import random
+
+const accesses = 10_000_000
+const options = Options { busy_load: 100, quiet_load: 10, quiet_windows: 2 }
+
+fn report(label: Str, start: MonotonicTime, count: Int) {
+  elapsed = Clock.monotonic() - start
+  Console.print("  {label}: {elapsed} for {count}, {elapsed.micros() * 1000 / count} ns each")
+  _ = Stdout.flush()
+}
+
+fn time_calls<K: Ordered + Copy + Owned>(range_count: Int, key: fn(Int) -> K) {
+  key_count = 1_000_000
+  boundaries = List.filled_by(range_count - 1, at => key((at + 1) * key_count / range_count))
+  var splitter = Splitter<K>.new(options, boundaries), rng = random.new(1)
+  keys = List.filled_by(key_count, _ => key(rng.below(key_count)))
+
+  for _ in 0..options.busy_windows {
+    start = Clock.monotonic()
+    for at in 0..accesses { splitter.record(keys[at % key_count]) }
+    report("record", start, accesses)
+
+    ending = Clock.monotonic()
+    splitter.end_window(100ms)
+    report("end_window, by range", ending, range_count)
+  }
+
+  confirm_all(edit splitter, "confirm a split")
+  for _ in 0..options.quiet_windows { splitter.end_window(1s) }
+  confirm_all(edit splitter, "confirm a merge")
+
+  scans = accesses / range_count
+  scanning = Clock.monotonic()
+  for _ in 0..scans { splitter.record_scan(none, none) }
+  report("record_scan of everything, by range", scanning, scans * splitter.ranges().size)
+}
+
+fn confirm_all<K: Ordered + Copy + Owned>(edit splitter: Splitter<K>, label: Str) {
+  start = Clock.monotonic()
+  proposals = splitter.proposals()
+  for proposal in proposals { splitter.confirm(proposal) }
+  report(label, start, proposals.size)
+}
+
+fn main() {
+  for range_count in [10, 1000, 50_000] {
+    Console.print("{range_count} ranges of Int")
+    time_calls(range_count, n => n)
+    Console.print("{range_count} ranges of Text")
+    time_calls(range_count, n => "user/{n.zero_pad(10)}")
+  }
+}
