@@ -74,10 +74,17 @@ pub type Splitter<K: Ordered + Copy + Owned> {
 }
   claim @watches.size == @partition.boundaries.size + 1
   claim @neighbors.pairs.size == @partition.boundaries.size
+  claim every index, each in @watches {
+    if each.split is some(split) { @partition.span(index).can_split_at(split.at) }
+  }
+
+  claim every pub method except [confirm] { @partition.boundaries == old @partition.boundaries }
 
 // Starts with the ranges that these boundaries divide, or with one range for all keys.
 pub fn Splitter.new(options: Options, boundaries: [K] = []) -> Splitter<K>
     fails BoundaryOutOfOrder {
+  claim if succeeds { result.boundaries() == boundaries }
+
   Splitter {
     options,
     partition: Partition.new(boundaries),
@@ -143,6 +150,8 @@ pub fn Splitter.end_window(edit self, elapsed: Duration) fails NoTimePassed {
 // Returns the proposals that stand, in the order of their keys. No two are about the same range, so
 // confirming one doesn't outdate another.
 pub fn Splitter.proposals(self) -> List<Proposal<K>> {
+  claim every proposal in result { @stands(proposal) }
+
   var proposals = List<Proposal<K>>()
   for index in 0..@watches.size {
     if @split_proposal(index) is some(proposal) { proposals.push(proposal) }
@@ -163,6 +172,19 @@ pub fn Splitter.stands(self, proposal: Proposal<K>) -> Bool {
 
 // Changes the boundaries as the proposal says. The new ranges start with no history.
 pub fn Splitter.confirm(edit self, proposal: Proposal<K>) fails Outdated {
+  claim succeeds == (old self).stands(proposal)
+  claim if fails { identical(self, old self) }
+  claim if succeeds {
+    every key: K {
+      @boundaries().has(key)
+        == if key == proposal.at {
+          proposal.action == :split
+        } else {
+          (old self).boundaries().has(key)
+        }
+    }
+  }
+
   if not @stands(proposal) { fail Outdated {} }
   index = @partition.index_of(proposal.at)
   match proposal.action {
@@ -188,12 +210,19 @@ pub fn Splitter.boundaries(self) -> [K] { @partition.boundaries }
 
 // Returns all the ranges, in the order of their keys.
 pub fn Splitter.ranges(self) -> List<Range<K>> {
+  // Every key is in exactly one range.
+  claim result.size == @boundaries().size + 1
+  claim every key: K {
+    every index, range in result { range.span.has(key) == (index == @partition.index_of(key)) }
+  }
+
   List.filled_by(@watches.size, index => @range_at(index))
 }
 
 // Returns the range that has this key.
 pub fn Splitter.range_of(self, key: K) -> Range<K> {
   require is_orderable(key)
+  claim result.span.has(key)
 
   @range_at(@partition.index_of(key))
 }
@@ -226,7 +255,7 @@ fn Splitter.has_surged(self, index: Int) -> Bool {
 }
 
 fn Splitter.split(edit self, index: Int, at: K) {
-  require 0 <= index < @watches.size, @partition.span(index).can_split_at(at)
+  proved require 0 <= index < @watches.size, @partition.span(index).can_split_at(at)
 
   fresh = Box.of(Watch<K>.new(@options, is_partial: @watches[index].open.weight > 0))
   @watches[index] = fresh
@@ -236,7 +265,7 @@ fn Splitter.split(edit self, index: Int, at: K) {
 }
 
 fn Splitter.merge(edit self, index: Int) {
-  require 0 <= index < @partition.boundaries.size
+  proved require 0 <= index < @partition.boundaries.size
 
   is_partial = @watches[index].open.weight > 0 or @watches[index + 1].open.weight > 0
   @watches[index] = Box.of(Watch<K>.new(@options, is_partial))

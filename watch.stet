@@ -52,6 +52,8 @@ pub fn Watch.record(edit self, weight: Weight, edit rng: Rng, make_access: fn() 
 }
 
 pub fn Watch.end_window(edit self, window: Window, range: Span<K>, options: Options) {
+  claim if @split is some(split) { @split == old @split or range.can_split_at(split.at) }
+
   if @is_partial {
     self = Watch.new(options, is_partial: false)
     return
