@@ -78,6 +78,19 @@ pub type Splitter<K: Ordered + Copy + Owned> {
     if each.split is some(split) { @partition.span(index).can_split_at(split.at) }
   }
 
+  claim every each in @watches { each.supports_its_split(@elapsed, @options) }
+  claim every index, pair in @neighbors.pairs {
+    if pair.proposed_in is not none {
+      pair.quiet_streak >= @options.quiet_windows
+        and are_fit_to_merge(
+          @watches[index].last_weight,
+          @watches[index + 1].last_weight,
+          @elapsed,
+          @options,
+        )
+    }
+  }
+
   claim every pub method except [confirm] { @partition.boundaries == old @partition.boundaries }
 
 // Starts with the ranges that these boundaries divide, or with one range for all keys.
@@ -163,6 +176,28 @@ pub fn Splitter.proposals(self) -> List<Proposal<K>> {
 
 // Whether confirm would accept this proposal now.
 pub fn Splitter.stands(self, proposal: Proposal<K>) -> Bool {
+  spec right = @partition.index_of(proposal.at)
+
+  // The merged range wouldn't have been busy in the last window, and isn't yet in the open one.
+  claim if result and proposal.action == :merge {
+    right > 0
+      and @boundaries()[right - 1] == proposal.at
+      and @watches[right - 1].last_weight is some(a)
+      and @watches[right].last_weight is some(b)
+      and @is_below_busy(a + b)
+      and @is_below_busy(@watches[right - 1].open.weight + @watches[right].open.weight)
+  }
+
+  // The range has stayed busy, and the key has divided each window's sample.
+  claim if result and proposal.action == :split {
+    @watches[right].last_weight is some(weight)
+      and not @is_below_busy(weight)
+      and @watches[right].busy_streak.size == @options.busy_windows
+      and every traffic in @watches[right].busy_streak {
+        traffic.is_divided_by(proposal.at, @options)
+      }
+  }
+
   index = @partition.index_of(proposal.at)
   match proposal.action {
     :split => @split_proposal(index) == proposal
@@ -272,4 +307,8 @@ fn Splitter.merge(edit self, index: Int) {
   @watches.remove(index + 1)
   @partition.merge(index)
   @neighbors.remove_boundary(index)
+}
+
+spec fn Splitter.is_below_busy(self, weight: Int) -> Bool {
+  weight * 1_000_000 < @options.busy_load * @elapsed.micros()
 }

@@ -25,6 +25,8 @@ pub fn choose<K: Ordered + Copy + Owned>(
 // A key has to work in each window separately. Taken together, the windows of a moving hot spot
 // look like traffic that's evenly spread.
 pub fn works<K: Ordered + Copy + Owned>(windows: [Traffic<K>], at: K, options: Options) -> Bool {
+  claim result == every traffic in windows { traffic.is_divided_by(at, options) }
+
   windows.all(traffic => is_worthwhile(traffic.divide(at), traffic.size, options))
 }
 

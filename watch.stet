@@ -53,6 +53,8 @@ pub fn Watch.record(edit self, weight: Weight, edit rng: Rng, make_access: fn() 
 
 pub fn Watch.end_window(edit self, window: Window, range: Span<K>, options: Options) {
   claim if @split is some(split) { @split == old @split or range.can_split_at(split.at) }
+  claim @supports_its_split(window.elapsed, options)
+  claim @last_weight == if old @is_partial { none } else { some(old @open.weight) }
 
   if @is_partial {
     self = Watch.new(options, is_partial: false)
@@ -68,9 +70,10 @@ pub fn Watch.end_window(edit self, window: Window, range: Span<K>, options: Opti
     return
   }
 
-  if @busy_streak.size == options.busy_windows { @busy_streak.remove(0) }
   @busy_streak.push(Traffic.of(sample.items))
+  @busy_streak.remove_range(0, max(@busy_streak.size - options.busy_windows, 0))
   if @busy_streak.size < options.busy_windows {
+    @split = none
     @status = :busy
     return
   }
@@ -91,4 +94,13 @@ pub fn Watch.withdraw_split(edit self) {
   @busy_streak = []
   @split = none
   @status = :busy
+}
+
+// If there's a split, the range has been busy for long enough, and the split still works.
+pub spec fn Watch.supports_its_split(self, elapsed: Duration, options: Options) -> Bool {
+  split = @split else return true
+  @last_weight is some(weight)
+    and options.is_busy(weight, elapsed)
+    and @busy_streak.size == options.busy_windows
+    and every traffic in @busy_streak { traffic.is_divided_by(split.at, options) }
 }
