@@ -91,6 +91,15 @@ pub type Splitter<K: Ordered + Copy + Owned> {
     }
   }
 
+  claim every each in @watches {
+    if each.split is some(split) { split.window <= @windows_ended }
+  }
+  claim every pair in @neighbors.pairs {
+    if pair.proposed_in is some(window) { window <= @windows_ended }
+  }
+
+  // An outdated proposal never stands again, since any that's new is from a later window.
+  claim every pub method { @revives_nothing_since(old self) }
   claim every pub method except [confirm] { @partition.boundaries == old @partition.boundaries }
 
 // Starts with the ranges that these boundaries divide, or with one range for all keys.
@@ -110,6 +119,10 @@ pub fn Splitter.new(options: Options, boundaries: [K] = []) -> Splitter<K>
 // Reports an access to one key.
 pub fn Splitter.record(edit self, key: K, weight: Weight = 1) {
   require is_orderable(key)
+  claim every index, each in @watches {
+    added = if @partition.span(index).has(key) { weight } else { 0 }
+    each.open.weight == (old @watches)[index].open.weight + added
+  }
 
   @watches[@partition.index_of(key)].record(weight, edit @rng, () => :point(key))
 }
@@ -135,16 +148,17 @@ pub fn Splitter.record_scan(edit self, start: K?, end: K?, weight: Weight = 1) f
 // Judges what was reported since the last call, which was `elapsed` ago, and opens a new window.
 pub fn Splitter.end_window(edit self, elapsed: Duration) fails NoTimePassed {
   if elapsed <= 0s { fail NoTimePassed {} }
-  for index in 0..@neighbors.pairs.size {
-    // A merge that a surge has outdated stays so, even if the whole window turns out to be quiet.
-    is_proposed = @neighbors.pairs[index].proposed_in is not none
-    if is_proposed and @has_surged(index) { @neighbors.restart(index) }
-  }
-
+  @withdraw_surged_merges()
   @windows_ended += 1
   @elapsed = elapsed
   window = Window { number: @windows_ended, elapsed }
   for index in 0..@watches.size {
+    invariant every at, each in @watches {
+      if each.split is some(split) {
+        each.split == (old @watches)[at].split or split.window == window.number
+      }
+    }
+
     @watches[index].end_window(window, @partition.span(index), @options)
   }
 
@@ -178,6 +192,16 @@ pub fn Splitter.proposals(self) -> List<Proposal<K>> {
 pub fn Splitter.stands(self, proposal: Proposal<K>) -> Bool {
   spec right = @partition.index_of(proposal.at)
 
+  claim never panics
+
+  // It describes the ranges as they are now.
+  claim if result {
+    left = if proposal.action == :merge { right - 1 } else { right }
+    proposal.span.start == @partition.span(left).start
+      and proposal.span.end == @partition.span(right).end
+      and proposal.window <= @windows_ended
+  }
+
   // The merged range wouldn't have been busy in the last window, and isn't yet in the open one.
   claim if result and proposal.action == :merge {
     right > 0
@@ -209,6 +233,7 @@ pub fn Splitter.stands(self, proposal: Proposal<K>) -> Bool {
 pub fn Splitter.confirm(edit self, proposal: Proposal<K>) fails Outdated {
   claim succeeds == (old self).stands(proposal)
   claim if fails { identical(self, old self) }
+  claim not @stands(proposal)
   claim if succeeds {
     every key: K {
       @boundaries().has(key)
@@ -286,7 +311,23 @@ fn Splitter.merge_proposal(self, index: Int) -> Proposal<K>? {
 // Whether the range at this index and the next one have already had enough traffic in the open
 // window to be busy as one. That window is taken to be as long as the last.
 fn Splitter.has_surged(self, index: Int) -> Bool {
-  @options.is_busy(@watches[index].open.weight + @watches[index + 1].open.weight, @elapsed)
+  proved require 0 <= index < @partition.boundaries.size
+  claim never panics
+
+  @options.are_busy_together(@watches[index].open.weight, @watches[index + 1].open.weight, @elapsed)
+}
+
+// A merge that a surge has outdated stays so, even if the whole window turns out to be quiet.
+fn Splitter.withdraw_surged_merges(edit self) {
+  claim identical(self, Splitter { ..old self, neighbors: @neighbors })
+  claim every index, pair in @neighbors.pairs {
+    pair.proposed_in is none or (pair == (old @neighbors).pairs[index] and not @has_surged(index))
+  }
+
+  for index in 0..@neighbors.pairs.size {
+    is_proposed = @neighbors.pairs[index].proposed_in is not none
+    if is_proposed and @has_surged(index) { @neighbors.restart(index) }
+  }
 }
 
 fn Splitter.split(edit self, index: Int, at: K) {
@@ -311,4 +352,12 @@ fn Splitter.merge(edit self, index: Int) {
 
 spec fn Splitter.is_below_busy(self, weight: Int) -> Bool {
   weight * 1_000_000 < @options.busy_load * @elapsed.micros()
+}
+
+spec fn Splitter.revives_nothing_since(self, before: Splitter<K>) -> Bool {
+  @windows_ended >= before.windows_ended and every proposal: Proposal<K> {
+    if @stands(proposal) {
+      before.stands(proposal) or proposal.window > before.windows_ended
+    }
+  }
 }

@@ -23,12 +23,22 @@ pub fn are_fit_to_merge(left: Int?, right: Int?, elapsed: Duration, options: Opt
     and right is some(b)
     and options.is_quiet(a, elapsed)
     and options.is_quiet(b, elapsed)
-    and not options.is_busy(a + b, elapsed)
+    and not options.are_busy_together(a, b, elapsed)
 }
 
 // `were_fit` says, for each pair, whether it was fit to merge in the window that's ending.
 pub fn Neighbors.end_window(edit self, window: Int, were_fit: [Bool], options: Options) {
   require were_fit.size == @pairs.size
+  claim @pairs.size == old @pairs.size
+  claim every index, pair in @pairs {
+    before = (old @pairs)[index]
+    pair.quiet_streak == (if were_fit[index] { before.quiet_streak + 1 } else { 0 })
+      and if pair.proposed_in is some(first) {
+        were_fit[index]
+          and (before.proposed_in == first
+            or (first == window and pair.quiet_streak >= options.quiet_windows))
+      }
+  }
 
   for index, was_fit in were_fit {
     if was_fit { @pairs[index].quiet_streak += 1 } else { @restart(index) }

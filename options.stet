@@ -29,20 +29,26 @@ pub data Options {
   seed: Int = 0,
 } where 0 <= quiet_load <= busy_load and busy_load > 0
 
-// These two compare products, because loads that were rounded could add up to less than their true
+// These compare products, because loads that were rounded could add up to less than their true
 // total, and let through a merge that should be refused.
 pub fn Options.is_busy(self, weight: Int, elapsed: Duration) -> Bool {
-  claim result == (weight * 1_000_000 >= i128(@busy_load) * elapsed.micros())
+  claim result == (weight * 1_000_000 >= @busy_load * elapsed.micros())
 
   reaches(@busy_load, weight, elapsed)
 }
 
+pub fn Options.are_busy_together(self, left: Int, right: Int, elapsed: Duration) -> Bool {
+  claim result == ((left + right) * 1_000_000 >= @busy_load * elapsed.micros())
+
+  reaches(@busy_load, i128(left) + right, elapsed)
+}
+
 pub fn Options.is_quiet(self, weight: Int, elapsed: Duration) -> Bool {
-  claim result == (weight * 1_000_000 < i128(@quiet_load) * elapsed.micros())
+  claim result == (weight * 1_000_000 < @quiet_load * elapsed.micros())
 
   not reaches(@quiet_load, weight, elapsed)
 }
 
-fn reaches(load: Int, weight: Int, elapsed: Duration) -> Bool {
-  i128(weight) * 1s.micros() >= i128(load) * elapsed.micros()
+fn reaches(load: Int, weight: i128, elapsed: Duration) -> Bool {
+  weight * 1s.micros() >= i128(load) * elapsed.micros()
 }

@@ -52,7 +52,10 @@ pub fn Watch.record(edit self, weight: Weight, edit rng: Rng, make_access: fn() 
 }
 
 pub fn Watch.end_window(edit self, window: Window, range: Span<K>, options: Options) {
-  claim if @split is some(split) { @split == old @split or range.can_split_at(split.at) }
+  claim if @split is some(split) and @split != old @split {
+    range.can_split_at(split.at) and split.window == window.number
+  }
+
   claim @supports_its_split(window.elapsed, options)
   claim @last_weight == if old @is_partial { none } else { some(old @open.weight) }
 
