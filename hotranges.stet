@@ -74,28 +74,26 @@ pub type Splitter<K: Ordered + Copy + Owned> {
 }
   claim @watches.size == @partition.boundaries.size + 1
   claim @neighbors.pairs.size == @partition.boundaries.size
-  claim every index, each in @watches {
-    if each.split is some(split) { @partition.span(index).can_split_at(split.at) }
-  }
+  claim every each in @watches { each.is_small(@options) }
 
-  claim every each in @watches { each.supports_its_split(@elapsed, @options) }
-  claim every index, pair in @neighbors.pairs {
-    if pair.proposed_in is not none {
-      pair.quiet_streak >= @options.quiet_windows
-        and are_fit_to_merge(
-          @watches[index].last_weight,
-          @watches[index + 1].last_weight,
-          @elapsed,
-          @options,
-        )
+  // A split is inside its range, and the last window still supports it.
+  claim every index, each in @watches {
+    if each.split is some(split) {
+      @partition.span(index).can_split_at(split.at)
+        and each.supports_its_split(@elapsed, @options)
+        and split.window <= @windows_ended
     }
   }
 
-  claim every each in @watches {
-    if each.split is some(split) { split.window <= @windows_ended }
-  }
-  claim every pair in @neighbors.pairs {
-    if pair.proposed_in is some(window) { window <= @windows_ended }
+  // A merge has been earned, and the last window still supports it.
+  claim every index, pair in @neighbors.pairs {
+    if pair.proposed_in is some(window) {
+      left = @watches[index].last_weight
+      right = @watches[index + 1].last_weight
+      pair.quiet_streak >= @options.quiet_windows
+        and are_fit_to_merge(left, right, @elapsed, @options)
+        and window <= @windows_ended
+    }
   }
 
   // An outdated proposal never stands again, since any that's new is from a later window.
@@ -257,6 +255,8 @@ pub fn Splitter.confirm(edit self, proposal: Proposal<K>) fails Outdated {
 // merge that you'll never want, since it keeps its two ranges from merging with their other
 // neighbors.
 pub fn Splitter.decline(edit self, proposal: Proposal<K>) {
+  claim not @stands(proposal)
+
   if not @stands(proposal) { return }
   index = @partition.index_of(proposal.at)
   match proposal.action {
@@ -270,8 +270,9 @@ pub fn Splitter.boundaries(self) -> [K] { @partition.boundaries }
 
 // Returns all the ranges, in the order of their keys.
 pub fn Splitter.ranges(self) -> List<Range<K>> {
-  // Every key is in exactly one range.
   claim result.size == @boundaries().size + 1
+
+  // Every key is in exactly one range.
   claim every key: K {
     every index, range in result { range.span.has(key) == (index == @partition.index_of(key)) }
   }

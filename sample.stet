@@ -21,13 +21,14 @@ pub type Sample<T: Copy + Owned> {
 }
   claim @items.size < @max_size / 2 * 2
   claim @weight >= 0
-  claim @stride >= 1 and @next_pick < (@items.size + 1) * @stride
+  claim @stride >= 1 and @items.size * @stride <= @next_pick < (@items.size + 1) * @stride
 
 pub fn Sample.new(max_size: SampleSize) -> Sample<T> { Sample { max_size } }
 
 // Only calls make_item if the item is picked, since making one may copy a long key.
 pub fn Sample.add(edit self, weight: Size, edit rng: Rng, make_item: fn() -> T) {
   claim @weight == old @weight + weight and @max_size == old @max_size
+  claim terminates
 
   @weight += weight
   while @next_pick < @weight {

@@ -56,6 +56,7 @@ pub fn Watch.end_window(edit self, window: Window, range: Span<K>, options: Opti
     range.can_split_at(split.at) and split.window == window.number
   }
 
+  claim if (old self).is_small(options) { @is_small(options) }
   claim @supports_its_split(window.elapsed, options)
   claim @last_weight == if old @is_partial { none } else { some(old @open.weight) }
 
@@ -106,4 +107,12 @@ pub spec fn Watch.supports_its_split(self, elapsed: Duration, options: Options) 
     and options.is_busy(weight, elapsed)
     and @busy_streak.size == options.busy_windows
     and every traffic in @busy_streak { traffic.is_divided_by(split.at, options) }
+}
+
+// It holds a limited number of samples, each of a limited size.
+pub spec fn Watch.is_small(self, options: Options) -> Bool {
+  @open.items.size < options.sample_size
+    and @open.max_size == options.sample_size
+    and @busy_streak.size <= options.busy_windows
+    and every traffic in @busy_streak { traffic.size < options.sample_size }
 }
