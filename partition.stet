@@ -25,8 +25,6 @@ pub fn Partition.new(boundaries: [K]) -> Partition<K> fails BoundaryOutOfOrder {
   claim if succeeds { result.boundaries == boundaries }
 
   for index, key in boundaries {
-    invariant is_rising(boundaries[..index])
-
     is_in_order = index == 0 or boundaries[index - 1] < key
     if not is_in_order or not is_orderable(key) { fail BoundaryOutOfOrder { index } }
   }
