@@ -132,3 +132,21 @@ test "a declined split is outdated, and another has to be earned" {
   splitter.decline(declined)
   expect splitter.confirm(only_proposal(splitter)) succeeds
 }
+
+// Returns the boundaries after traffic that alternates between two keys.
+fn boundaries_after<K: Ordered + Copy + Owned>(low: K, high: K) -> List<K> {
+  var splitter = Splitter<K>.new(options)
+  for _ in 0..3 {
+    for key in [low, high] { splitter.record(key, weight: 500) }
+    splitter.end_window(1s)
+  }
+
+  for proposal in splitter.proposals() { splitter.confirm(proposal) }
+  splitter.boundaries()
+}
+
+test "ranges of bytes, floats and tuples are split too" {
+  expect boundaries_after<List<u8>>([], [0]) == [[0]]
+  expect boundaries_after(-F64.infinity(), 0.5) == [0.5]
+  expect boundaries_after((1, 9), (2, 0)) == [(2, 0)]
+}
