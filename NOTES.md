@@ -5,7 +5,7 @@
   change or the traffic stops supporting it, so a caller may take several windows to decide.
 - **Is it useless to split around a key that takes most of the traffic, but not all?** We split if
   that takes a set share of the load (a quarter, by default) off the busier side, and otherwise
-  report the hot key, even if the rest of the range's traffic is heavy.
+  report the hot key, even if the rest of the range's traffic is heavy. The same goes for a tail.
 
 ## Rules that must always hold
 1. Every key is in exactly one range.
@@ -17,3 +17,16 @@
 6. A proposed split really divides the traffic and cuts few scans. So one hot key or an advancing
    tail is reported, and not split.
 7. The sample of each range stays small, however much traffic I report.
+
+## Other rules
+- A range that a split or a merge makes has no history, and has to earn its own proposals.
+- If the ranges that it replaces already had traffic in the open window, it stays unmeasured for that
+  window.
+- A window counts as one, however long it is. A long pause isn't a streak of quiet windows.
+- A split that still works is kept, even if another key has become better.
+- Neighbors are paired for merging from the lowest keys up, and a merge that stands keeps its ranges.
+- A scan that reaches two neighbors counts twice toward their combined load.
+- To outdate a merge partway through a window, that window is taken to be as long as the last.
+- A scan whose start equals its end counts as an access to that key.
+- Declining a proposal that's already outdated does nothing.
+- The boundaries that you start with can be merged away like any others.
