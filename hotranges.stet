@@ -7,9 +7,10 @@ import random
 import ./diagnosis
 import ./neighbors { Neighbors, are_fit_to_merge }
 import ./options
-import ./partition { Partition }
+import ./partition { Partition, is_rising }
 import ./sample
 import ./span { is_orderable }
+import ./traffic { reaches, scanned }
 import ./watch { Watch, Window }
 
 pub type Options = options.Options
@@ -103,6 +104,7 @@ pub type Splitter<K: Ordered + Copy + Owned> {
 // Starts with the ranges that these boundaries divide, or with one range for all keys.
 pub fn Splitter.new(options: Options, boundaries: [K] = []) -> Splitter<K>
     fails BoundaryOutOfOrder {
+  claim succeeds == (is_rising(boundaries) and boundaries.all(key => is_orderable(key)))
   claim if succeeds { result.boundaries() == boundaries }
 
   Splitter {
@@ -129,6 +131,14 @@ pub fn Splitter.record(edit self, key: K, weight: Weight = 1) {
 // that it reaches has to serve it, so each is charged the whole weight.
 pub fn Splitter.record_scan(edit self, start: K?, end: K?, weight: Weight = 1) fails BackwardScan {
   require is_orderable(start), is_orderable(end)
+  claim fails == (start is some(low) and end is some(high) and high < low)
+  claim if fails { identical(self, old self) }
+  claim if succeeds {
+    every index, each in @watches {
+      added = if reaches(scanned(start, end), @partition.span(index)) { weight } else { 0 }
+      each.open.weight == (old @watches)[index].open.weight + added
+    }
+  }
 
   if start is some(low) and end is some(high) {
     if high < low { fail BackwardScan {} }
@@ -138,13 +148,21 @@ pub fn Splitter.record_scan(edit self, start: K?, end: K?, weight: Weight = 1) f
   }
 
   (first, last) = @partition.reached_by(Span { start, end })
-  for index in first..=last {
+  for index in first..last + 1 {
+    invariant every at, each in @watches {
+      added = if first <= at < index { weight } else { 0 }
+      each.open.weight == (old @watches)[at].open.weight + added
+    }
+
     @watches[index].record(weight, edit @rng, () => :scan(Span { start, end }))
   }
 }
 
 // Judges what was reported since the last call, which was `elapsed` ago, and opens a new window.
 pub fn Splitter.end_window(edit self, elapsed: Duration) fails NoTimePassed {
+  claim fails == (elapsed <= 0s)
+  claim if fails { identical(self, old self) }
+
   if elapsed <= 0s { fail NoTimePassed {} }
   @withdraw_surged_merges()
   @windows_ended += 1

@@ -53,6 +53,12 @@ pub fn Partition.reached_by(self, scan: Span<K>) -> (Int, Int) {
     if scan.has(key) { result.0 <= @index_of(key) <= result.1 }
   }
 
+  claim if scan.is_forward() {
+    every index in 0..=@boundaries.size {
+      @span(index).overlaps(scan) == (result.0 <= index <= result.1)
+    }
+  }
+
   first = if scan.start is some(start) { @index_of(start) } else { 0 }
   end = scan.end else return (first, @boundaries.size)
   (first, first + @boundaries[first..].partition_point(boundary => boundary < end))

@@ -6,6 +6,19 @@ import ./span { Span }
 // A scan here is never empty, so it can't be on both sides of a key.
 pub type Access<K: Ordered + Copy + Owned> = point(K) | scan(Span<K>)
 
+// What a scan counts as. One that ends where it starts is an access to that key.
+pub spec fn scanned<K: Ordered + Copy + Owned>(start: K?, end: K?) -> Access<K> {
+  if start is some(key) and start == end { :point(key) } else { :scan(Span { start, end }) }
+}
+
+// Whether this range has to serve the access.
+pub spec fn reaches<K: Ordered + Copy + Owned>(access: Access<K>, range: Span<K>) -> Bool {
+  match access {
+    :point(key) => range.has(key)
+    :scan(span) => range.overlaps(span)
+  }
+}
+
 // How many accesses would go only to the left of a split, only to the right, and to both sides.
 pub data Division { left: Int, right: Int, cut: Int }
 
