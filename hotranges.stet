@@ -194,9 +194,27 @@ pub fn Splitter.end_window(edit self, elapsed: Duration) fails NoTimePassed {
 // confirming one doesn't outdate another.
 pub fn Splitter.proposals(self) -> List<Proposal<K>> {
   claim every proposal in result { @stands(proposal) }
+  claim every proposal: Proposal<K> {
+    if @stands(proposal) { result.has(proposal) }
+  }
+
+  claim are_apart(result)
 
   var proposals = List<Proposal<K>>()
   for index in 0..@watches.size {
+    invariant are_apart(proposals)
+    invariant every proposal in proposals { @stands(proposal) }
+    invariant every at in 0..index {
+      (if @split_proposal(at) is some(proposal) { proposals.has(proposal) })
+        and (if @merge_proposal(at) is some(proposal) { proposals.has(proposal) })
+    }
+
+    invariant every proposal in proposals {
+      any at in 0..index {
+        @split_proposal(at) == proposal or @merge_proposal(at) == proposal
+      }
+    }
+
     if @split_proposal(index) is some(proposal) { proposals.push(proposal) }
     if @merge_proposal(index) is some(proposal) { proposals.push(proposal) }
   }
@@ -250,6 +268,7 @@ pub fn Splitter.confirm(edit self, proposal: Proposal<K>) fails Outdated {
   claim succeeds == (old self).stands(proposal)
   claim if fails { identical(self, old self) }
   claim not @stands(proposal)
+  claim @keeps_all_but(proposal, old self)
   claim if succeeds {
     every key: K {
       @boundaries().has(key)
@@ -274,6 +293,8 @@ pub fn Splitter.confirm(edit self, proposal: Proposal<K>) fails Outdated {
 // neighbors.
 pub fn Splitter.decline(edit self, proposal: Proposal<K>) {
   claim not @stands(proposal)
+  claim @keeps_all_but(proposal, old self)
+  claim if not (old self).stands(proposal) { identical(self, old self) }
 
   if not @stands(proposal) { return }
   index = @partition.index_of(proposal.at)
@@ -377,6 +398,22 @@ spec fn Splitter.revives_nothing_since(self, before: Splitter<K>) -> Bool {
   @windows_ended >= before.windows_ended and every proposal: Proposal<K> {
     if @stands(proposal) {
       before.stands(proposal) or proposal.window > before.windows_ended
+    }
+  }
+}
+
+// Every other proposal that stood before still does.
+spec fn Splitter.keeps_all_but(self, settled: Proposal<K>, before: Splitter<K>) -> Bool {
+  every proposal: Proposal<K> {
+    if proposal != settled and before.stands(proposal) { @stands(proposal) }
+  }
+}
+
+// Each proposal's keys all come before the next one's.
+spec fn are_apart<K: Ordered + Copy + Owned>(proposals: [Proposal<K>]) -> Bool {
+  every j in 0..proposals.size {
+    every i in 0..j {
+      proposals[i].span.end is some(end) and proposals[j].span.start is some(start) and end <= start
     }
   }
 }

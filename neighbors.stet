@@ -11,6 +11,10 @@ pub data Pair {
 }
 
 pub type Neighbors { pub readonly pairs: List<Pair> }
+  // No range is in two merges.
+  claim every index in 1..@pairs.size {
+    @pairs[index - 1].proposed_in is none or @pairs[index].proposed_in is none
+  }
 
 pub fn Neighbors.new(pair_count: Size) -> Neighbors {
   Neighbors { pairs: List.filled(pair_count, Pair {}) }

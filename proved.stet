@@ -21,6 +21,18 @@ fn use_every_call<K: Ordered + Copy + Owned>(
   splitter.record_scan(keys.first(), keys.last())
   splitter.end_window(elapsed)
   if splitter.proposals().first() is some(proposal) { splitter.decline(proposal) }
-  for proposal in splitter.proposals() { splitter.confirm(proposal) }
+  confirm_all(edit splitter)
   splitter.ranges() + keys.map(key => splitter.range_of(key))
+}
+
+fn confirm_all<K: Ordered + Copy + Owned>(edit splitter: Splitter<K>) {
+  // Confirming some of the listed proposals never outdates the rest.
+  claim succeeds
+
+  proposals = splitter.proposals()
+  for index, proposal in proposals {
+    invariant every later in index..proposals.size { splitter.stands(proposals[later]) }
+
+    splitter.confirm(proposal)
+  }
 }
