@@ -23,20 +23,42 @@ pub type Sample<T: Copy + Owned> {
   claim @weight >= 0
   claim @stride >= 1 and @items.size * @stride <= @next_pick < (@items.size + 1) * @stride
 
+  // No pick is overdue, and the stride only grows once the sample has filled.
+  claim @weight <= @next_pick
+  claim @stride == 1 or @items.size >= @max_size / 2
+
+  // So it's only short of items if the stream is.
+  claim min(@weight, @max_size / 2) <= @items.size <= @weight
+
 pub fn Sample.new(max_size: SampleSize) -> Sample<T> { Sample { max_size } }
 
 // Only calls make_item if the item is picked, since making one may copy a long key.
 pub fn Sample.add(edit self, weight: Size, edit rng: Rng, make_item: fn() -> T) {
   claim @weight == old @weight + weight and @max_size == old @max_size
+  claim every item in @items {
+    (old @items).has(item) or (weight > 0 and item == make_item())
+  }
+
   claim terminates
 
   @weight += weight
   while @next_pick < @weight {
     decreases @weight - @next_pick
+    invariant every item in @items {
+      (old @items).has(item) or (weight > 0 and item == make_item())
+    }
 
     @items.push(make_item())
+    prove every item in @items {
+      (old @items).has(item) or (weight > 0 and item == make_item())
+    }
+
     if @items.size == @max_size / 2 * 2 {
       keep_one_of_each_pair(edit @items, edit rng)
+      prove every item in @items {
+        (old @items).has(item) or (weight > 0 and item == make_item())
+      }
+
       @stride *= 2
     }
 
@@ -46,6 +68,7 @@ pub fn Sample.add(edit self, weight: Size, edit rng: Rng, make_item: fn() -> T) 
 
 fn keep_one_of_each_pair<T>(edit items: List<T>, edit rng: Rng) {
   claim items.size == old items.size / 2
+  claim every item in items { (old items).has(item) }
 
   pairs = items.size / 2
   for pair in 0..pairs { items.swap(pair, 2 * pair + rng.below(2)) }
