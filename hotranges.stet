@@ -5,6 +5,7 @@ pub module
 
 import random
 import ./diagnosis
+import ./history { History, Report, parts_and_whole, report_adds, weight_in }
 import ./neighbors { Neighbors, are_fit_to_merge }
 import ./options
 import ./partition { Partition, is_rising }
@@ -72,10 +73,18 @@ pub type Splitter<K: Ordered + Copy + Owned> {
   windows_ended: Int = 0,
   // The length of the last window.
   elapsed: Duration = 0s,
+  history: ProofOnly<History<K>>,
 }
   claim @watches.size == @partition.boundaries.size + 1
   claim @neighbors.pairs.size == @partition.boundaries.size
   claim every each in @watches { each.is_small(@options) }
+
+  // What's known of each range is true of the calls that were made. Only these three add to the
+  // history, and each claims exactly what it adds.
+  claim every pub method except [record, record_scan, end_window] { @history == old @history }
+  claim @windows_ended == @history.ended.size
+  claim if @history.ended.last() is some(window) { @elapsed == window.elapsed }
+  claim every index, each in @watches { each.has_weights_of(@history, @partition.span(index)) }
 
   // A split is inside its range, and the last window still supports it.
   claim every index, each in @watches {
@@ -105,7 +114,9 @@ pub type Splitter<K: Ordered + Copy + Owned> {
 pub fn Splitter.new(options: Options, boundaries: [K] = []) -> Splitter<K>
     fails BoundaryOutOfOrder {
   claim succeeds == (is_rising(boundaries) and boundaries.all(key => is_orderable(key)))
-  claim if succeeds { result.boundaries() == boundaries }
+  claim if succeeds {
+    result.boundaries() == boundaries and result.history == History<K>.empty()
+  }
 
   Splitter {
     options,
@@ -113,18 +124,22 @@ pub fn Splitter.new(options: Options, boundaries: [K] = []) -> Splitter<K>
     watches: List.filled(boundaries.size + 1, Box.of(Watch<K>.new(options, is_partial: false))),
     neighbors: Neighbors.new(boundaries.size),
     rng: random.new(options.seed),
+    history: proof_only(History<K>.empty()),
   }
 }
 
 // Reports an access to one key.
 pub fn Splitter.record(edit self, key: K, weight: Weight = 1) {
   require is_orderable(key)
+  claim @history == (old @history).after_report(:point(key), weight)
   claim every index, each in @watches {
     added = if @partition.span(index).has(key) { weight } else { 0 }
     each.open.weight == (old @watches)[index].open.weight + added
   }
 
   @watches[@partition.index_of(key)].record(weight, edit @rng, () => :point(key))
+  proof report_adds(@history.open, Report { access: :point(key), weight })
+  @history = proof_only(@history.after_report(:point(key), weight))
 }
 
 // Reports a scan from `start` up to but not including `end`, where none means no limit. Each range
@@ -133,6 +148,10 @@ pub fn Splitter.record_scan(edit self, start: K?, end: K?, weight: Weight = 1) f
   require is_orderable(start), is_orderable(end)
   claim fails == (start is some(low) and end is some(high) and high < low)
   claim if fails { identical(self, old self) }
+  claim if succeeds {
+    @history == (old @history).after_report(scanned(start, end), weight)
+  }
+
   claim if succeeds {
     every index, each in @watches {
       added = if reaches(scanned(start, end), @partition.span(index)) { weight } else { 0 }
@@ -156,19 +175,26 @@ pub fn Splitter.record_scan(edit self, start: K?, end: K?, weight: Weight = 1) f
 
     @watches[index].record(weight, edit @rng, () => :scan(Span { start, end }))
   }
+
+  proof report_adds(@history.open, Report { access: scanned(start, end), weight })
+  @history = proof_only(@history.after_report(scanned(start, end), weight))
 }
 
 // Judges what was reported since the last call, which was `elapsed` ago, and opens a new window.
 pub fn Splitter.end_window(edit self, elapsed: Duration) fails NoTimePassed {
   claim fails == (elapsed <= 0s)
   claim if fails { identical(self, old self) }
+  claim if succeeds { @history == (old @history).after_window(elapsed) }
 
   if elapsed <= 0s { fail NoTimePassed {} }
   @withdraw_surged_merges()
   @windows_ended += 1
   @elapsed = elapsed
+  @history = proof_only(@history.after_window(elapsed))
   window = Window { number: @windows_ended, elapsed }
   for index in 0..@watches.size {
+    invariant every at in index..@watches.size { identical(@watches[at], (old @watches)[at]) }
+    invariant every at in 0..index { @watches[at].has_weights_of(@history, @partition.span(at)) }
     invariant every at, each in @watches {
       if each.split is some(split) {
         each.split == (old @watches)[at].split or split.window == window.number
@@ -316,13 +342,15 @@ pub fn Splitter.ranges(self) -> List<Range<K>> {
     every index, range in result { range.span.has(key) == (index == @partition.index_of(key)) }
   }
 
+  claim every range in result { @has_true_load(range) }
+
   List.filled_by(@watches.size, index => @range_at(index))
 }
 
 // Returns the range that has this key.
 pub fn Splitter.range_of(self, key: K) -> Range<K> {
   require is_orderable(key)
-  claim result.span.has(key)
+  claim result.span.has(key) and @has_true_load(result)
 
   @range_at(@partition.index_of(key))
 }
@@ -372,7 +400,9 @@ fn Splitter.withdraw_surged_merges(edit self) {
 
 fn Splitter.split(edit self, index: Int, at: K) {
   proved require 0 <= index < @watches.size, @partition.span(index).can_split_at(at)
+  proved require not @watches[index].is_partial
 
+  proof parts_and_whole(@history.open, @partition.span(index), at)
   fresh = Box.of(Watch<K>.new(@options, is_partial: @watches[index].open.weight > 0))
   @watches[index] = fresh
   @watches.insert(index, fresh)
@@ -382,7 +412,10 @@ fn Splitter.split(edit self, index: Int, at: K) {
 
 fn Splitter.merge(edit self, index: Int) {
   proved require 0 <= index < @partition.boundaries.size
+  proved require not @watches[index].is_partial, not @watches[index + 1].is_partial
 
+  spec merged = Span<K> { start: @partition.span(index).start, end: @partition.span(index + 1).end }
+  proof parts_and_whole(@history.open, merged, @partition.boundaries[index])
   is_partial = @watches[index].open.weight > 0 or @watches[index + 1].open.weight > 0
   @watches[index] = Box.of(Watch<K>.new(@options, is_partial))
   @watches.remove(index + 1)
@@ -392,6 +425,17 @@ fn Splitter.merge(edit self, index: Int) {
 
 spec fn Splitter.is_below_busy(self, weight: Int) -> Bool {
   weight * 1_000_000 < @options.busy_load * @elapsed.micros()
+}
+
+// If it has a load, that's the weight that was reported for its keys in the last window, per
+// second.
+spec fn Splitter.has_true_load(self, range: Range<K>) -> Bool {
+  load = range.load else return true
+  window = @history.ended.last() else return false
+  any weight: Int {
+    weight == weight_in(window.reports, range.span)
+      and identical(load, F64(weight) / window.elapsed.float_seconds())
+  }
 }
 
 spec fn Splitter.revives_nothing_since(self, before: Splitter<K>) -> Bool {

@@ -6,6 +6,10 @@ import ./span { Span }
 // A scan here is never empty, so it can't be on both sides of a key.
 pub type Access<K: Ordered + Copy + Owned> = point(K) | scan(Span<K>)
 
+pub spec fn is_well_formed<K: Ordered + Copy + Owned>(access: Access<K>) -> Bool {
+  if access is :scan(span) { span.is_forward() }
+}
+
 // What a scan counts as. One that ends where it starts is an access to that key.
 pub spec fn scanned<K: Ordered + Copy + Owned>(start: K?, end: K?) -> Access<K> {
   if start is some(key) and start == end { :point(key) } else { :scan(Span { start, end }) }

@@ -2,6 +2,7 @@
 
 import random { Rng }
 import ./diagnosis { Obstacle, diagnose }
+import ./history { History, weight_in }
 import ./options { Options }
 import ./sample { Sample }
 import ./span { Span }
@@ -59,6 +60,7 @@ pub fn Watch.end_window(edit self, window: Window, range: Span<K>, options: Opti
   claim if (old self).is_small(options) { @is_small(options) }
   claim @supports_its_split(window.elapsed, options)
   claim @last_weight == if old @is_partial { none } else { some(old @open.weight) }
+  claim not @is_partial and @open.weight == 0
 
   if @is_partial {
     self = Watch.new(options, is_partial: false)
@@ -115,4 +117,13 @@ pub spec fn Watch.is_small(self, options: Options) -> Bool {
     and @open.max_size == options.sample_size
     and @busy_streak.size <= options.busy_windows
     and every traffic in @busy_streak { traffic.size < options.sample_size }
+}
+
+// Its totals are those of what was reported to this range.
+pub spec fn Watch.has_weights_of(self, history: History<K>, range: Span<K>) -> Bool {
+  if @is_partial { return @last_weight is none }
+  @open.weight == weight_in(history.open, range)
+    and if @last_weight is some(weight) {
+      history.ended.last() is some(window) and weight == weight_in(window.reports, range)
+    }
 }

@@ -1,0 +1,55 @@
+// Everything that a splitter has been told, which only its proofs keep. It knows nothing of ranges,
+// so a claim can ask it about any span of keys, including one that a merge would make.
+
+import ./span { Span }
+import ./traffic { Access, is_well_formed, reaches }
+
+pub spec data Report<K: Ordered + Copy + Owned> { access: Access<K>, weight: Size }
+  where is_well_formed(access)
+
+pub spec data PastWindow<K: Ordered + Copy + Owned> { reports: List<Report<K>>, elapsed: Duration }
+
+// The windows that have ended are oldest first.
+pub spec data History<K: Ordered + Copy + Owned> {
+  ended: List<PastWindow<K>>,
+  open: List<Report<K>>,
+}
+
+pub spec fn History.empty() -> History<K> { History { ended: [], open: [] } }
+
+pub spec fn History.after_report(self, access: Access<K>, weight: Size) -> History<K> {
+  require is_well_formed(access)
+
+  History { ended: @ended, open: @open + [Report { access, weight }] }
+}
+
+pub spec fn History.after_window(self, elapsed: Duration) -> History<K> {
+  History { ended: @ended + [PastWindow { reports: @open, elapsed }], open: [] }
+}
+
+// The total weight of the reports that this range has to serve.
+pub spec fn weight_in<K: Ordered + Copy + Owned>(reports: [Report<K>], range: Span<K>) -> Int {
+  claim result >= 0
+
+  reports.sum(report => if reaches(report.access, range) { report.weight } else { 0 })
+}
+
+pub proof fn report_adds<K: Ordered + Copy + Owned>(reports: [Report<K>], report: Report<K>) {
+  claim every range: Span<K> {
+    added = if reaches(report.access, range) { report.weight } else { 0 }
+    weight_in(reports + [report], range) == weight_in(reports, range) + added
+  }
+}
+
+// Each part of a range weighs no more than the whole, and the whole no more than its two parts.
+pub proof fn parts_and_whole<K: Ordered + Copy + Owned>(
+  reports: [Report<K>],
+  whole: Span<K>,
+  at: K,
+) {
+  require whole.can_split_at(at)
+
+  spec left = weight_in(reports, Span { start: whole.start, end: at })
+  spec right = weight_in(reports, Span { start: at, end: whole.end })
+  claim max(left, right) <= weight_in(reports, whole) <= left + right
+}
