@@ -2,7 +2,7 @@
 // so a claim can ask it about any span of keys, including one that a merge would make.
 
 import ./span { Span }
-import ./traffic { Access, is_well_formed, reaches }
+import ./traffic { Access, is_left_of, is_right_of, is_well_formed, reaches }
 
 pub spec data Report<K: Ordered + Copy + Owned> { access: Access<K>, weight: Size }
   where is_well_formed(access)
@@ -14,6 +14,19 @@ pub spec data History<K: Ordered + Copy + Owned> {
   ended: List<PastWindow<K>>,
   open: List<Report<K>>,
 }
+
+// Whether this range's load in the window was below so much weight per second.
+pub spec fn PastWindow.is_below(self, load: Int, range: Span<K>) -> Bool {
+  weight_in(@reports, range) * 1_000_000 < load * @elapsed.micros()
+}
+
+// Whether the range had an access wholly below this key in the window, and one wholly from it on.
+pub spec fn PastWindow.has_traffic_on_both_sides(self, at: K, range: Span<K>) -> Bool {
+  (any report in @reports { report.loads(range) and is_left_of(report.access, at) })
+    and any report in @reports { report.loads(range) and is_right_of(report.access, at) }
+}
+
+spec fn Report.loads(self, range: Span<K>) -> Bool { @weight > 0 and reaches(@access, range) }
 
 pub spec fn History.empty() -> History<K> { History { ended: [], open: [] } }
 
@@ -27,6 +40,13 @@ pub spec fn History.after_window(self, elapsed: Duration) -> History<K> {
   History { ended: @ended + [PastWindow { reports: @open, elapsed }], open: [] }
 }
 
+// The window that ended this many windows before the last one did.
+pub spec fn History.ago(self, age: Int) -> PastWindow<K> {
+  require 0 <= age < @ended.size
+
+  @ended[@ended.size - 1 - age]
+}
+
 // The total weight of the reports that this range has to serve.
 pub spec fn weight_in<K: Ordered + Copy + Owned>(reports: [Report<K>], range: Span<K>) -> Int {
   claim result >= 0
@@ -34,10 +54,31 @@ pub spec fn weight_in<K: Ordered + Copy + Owned>(reports: [Report<K>], range: Sp
   reports.sum(report => if reaches(report.access, range) { report.weight } else { 0 })
 }
 
+// Whether the sample holds only accesses that were reported, with some weight, to this range.
+pub spec fn is_drawn_from<K: Ordered + Copy + Owned>(
+  sample: [Access<K>],
+  reports: [Report<K>],
+  range: Span<K>,
+) -> Bool {
+  every access in sample { reaches(access, range) and was_reported(access, reports) }
+}
+
+pub spec fn was_reported<K: Ordered + Copy + Owned>(
+  access: Access<K>,
+  reports: [Report<K>],
+) -> Bool {
+  any report in reports { report.access == access and report.weight > 0 }
+}
+
 pub proof fn report_adds<K: Ordered + Copy + Owned>(reports: [Report<K>], report: Report<K>) {
   claim every range: Span<K> {
     added = if reaches(report.access, range) { report.weight } else { 0 }
     weight_in(reports + [report], range) == weight_in(reports, range) + added
+  }
+
+  claim if report.weight > 0 { was_reported(report.access, reports + [report]) }
+  claim every access: Access<K> {
+    if was_reported(access, reports) { was_reported(access, reports + [report]) }
   }
 }
 

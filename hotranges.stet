@@ -12,7 +12,7 @@ import ./partition { Partition, is_rising }
 import ./sample
 import ./span { is_orderable }
 import ./traffic { reaches, scanned }
-import ./watch { Watch, Window }
+import ./watch { Watch, Window, divides_its_window, is_busy_sample }
 
 pub type Options = options.Options
 pub type Percent = options.Percent
@@ -85,6 +85,9 @@ pub type Splitter<K: Ordered + Copy + Owned> {
   claim @windows_ended == @history.ended.size
   claim if @history.ended.last() is some(window) { @elapsed == window.elapsed }
   claim every index, each in @watches { each.has_weights_of(@history, @partition.span(index)) }
+  claim every index, each in @watches {
+    each.has_samples_of(@history, @partition.span(index), @options)
+  }
 
   // A split is inside its range, and the last window still supports it.
   claim every index, each in @watches {
@@ -169,6 +172,14 @@ pub fn Splitter.record_scan(edit self, start: K?, end: K?, weight: Weight = 1) f
   (first, last) = @partition.reached_by(Span { start, end })
   for index in first..last + 1 {
     invariant every at, each in @watches {
+      identical(each.busy_streak, (old @watches)[at].busy_streak)
+        and every access in each.open.items {
+          (old @watches)[at].open.items.has(access)
+            or (first <= at < index and weight > 0 and access == scanned(start, end))
+        }
+    }
+
+    invariant every at, each in @watches {
       added = if first <= at < index { weight } else { 0 }
       each.open.weight == (old @watches)[at].open.weight + added
     }
@@ -195,6 +206,10 @@ pub fn Splitter.end_window(edit self, elapsed: Duration) fails NoTimePassed {
   for index in 0..@watches.size {
     invariant every at in index..@watches.size { identical(@watches[at], (old @watches)[at]) }
     invariant every at in 0..index { @watches[at].has_weights_of(@history, @partition.span(at)) }
+    invariant every at in 0..index {
+      @watches[at].has_samples_of(@history, @partition.span(at), @options)
+    }
+
     invariant every at, each in @watches {
       if each.split is some(split) {
         each.split == (old @watches)[at].split or split.window == window.number
@@ -280,6 +295,29 @@ pub fn Splitter.stands(self, proposal: Proposal<K>) -> Bool {
       and every traffic in @watches[right].busy_streak {
         traffic.is_divided_by(proposal.at, @options)
       }
+  }
+
+  // Those samples are of the latest windows, and the range was busy in each.
+  claim if result and proposal.action == :split {
+    first = @history.ended.size - @options.busy_windows
+    first >= 0 and every index, traffic in @watches[right].busy_streak {
+      is_busy_sample(traffic, @history.ended[first + index], proposal.span, @options)
+    }
+  }
+
+  // However the sampling fell, the split is never beside all of a recent window's traffic, as it
+  // would be with a single hot key, or with a tail that has moved on.
+  claim if result and proposal.action == :split {
+    every age in 0..@options.busy_windows {
+      @history.ago(age).has_traffic_on_both_sides(proposal.at, proposal.span)
+    }
+  } by {
+    prove every age in 0..@options.busy_windows {
+      @history.ago(age).has_traffic_on_both_sides(proposal.at, proposal.span)
+    } by {
+      traffic = @watches[right].busy_streak[@options.busy_windows - 1 - age]
+      divides_its_window(traffic, @history.ago(age), proposal.span, proposal.at, @options)
+    }
   }
 
   index = @partition.index_of(proposal.at)

@@ -2,12 +2,12 @@
 
 import random { Rng }
 import ./diagnosis { Obstacle, diagnose }
-import ./history { History, weight_in }
+import ./history { History, PastWindow, is_drawn_from, weight_in }
 import ./options { Options }
 import ./sample { Sample }
 import ./span { Span }
 import ./split_point
-import ./traffic { Access, Traffic }
+import ./traffic { Access, Traffic, is_left_of, is_right_of }
 
 // The cost of one access, in any unit that the options' loads use too.
 pub type Weight = Int where 0 <= it <= 0xffff_ffff
@@ -49,6 +49,12 @@ pub fn Watch.new(options: Options, is_partial: Bool) -> Watch<K> {
 }
 
 pub fn Watch.record(edit self, weight: Weight, edit rng: Rng, make_access: fn() -> Access<K>) {
+  claim identical(self, Watch { ..old self, open: @open })
+  claim @open.weight == old @open.weight + weight and @open.max_size == old @open.max_size
+  claim every access in @open.items {
+    (old @open.items).has(access) or (weight > 0 and access == make_access())
+  }
+
   @open.add(weight, edit rng, make_access)
 }
 
@@ -61,6 +67,14 @@ pub fn Watch.end_window(edit self, window: Window, range: Span<K>, options: Opti
   claim @supports_its_split(window.elapsed, options)
   claim @last_weight == if old @is_partial { none } else { some(old @open.weight) }
   claim not @is_partial and @open.weight == 0
+  claim every history: History<K> {
+    if window.elapsed > 0s
+        and (old self).is_small(options)
+        and (old self).has_weights_of(history, range)
+        and (old self).has_samples_of(history, range, options) {
+      @has_samples_of(history.after_window(window.elapsed), range, options)
+    }
+  }
 
   if @is_partial {
     self = Watch.new(options, is_partial: false)
@@ -126,4 +140,47 @@ pub spec fn Watch.has_weights_of(self, history: History<K>, range: Span<K>) -> B
     and if @last_weight is some(weight) {
       history.ended.last() is some(window) and weight == weight_in(window.reports, range)
     }
+}
+
+// Its samples are of what was reported to this range, in the open window and in the latest ones.
+pub spec fn Watch.has_samples_of(
+  self,
+  history: History<K>,
+  range: Span<K>,
+  options: Options,
+) -> Bool {
+  first = history.ended.size - @busy_streak.size
+  is_drawn_from(@open.items, history.open, range)
+    and first >= 0
+    and every index, traffic in @busy_streak {
+      is_busy_sample(traffic, history.ended[first + index], range, options)
+    }
+}
+
+// The range was busy in this window, and this is a sample of it that isn't short of accesses.
+pub spec fn is_busy_sample<K: Ordered + Copy + Owned>(
+  traffic: Traffic<K>,
+  window: PastWindow<K>,
+  range: Span<K>,
+  options: Options,
+) -> Bool {
+  not window.is_below(options.busy_load, range)
+    and is_drawn_from(traffic.accesses, window.reports, range)
+    and traffic.size >= min(weight_in(window.reports, range), options.sample_size / 2)
+    and traffic.size > 0
+}
+
+// A key that divides a sample has some of the window's real traffic on each side.
+pub proof fn divides_its_window<K: Ordered + Copy + Owned>(
+  traffic: Traffic<K>,
+  window: PastWindow<K>,
+  range: Span<K>,
+  at: K,
+  options: Options,
+) {
+  require is_busy_sample(traffic, window, range, options), traffic.is_divided_by(at, options)
+  claim window.has_traffic_on_both_sides(at, range)
+
+  prove any access in traffic.accesses { is_left_of(access, at) }
+  prove any access in traffic.accesses { is_right_of(access, at) }
 }
