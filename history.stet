@@ -1,6 +1,7 @@
 // Everything that a splitter has been told, which only its proofs keep. It knows nothing of ranges,
 // so a claim can ask it about any span of keys, including one that a merge would make.
 
+import ./options { Options }
 import ./span { Span }
 import ./traffic { Access, is_left_of, is_right_of, is_well_formed, reaches }
 
@@ -24,6 +25,26 @@ pub spec fn PastWindow.is_below(self, load: Int, range: Span<K>) -> Bool {
 pub spec fn PastWindow.has_traffic_on_both_sides(self, at: K, range: Span<K>) -> Bool {
   (any report in @reports { report.loads(range) and is_left_of(report.access, at) })
     and any report in @reports { report.loads(range) and is_right_of(report.access, at) }
+}
+
+// Whether the parts of `whole` on each side of the key were both quiet in each of the latest few
+// windows, and `whole` itself was busy in none of them.
+pub spec fn History.has_stayed_quiet(
+  self,
+  count: Int,
+  whole: Span<K>,
+  at: K,
+  options: Options,
+) -> Bool {
+  0 <= count <= @ended.size and every index in @ended.size - count..@ended.size {
+    @ended[index].was_quiet(whole, at, options)
+  }
+}
+
+pub spec fn PastWindow.was_quiet(self, whole: Span<K>, at: K, options: Options) -> Bool {
+  @is_below(options.quiet_load, Span { start: whole.start, end: at })
+    and @is_below(options.quiet_load, Span { start: at, end: whole.end })
+    and @is_below(options.busy_load, whole)
 }
 
 spec fn Report.loads(self, range: Span<K>) -> Bool { @weight > 0 and reaches(@access, range) }

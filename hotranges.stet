@@ -6,7 +6,7 @@ pub module
 import random
 import ./diagnosis
 import ./history { History, Report, parts_and_whole, report_adds, weight_in }
-import ./neighbors { Neighbors, are_fit_to_merge }
+import ./neighbors { Neighbors, Pair, are_fit_to_merge }
 import ./options
 import ./partition { Partition, is_rising }
 import ./sample
@@ -87,6 +87,11 @@ pub type Splitter<K: Ordered + Copy + Owned> {
   claim every index, each in @watches { each.has_weights_of(@history, @partition.span(index)) }
   claim every index, each in @watches {
     each.has_samples_of(@history, @partition.span(index), @options)
+  }
+
+  claim every index, pair in @neighbors.pairs {
+    at = @partition.boundaries[index]
+    @history.has_stayed_quiet(pair.quiet_streak, @partition.merged_span(index), at, @options)
   }
 
   // A split is inside its range, and the last window still supports it.
@@ -228,6 +233,19 @@ pub fn Splitter.end_window(edit self, elapsed: Duration) fails NoTimePassed {
     )
   })
 
+  prove every index in 0..@neighbors.pairs.size {
+    if were_fit[index] {
+      @history.ago(0)
+        .was_quiet(@partition.merged_span(index), @partition.boundaries[index], @options)
+    }
+  } by {
+    parts_and_whole(
+      @history.ago(0).reports,
+      @partition.merged_span(index),
+      @partition.boundaries[index],
+    )
+  }
+
   @neighbors.end_window(window.number, were_fit, @options)
 }
 
@@ -285,6 +303,14 @@ pub fn Splitter.stands(self, proposal: Proposal<K>) -> Bool {
       and @watches[right].last_weight is some(b)
       and @is_below_busy(a + b)
       and @is_below_busy(@watches[right - 1].open.weight + @watches[right].open.weight)
+  }
+
+  // The same goes for what was reported, and for every window that the merge was earned in.
+  claim if result and proposal.action == :merge {
+    @history.has_stayed_quiet(@options.quiet_windows, proposal.span, proposal.at, @options)
+      and @is_below_busy(weight_in(@history.open, proposal.span))
+  } by {
+    parts_and_whole(@history.open, proposal.span, proposal.at)
   }
 
   // The range has stayed busy, and the key has divided each window's sample.
@@ -410,7 +436,7 @@ fn Splitter.split_proposal(self, index: Int) -> Proposal<K>? {
 fn Splitter.merge_proposal(self, index: Int) -> Proposal<K>? {
   window = try (try @neighbors.pairs.get(index)).proposed_in
   if @has_surged(index) { return none }
-  merged = Span<K> { start: @partition.span(index).start, end: @partition.span(index + 1).end }
+  merged = @partition.merged_span(index)
   Proposal { action: :merge, at: @partition.boundaries[index], span: merged, window }
 }
 
@@ -427,7 +453,9 @@ fn Splitter.has_surged(self, index: Int) -> Bool {
 fn Splitter.withdraw_surged_merges(edit self) {
   claim identical(self, Splitter { ..old self, neighbors: @neighbors })
   claim every index, pair in @neighbors.pairs {
-    pair.proposed_in is none or (pair == (old @neighbors).pairs[index] and not @has_surged(index))
+    pair == Pair {}
+      or (pair == (old @neighbors).pairs[index]
+        and (pair.proposed_in is none or not @has_surged(index)))
   }
 
   for index in 0..@neighbors.pairs.size {
@@ -452,8 +480,7 @@ fn Splitter.merge(edit self, index: Int) {
   proved require 0 <= index < @partition.boundaries.size
   proved require not @watches[index].is_partial, not @watches[index + 1].is_partial
 
-  spec merged = Span<K> { start: @partition.span(index).start, end: @partition.span(index + 1).end }
-  proof parts_and_whole(@history.open, merged, @partition.boundaries[index])
+  proof parts_and_whole(@history.open, @partition.merged_span(index), @partition.boundaries[index])
   is_partial = @watches[index].open.weight > 0 or @watches[index + 1].open.weight > 0
   @watches[index] = Box.of(Watch<K>.new(@options, is_partial))
   @watches.remove(index + 1)

@@ -38,6 +38,13 @@ pub fn Partition.span(self, index: Int) -> Span<K> {
   Span { start: @boundaries.get(index - 1), end: @boundaries.get(index) }
 }
 
+// Returns the range that merging the one at this index with the next would make.
+pub fn Partition.merged_span(self, index: Int) -> Span<K> {
+  require 0 <= index < @boundaries.size
+
+  Span { start: @span(index).start, end: @span(index + 1).end }
+}
+
 // Returns the index of the range that has this key.
 pub fn Partition.index_of(self, key: K) -> Int {
   claim 0 <= result <= @boundaries.size
