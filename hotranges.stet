@@ -467,6 +467,17 @@ fn Splitter.withdraw_surged_merges(edit self) {
 fn Splitter.split(edit self, index: Int, at: K) {
   proved require 0 <= index < @watches.size, @partition.span(index).can_split_at(at)
   proved require not @watches[index].is_partial
+  claim every proposal: Proposal<K> {
+    if (old self).stands(proposal) and proposal.action == :split {
+      @stands(proposal) or (old @partition).index_of(proposal.at) == index
+    }
+  }
+
+  claim every proposal: Proposal<K> {
+    if (old self).stands(proposal) and proposal.action == :merge {
+      @stands(proposal) or index <= (old @partition).index_of(proposal.at) <= index + 1
+    }
+  }
 
   proof parts_and_whole(@history.open, @partition.span(index), at)
   fresh = Box.of(Watch<K>.new(@options, is_partial: @watches[index].open.weight > 0))
@@ -479,6 +490,17 @@ fn Splitter.split(edit self, index: Int, at: K) {
 fn Splitter.merge(edit self, index: Int) {
   proved require 0 <= index < @partition.boundaries.size
   proved require not @watches[index].is_partial, not @watches[index + 1].is_partial
+  claim every proposal: Proposal<K> {
+    if (old self).stands(proposal) and proposal.action == :split {
+      @stands(proposal) or index <= (old @partition).index_of(proposal.at) <= index + 1
+    }
+  }
+
+  claim every proposal: Proposal<K> {
+    if (old self).stands(proposal) and proposal.action == :merge {
+      @stands(proposal) or index <= (old @partition).index_of(proposal.at) <= index + 2
+    }
+  }
 
   proof parts_and_whole(@history.open, @partition.merged_span(index), @partition.boundaries[index])
   is_partial = @watches[index].open.weight > 0 or @watches[index + 1].open.weight > 0
