@@ -34,8 +34,8 @@ pub fn diagnose<K: Ordered + Copy + Owned>(
 fn hot_key<K: Ordered + Copy + Owned>(windows: [Traffic<K>]) -> K? {
   latest = try windows.last()
   key = try latest.points.max_by(point => latest.hits(point))
-  hits = windows.sum(traffic => traffic.hits(key))
-  if 2 * hits > windows.sum(traffic => traffic.size) { key } else { none }
+  hits = windows.sum(traffic => i128(traffic.hits(key)))
+  if 2 * hits > windows.sum(traffic => i128(traffic.size)) { key } else { none }
 }
 
 fn is_tail<K: Ordered + Copy + Owned>(windows: [Traffic<K>]) -> Bool {

@@ -1,5 +1,8 @@
 // Watches the load on ranges of ordered keys, and proposes splitting the busy ones and merging the
 // quiet ones.
+//
+// Each call has its own claim about panics. A `must` line would cover them all, but it would stop
+// programs with float keys from being released (see test/importer.sh).
 
 pub module
 
@@ -9,7 +12,7 @@ import ./history { History, Report, parts_and_whole, report_adds, weight_in }
 import ./neighbors { Neighbors, Pair, are_fit_to_merge }
 import ./options
 import ./partition { Partition, is_rising }
-import ./sample
+import ./sample { too_much_weight }
 import ./span { is_orderable }
 import ./traffic { reaches, scanned }
 import ./watch { Watch, Window, divides_its_window, is_busy_sample }
@@ -121,6 +124,7 @@ pub type Splitter<K: Ordered + Copy + Owned> {
 // Starts with the ranges that these boundaries divide, or with one range for all keys.
 pub fn Splitter.new(options: Options, boundaries: [K] = []) -> Splitter<K>
     fails BoundaryOutOfOrder {
+  claim never panics
   claim succeeds == (is_rising(boundaries) and boundaries.all(key => is_orderable(key)))
   claim if succeeds {
     result.boundaries() == boundaries and result.history == History<K>.empty()
@@ -139,6 +143,7 @@ pub fn Splitter.new(options: Options, boundaries: [K] = []) -> Splitter<K>
 // Reports an access to one key.
 pub fn Splitter.record(edit self, key: K, weight: Weight = 1) {
   require is_orderable(key)
+  claim never panics except [too_much_weight]
   claim @history == (old @history).after_report(:point(key), weight)
   claim every index, each in @watches {
     added = if @partition.span(index).has(key) { weight } else { 0 }
@@ -154,6 +159,7 @@ pub fn Splitter.record(edit self, key: K, weight: Weight = 1) {
 // that it reaches has to serve it, so each is charged the whole weight.
 pub fn Splitter.record_scan(edit self, start: K?, end: K?, weight: Weight = 1) fails BackwardScan {
   require is_orderable(start), is_orderable(end)
+  claim never panics except [too_much_weight]
   claim fails == (start is some(low) and end is some(high) and high < low)
   claim if fails { identical(self, old self) }
   claim if succeeds {
@@ -198,13 +204,14 @@ pub fn Splitter.record_scan(edit self, start: K?, end: K?, weight: Weight = 1) f
 
 // Judges what was reported since the last call, which was `elapsed` ago, and opens a new window.
 pub fn Splitter.end_window(edit self, elapsed: Duration) fails NoTimePassed {
+  claim never panics except [too_many_windows]
   claim fails == (elapsed <= 0s)
   claim if fails { identical(self, old self) }
   claim if succeeds { @history == (old @history).after_window(elapsed) }
 
   if elapsed <= 0s { fail NoTimePassed {} }
   @withdraw_surged_merges()
-  @windows_ended += 1
+  @windows_ended = @windows_ended.checked_add(1) else too_many_windows()
   @elapsed = elapsed
   @history = proof_only(@history.after_window(elapsed))
   window = Window { number: @windows_ended, elapsed }
@@ -224,6 +231,7 @@ pub fn Splitter.end_window(edit self, elapsed: Duration) fails NoTimePassed {
     @watches[index].end_window(window, @partition.span(index), @options)
   }
 
+  prove @watches.size == @neighbors.pairs.size + 1
   were_fit = List.filled_by(@neighbors.pairs.size, index => {
     are_fit_to_merge(
       @watches[index].last_weight,
@@ -252,6 +260,7 @@ pub fn Splitter.end_window(edit self, elapsed: Duration) fails NoTimePassed {
 // Returns the proposals that stand, in the order of their keys. No two are about the same range, so
 // confirming one doesn't outdate another.
 pub fn Splitter.proposals(self) -> List<Proposal<K>> {
+  claim never panics
   claim every proposal in result { @stands(proposal) }
   claim every proposal: Proposal<K> {
     if @stands(proposal) { result.has(proposal) }
@@ -355,6 +364,7 @@ pub fn Splitter.stands(self, proposal: Proposal<K>) -> Bool {
 
 // Changes the boundaries as the proposal says. The new ranges start with no history.
 pub fn Splitter.confirm(edit self, proposal: Proposal<K>) fails Outdated {
+  claim never panics
   claim succeeds == (old self).stands(proposal)
   claim if fails { identical(self, old self) }
   claim not @stands(proposal)
@@ -382,6 +392,7 @@ pub fn Splitter.confirm(edit self, proposal: Proposal<K>) fails Outdated {
 // merge that you'll never want, since it keeps its two ranges from merging with their other
 // neighbors.
 pub fn Splitter.decline(edit self, proposal: Proposal<K>) {
+  claim never panics
   claim not @stands(proposal)
   claim @keeps_all_but(proposal, old self)
   claim if not (old self).stands(proposal) { identical(self, old self) }
@@ -399,6 +410,7 @@ pub fn Splitter.boundaries(self) -> [K] { @partition.boundaries }
 
 // Returns all the ranges, in the order of their keys.
 pub fn Splitter.ranges(self) -> List<Range<K>> {
+  claim never panics
   claim result.size == @boundaries().size + 1
 
   // Every key is in exactly one range.
@@ -414,12 +426,15 @@ pub fn Splitter.ranges(self) -> List<Range<K>> {
 // Returns the range that has this key.
 pub fn Splitter.range_of(self, key: K) -> Range<K> {
   require is_orderable(key)
+  claim never panics
   claim result.span.has(key) and @has_true_load(result)
 
   @range_at(@partition.index_of(key))
 }
 
 fn Splitter.range_at(self, index: Int) -> Range<K> {
+  proved require 0 <= index < @watches.size
+
   Range {
     span: @partition.span(index),
     load: @watches[index].last_weight.map(weight => F64(weight) / @elapsed.float_seconds()),
@@ -428,6 +443,8 @@ fn Splitter.range_at(self, index: Int) -> Range<K> {
 }
 
 fn Splitter.split_proposal(self, index: Int) -> Proposal<K>? {
+  proved require 0 <= index < @watches.size
+
   split = try @watches[index].split
   Proposal { action: :split, at: split.at, span: @partition.span(index), window: split.window }
 }
@@ -509,6 +526,8 @@ fn Splitter.merge(edit self, index: Int) {
   @partition.merge(index)
   @neighbors.remove_boundary(index)
 }
+
+fn too_many_windows() -> never { panic("a splitter can't end 2^63 windows") }
 
 spec fn Splitter.is_below_busy(self, weight: Int) -> Bool {
   weight * 1_000_000 < @options.busy_load * @elapsed.micros()

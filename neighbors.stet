@@ -33,6 +33,7 @@ pub fn are_fit_to_merge(left: Int?, right: Int?, elapsed: Duration, options: Opt
 // `were_fit` says, for each pair, whether it was fit to merge in the window that's ending.
 pub fn Neighbors.end_window(edit self, window: Int, were_fit: [Bool], options: Options) {
   require were_fit.size == @pairs.size
+  require @pairs.all(pair => pair.quiet_streak < window)
   claim @pairs.size == old @pairs.size
   claim every index, pair in @pairs {
     before = (old @pairs)[index]

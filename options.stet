@@ -49,6 +49,6 @@ pub fn Options.is_quiet(self, weight: Int, elapsed: Duration) -> Bool {
   not reaches(@quiet_load, weight, elapsed)
 }
 
-fn reaches(load: Int, weight: i128, elapsed: Duration) -> Bool {
+inline fn reaches(load: Int, weight: i128, elapsed: Duration) -> Bool {
   weight * 1s.micros() >= i128(load) * elapsed.micros()
 }

@@ -16,8 +16,9 @@ pub type Sample<T: Copy + Owned> {
   // The exact total, including the items that weren't picked.
   pub readonly weight: Int = 0,
   stride: Int = 1,
-  // Where the next unit to be picked is, counting from the start of the stream.
-  next_pick: Int = 0,
+  // Where the next unit to be picked is, counting from the start of the stream. It's ahead of the
+  // total, so it may not fit in an Int when the total still does.
+  next_pick: u64 = 0,
 }
   claim @items.size < @max_size / 2 * 2
   claim @weight >= 0
@@ -39,9 +40,10 @@ pub fn Sample.add(edit self, weight: Size, edit rng: Rng, make_item: fn() -> T) 
     (old @items).has(item) or (weight > 0 and item == make_item())
   }
 
+  claim before too_much_weight() { old @weight + weight > Int.max_value() }
   claim terminates
 
-  @weight += weight
+  @weight = @weight.checked_add(weight) else too_much_weight()
   while @next_pick < @weight {
     decreases @weight - @next_pick
     invariant every item in @items {
@@ -62,9 +64,11 @@ pub fn Sample.add(edit self, weight: Size, edit rng: Rng, make_item: fn() -> T) 
       @stride *= 2
     }
 
-    @next_pick = @items.size * @stride + rng.below(@stride)
+    @next_pick = u64(@items.size) * u64(@stride) + u64(rng.below(@stride))
   }
 }
+
+pub fn too_much_weight() -> never { panic("a range's weight in one window has reached 2^63") }
 
 fn keep_one_of_each_pair<T>(edit items: List<T>, edit rng: Rng) {
   claim items.size == old items.size / 2

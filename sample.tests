@@ -1,4 +1,6 @@
 import random
+import sim
+import tasks
 
 fn sample_of(count: Int, seed: u8, item: fn(Int) -> Int) -> Sample<Int> {
   var sample = Sample<Int>.new(128), rng = random.new(seed)
@@ -46,4 +48,20 @@ test "one heavy item has a share that matches its weight" {
   var sample = sample_of(1000, 0, _ => 0), rng = random.new(1)
   sample.add(9000, edit rng, () => 1)
   expect 88 <= sample.percent(item => item == 1) <= 92
+}
+
+test "a stream can weigh as much as an Int holds, and no more" {
+  var sample = Sample<Int>.new(each(16, 18, 128, 255)), rng = random.new(each(0..5))
+  for at in 0..128 {
+    sample.add(if at == 0 { (1 << 56) - 1 } else { 1 << 56 }, edit rng, () => at)
+  }
+
+  expect sample.weight == Int.max_value() and sample.items.size >= sample.max_size / 2
+
+  sim.allow_panics(1)
+  expect tasks.isolated(() => {
+    var full = copy sample, other_rng = random.new(0)
+    full.add(1, edit other_rng, () => 0)
+    full.weight
+  }) fails tasks.StopReport { .. }
 }

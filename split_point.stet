@@ -33,14 +33,18 @@ pub fn works<K: Ordered + Copy + Owned>(windows: [Traffic<K>], at: K, options: O
 // A scan that's cut loads both sides, so the busier side is only spared the accesses that go wholly
 // to the other.
 fn is_worthwhile(division: Division, size: Size, options: Options) -> Bool {
+  proved require 0 <= division.left <= size,
+    0 <= division.right <= size,
+    -size <= division.cut <= size
+
   relief = min(division.left, division.right)
   100 * relief >= options.min_relief_percent * size
     and 100 * division.cut <= options.max_cut_percent * size
 }
 
 // The accesses that the busier side is spared, less one for each scan that has to be served twice.
-fn score<K: Ordered + Copy + Owned>(windows: [Traffic<K>], at: K) -> Int {
-  var left = 0, right = 0, cut = 0
+fn score<K: Ordered + Copy + Owned>(windows: [Traffic<K>], at: K) -> i128 {
+  var left: i128 = 0, right: i128 = 0, cut: i128 = 0
   for traffic in windows {
     division = traffic.divide(at)
     left += division.left

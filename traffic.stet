@@ -78,7 +78,7 @@ pub fn Traffic.divide(self, at: K) -> Division {
 }
 
 // Counts the point accesses to this key.
-pub fn Traffic.hits(self, key: K) -> Int { count_up_to(@points, key) - count_below(@points, key) }
+pub fn Traffic.hits(self, key: K) -> Size { count_up_to(@points, key) - count_below(@points, key) }
 
 // Returns the first key of each access that has one, in no particular order.
 pub fn Traffic.starts(self) -> List<K> { @points + @scan_starts }
