@@ -1,18 +1,11 @@
-// Checks the splitter against a model that keeps every access, and calls none of its code. Windows
-// are small enough to be sampled whole, so the model can say exactly which proposals are allowed.
+// Checks the splitter against a model that keeps every access, and calls none of its code. The
+// model can say exactly which proposals are allowed and which are due, except for a split that
+// rests on a window too heavy to be sampled whole.
 
-import hotranges { Options, Outdated, Proposal, Splitter }
+import hotranges { Obstacle, Options, Outdated, Proposal, Splitter, Status }
 import random { Rng }
 
 const key_count = 12
-
-const options = Options {
-  busy_load: 8,
-  quiet_load: 6,
-  busy_windows: 2,
-  quiet_windows: 3,
-  sample_size: 10_000,
-}
 
 // The keys from `low` up to `high`. -1 and key_count + 1 stand for no limit.
 data Keys { low: Int, high: Int }
@@ -25,9 +18,13 @@ data ModelRange {
   open: List<Keys> = [],
   is_partial: Bool = false,
   past: List<Window> = [],
+  // The first of the past windows that counts toward a split, and toward a merge with the next
+  // range.
+  split_from: Int = 0,
+  merge_from: Int = 0,
 }
 
-type Model { ranges: List<ModelRange> }
+type Model { options: Options, ranges: List<ModelRange> }
 
 fn Model.record(edit self, access: Keys, weight: Int) {
   for edit range in @ranges {
@@ -55,8 +52,22 @@ fn Model.apply(edit self, proposal: Proposal<Int>) {
     :merge => [whole]
   }
 
+  // The range before them has a new neighbor.
+  for edit range in @ranges {
+    if range.keys.high == whole.low { range.merge_from = range.past.size }
+  }
+
   for keys in parts { @ranges.push(ModelRange { keys, is_partial }) }
   @ranges.sort_by(range => range.keys.low)
+}
+
+// The proposal has to be earned all over again.
+fn Model.withdraw(edit self, proposal: Proposal<Int>) {
+  edit range = @ranges.first_where(each => each.keys.low == keys_of(proposal).low) else never
+  match proposal.action {
+    :split => range.split_from = range.past.size
+    :merge => range.merge_from = range.past.size
+  }
 }
 
 fn Model.covered(self, whole: Keys) -> List<ModelRange> {
@@ -67,65 +78,121 @@ fn keys_of(proposal: Proposal<Int>) -> Keys {
   Keys { low: proposal.span.start else -1, high: proposal.span.end else (key_count + 1) }
 }
 
-fn may_split(range: ModelRange, at: Int) -> Bool {
-  range.past.size >= 2 and range.past.last_items(2).all(window => {
-    total = window.accesses.size
-    left = window.accesses.count(access => access.low < at)
-    right = window.accesses.count(access => access.high > at)
-    total >= 8 * window.seconds
-      and 4 * max(left, right) <= 3 * total
-      and 4 * (left + right - total) <= total
-  })
+fn Model.has_stayed_busy(self, range: ModelRange) -> Bool {
+  range.past.size - range.split_from >= @options.busy_windows
+    and @recent(range).all(window => window.accesses.size >= @options.busy_load * window.seconds)
 }
 
-fn may_merge(left: ModelRange, right: ModelRange) -> Bool {
-  left.past.size >= 3 and right.past.size >= 3 and [1, 2, 3].all(age => {
+fn Model.recent(self, range: ModelRange) -> List<Window> {
+  copy range.past.last_items(@options.busy_windows)
+}
+
+fn Model.is_kept_whole(self, window: Window) -> Bool {
+  window.accesses.size < @options.sample_size / 2 * 2
+}
+
+fn Model.knows_samples(self, range: ModelRange) -> Bool {
+  @recent(range).all(window => @is_kept_whole(window))
+}
+
+fn Model.may_split(self, range: ModelRange, at: Int) -> Bool {
+  range.keys.low < at < range.keys.high
+    and @has_stayed_busy(range)
+    and @recent(range).all(window => {
+      total = window.accesses.size
+      left = window.accesses.count(access => access.low < at)
+      right = window.accesses.count(access => access.high > at)
+      if not @is_kept_whole(window) { return max(left, right) < total }
+      100 * max(left, right) <= (100 - @options.min_relief_percent) * total
+        and 100 * (left + right - total) <= @options.max_cut_percent * total
+    })
+}
+
+fn Model.may_merge(self, left: ModelRange, right: ModelRange) -> Bool {
+  count = @options.quiet_windows
+  if left.past.size - left.merge_from < count or right.past.size < count { return false }
+  for age in 1..=count {
     seconds = left.past[left.past.size - age].seconds
     a = left.past[left.past.size - age].accesses.size
     b = right.past[right.past.size - age].accesses.size
-    a < 6 * seconds and b < 6 * seconds and a + b < 8 * seconds
-  })
+    if max(a, b) >= @options.quiet_load * seconds { return false }
+    if a + b >= @options.busy_load * seconds { return false }
+  }
+
+  left.open.size + right.open.size < @options.busy_load * left.past[left.past.size - 1].seconds
+}
+
+fn Model.allows(self, proposal: Proposal<Int>) -> Bool {
+  match (proposal.action, @covered(keys_of(proposal))) {
+    (:split, [range]) => range.keys == keys_of(proposal) and @may_split(range, proposal.at)
+    (:merge, [left, right]) => {
+      Keys { low: left.keys.low, high: right.keys.high } == keys_of(proposal)
+        and left.keys.high == proposal.at
+        and @may_merge(left, right)
+    }
+    else => false
+  }
+}
+
+fn overlaps(proposal: Proposal<Int>, range: ModelRange) -> Bool {
+  keys_of(proposal).low < range.keys.high and range.keys.low < keys_of(proposal).high
 }
 
 fn expect_same_ranges(splitter: Splitter<Int>, model: Model) {
+  proposals = splitter.proposals()
   expect splitter.ranges().size == model.ranges.size
   for index, range in splitter.ranges() {
     expected = model.ranges[index]
     expect (range.span.start else -1) == expected.keys.low
     expect (range.span.end else (key_count + 1)) == expected.keys.high
     expect range.load == expected.past.last().map(w => F64(w.accesses.size) / F64(w.seconds))
-  }
-}
+    expect proposals.count(each => overlaps(each, expected)) <= 1
 
-fn expect_allowed(proposal: Proposal<Int>, model: Model) {
-  covered = model.covered(keys_of(proposal))
-  match proposal.action {
-    :split => expect covered.size == 1 and may_split(covered[0], proposal.at)
-    :merge => {
-      expect covered.size == 2 and covered[0].keys.high == proposal.at
-      expect may_merge(covered[0], covered[1])
-      seconds = covered[0].past[covered[0].past.size - 1].seconds
-      expect covered[0].open.size + covered[1].open.size < 8 * seconds
+    if not model.has_stayed_busy(expected) {
+      expect range.status == model.status_by_load(expected)
+    } else if proposals.any(each => overlaps(each, expected)) {
+      expect range.status == :splittable
+    } else {
+      :unsplittable(obstacle) = range.status else panic("a busy range has no split and no obstacle")
+      expect_true_if_hot_key(obstacle, expected, model)
     }
   }
 }
 
-// `surged` has the boundaries whose merges were cut short lately, and may still be waiting.
-fn expect_none_missing(proposals: [Proposal<Int>], model: Model, surged: [Int]) {
-  for index, range in model.ranges {
-    is_taken = proposals.any(
-      each => keys_of(each).low < range.keys.high and range.keys.low < keys_of(each).high
-    )
-    if is_taken { continue }
+fn Model.status_by_load(self, range: ModelRange) -> Status<Int> {
+  window = range.past.last() else return :unmeasured
+  if window.accesses.size >= @options.busy_load * window.seconds { return :busy }
+  if window.accesses.size < @options.quiet_load * window.seconds { :quiet } else { :normal }
+}
 
-    if range.past.size >= 2 {
-      expect not range.past[range.past.size - 2].accesses.any(each => may_split(range, each.low))
+// The model can't tell a point from a scan of one key, so either may count toward a hot key.
+fn expect_true_if_hot_key(obstacle: Obstacle<Int>, range: ModelRange, model: Model) {
+  :hot_key(key) = obstacle else return
+  accesses = model.recent(range).flat_map(window => window.accesses)
+  hits = accesses.count(access => access == Keys { low: key, high: key + 1 })
+  expect hits > if model.knows_samples(range) { accesses.size / 2 } else { 0 }
+}
+
+fn expect_none_missing(proposals: [Proposal<Int>], model: Model) {
+  for index, range in model.ranges {
+    if proposals.any(each => overlaps(each, range)) { continue }
+
+    if model.has_stayed_busy(range) and model.knows_samples(range) {
+      expect not model.recent(range)[0].accesses.any(each => model.may_split(range, each.low))
     }
 
     next = model.ranges.get(index + 1) else continue
-    if may_merge(range, next) and not surged.has(next.keys.low) {
+    if model.may_merge(range, next) {
       expect proposals.any(each => each.action == :merge and each.span.start == next.keys.low)
     }
+  }
+}
+
+// Nothing that stood is withdrawn while the model is sure that it's still allowed.
+fn expect_none_dropped(before: [Proposal<Int>], splitter: Splitter<Int>, model: Model) {
+  for proposal in before {
+    is_sure = proposal.action == :merge or model.knows_samples(model.covered(keys_of(proposal))[0])
+    if is_sure and model.allows(proposal) { expect splitter.stands(proposal) }
   }
 }
 
@@ -150,57 +217,145 @@ fn record_one(edit splitter: Splitter<Int>, edit model: Model, edit rng: Rng, fo
   model.record(Keys { low, high }, weight)
 }
 
-test "every proposal is allowed, none is missing, and only those that stand are accepted" (
-  seed: Int,
+// Reports several, and has any merge that they outdate start again.
+fn record_many(
+  edit splitter: Splitter<Int>,
+  edit model: Model,
+  edit rng: Rng,
+  focus: Int,
+  count: Int,
 ) {
-  var rng = random.new(seed), splitter = Splitter<Int>.new(options, [3, 6, 9])
+  before = splitter.proposals()
+  for _ in 0..count { record_one(edit splitter, edit model, edit rng, focus) }
+  for proposal in before {
+    expect splitter.stands(proposal) == model.allows(proposal)
+    if not model.allows(proposal) { model.withdraw(proposal) }
+  }
+}
+
+// Makes random calls on both, and returns the kinds of things that happened.
+fn compare(options: Options, edit rng: Rng) -> Set<Text> {
+  var splitter = Splitter<Int>.new(options, [3, 6, 9]), events = Set<Text>()
   limits = [-1, 3, 6, 9, key_count + 1]
   var model = Model {
+    options,
     ranges: List.filled_by(4, at => ModelRange {
       keys: Keys { low: limits[at], high: limits[at + 1] },
     }),
   }
 
-  var seen = List<Proposal<Int>>(), outdated = List<Proposal<Int>>(), focus = 0
-  var surges = List<(Int, Int)>(), window = 0
+  // Each window has `pace` accesses as well as the bursts, so that a range can stay busy.
+  var seen = List<Proposal<Int>>(), outdated = List<Proposal<Int>>(), focus = 0, pace = 0
   for _ in 0..150 {
     before = splitter.proposals()
-    match rng.below(10) {
+    match rng.below(11) {
       0..=3 => {
-        for _ in 0..rng.below(20) { record_one(edit splitter, edit model, edit rng, focus) }
-        for each in before {
-          if not splitter.stands(each) { surges.push((each.at, window)) }
-        }
+        count = rng.below(20)
+        record_many(edit splitter, edit model, edit rng, focus, count)
+        if splitter.proposals() != before { events.add("surge") }
       }
       4..=6 => {
+        record_many(edit splitter, edit model, edit rng, focus, pace)
         seconds = 1 + rng.below(2)
         splitter.end_window(seconds * 1s)
         model.end_window(seconds)
-        surged = surges.filter(surge => window - surge.1 < 3).map(surge => surge.0)
-        expect_none_missing(splitter.proposals(), model, surged)
-        window += 1
+        expect_none_missing(splitter.proposals(), model)
+        expect_none_dropped(before, splitter, model)
       }
-      7 => focus = rng.below(key_count)
+      7 => {
+        focus = rng.below(key_count)
+        pace = [0, 0, 10, 60][rng.below(4)]
+      }
       else => if rng.choice(seen.last_items(4)) is some(proposal) {
-        if before.has(proposal) {
+        is_declined = rng.below(3) == 0
+        if is_declined {
+          splitter.decline(proposal)
+        } else if before.has(proposal) {
           splitter.confirm(proposal)
-          model.apply(proposal)
-          expect splitter.proposals() == before.filter(each => each != proposal)
         } else {
           expect splitter.confirm(proposal) fails Outdated {}
-          expect splitter.proposals() == before
         }
+
+        expect splitter.proposals() == before.filter(each => each != proposal)
+        if before.has(proposal) {
+          if is_declined { model.withdraw(proposal) } else { model.apply(proposal) }
+        }
+
+        call = if is_declined { "decline" } else { "confirm" }
+        kind = if before.has(proposal) { proposal.action.name } else { "outdated" }
+        events.add("{call} {kind}")
       }
     }
 
     expect_same_ranges(splitter, model)
     standing = splitter.proposals()
     for proposal in standing {
-      expect_allowed(proposal, model)
-      expect not outdated.has(proposal)
+      expect model.allows(proposal) and not outdated.has(proposal)
       seen.push_unique(proposal)
+      if proposal.action == :split {
+        is_whole = model.knows_samples(model.covered(keys_of(proposal))[0])
+        events.add(if is_whole { "split of whole samples" } else { "split of full samples" })
+      }
     }
 
     outdated = seen.filter(proposal => not standing.has(proposal))
   }
+
+  events
+}
+
+// The percentages and the sample's size are often at the ends of their ranges.
+fn any_options(edit rng: Rng) -> Options {
+  busy_load = 1 + rng.below(16)
+  Options {
+    busy_load,
+    quiet_load: rng.below(busy_load + 1),
+    busy_windows: 2 + rng.below(3),
+    quiet_windows: 2 + rng.below(3),
+    min_relief_percent: [1, 10, 25, 25, 40, 50][rng.below(6)],
+    max_cut_percent: [0, 10, 25, 100][rng.below(4)],
+    sample_size: [16, 17, 40, Int.max_value()][rng.below(4)],
+    seed: rng.below(1000),
+  }
+}
+
+test "every proposal is allowed, none is missing, and only those that stand are accepted" (
+  seed: Int,
+) {
+  var rng = random.new(seed)
+  options = Options {
+    busy_load: 8,
+    quiet_load: 6,
+    busy_windows: 2,
+    quiet_windows: 3,
+    sample_size: 10_000,
+  }
+
+  _ = compare(options, edit rng)
+}
+
+test "the same goes for any options" (seed: Int) {
+  var rng = random.new(seed)
+  options = any_options(edit rng)
+  _ = compare(options, edit rng)
+}
+
+test "the random calls reach every kind of outcome" {
+  var rng = random.new(0), events = Set<Text>()
+  for _ in 0..30 {
+    options = any_options(edit rng)
+    events.add_all(compare(options, edit rng))
+  }
+
+  expect events.keys().sorted() == [
+    "confirm merge",
+    "confirm outdated",
+    "confirm split",
+    "decline merge",
+    "decline outdated",
+    "decline split",
+    "split of full samples",
+    "split of whole samples",
+    "surge",
+  ]
 }
