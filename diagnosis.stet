@@ -25,7 +25,7 @@ pub fn diagnose<K: Ordered + Copy + Owned>(
   require windows.size >= 2
 
   if hot_key(windows) is some(key) { return :hot_key(key) }
-  if is_tail(windows) { return :advancing_tail }
+  if is_tail(windows, range) { return :advancing_tail }
   if is_held_by_scans(windows[windows.size - 1], range, options) { return :long_scans }
   :unsettled
 }
@@ -38,25 +38,38 @@ fn hot_key<K: Ordered + Copy + Owned>(windows: [Traffic<K>]) -> K? {
   if 2 * hits > windows.sum(traffic => i128(traffic.size)) { key } else { none }
 }
 
-fn is_tail<K: Ordered + Copy + Owned>(windows: [Traffic<K>]) -> Bool {
-  keeps_moving(windows, (key, median) => key > median)
-    or keeps_moving(windows, (key, median) => key < median)
+fn is_tail<K: Ordered + Copy + Owned>(windows: [Traffic<K>], range: Span<K>) -> Bool {
+  keeps_moving(windows, range, (key, median) => key > median)
+    or keeps_moving(windows, range, (key, median) => key < median)
 }
 
 // Whether two thirds of each window's accesses start beyond the median of the window before. In
 // traffic that stays where it is, at most half would.
 fn keeps_moving<K: Ordered + Copy + Owned>(
   windows: [Traffic<K>],
+  range: Span<K>,
   is_beyond: fn(K, K) -> Bool,
 ) -> Bool {
   for index in 1..windows.size {
-    earlier = windows[index - 1].starts().sorted()
+    earlier = starts_within(windows[index - 1], range).sorted()
     median = earlier.get(earlier.size / 2) else return false
-    moved = windows[index].starts().count(key => is_beyond(key, median))
+    moved = starts_within(windows[index], range).count(key => is_beyond(key, median))
     if 3 * moved < 2 * windows[index].size { return false }
   }
 
   true
+}
+
+// A scan that comes from below enters the range at its start, wherever it began.
+fn starts_within<K: Ordered + Copy + Owned>(traffic: Traffic<K>, range: Span<K>) -> List<K> {
+  var starts = traffic.starts()
+  if range.start is some(first) {
+    for edit key in starts {
+      if key < first { key = first }
+    }
+  }
+
+  starts
 }
 
 // Whether there are enough scans to be in the way, and no key would split even this one window.

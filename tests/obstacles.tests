@@ -60,6 +60,18 @@ test "scans from an advancing cursor are a tail" {
   expect is_stuck(splitter, :advancing_tail)
 }
 
+test "a range that those scans only run across isn't called a tail" {
+  var splitter = Splitter<Int>.new(Options { ..options, seed: each(0..10) }, [5000])
+  direction = each(1, -1)
+  for cursor in 0..3000 {
+    splitter.record_scan(direction * cursor, none)
+    if cursor % 1000 == 999 { splitter.end_window(1s) }
+  }
+
+  expect splitter.ranges().map(range => range.status)
+    == [:unsplittable(:advancing_tail), :unsplittable(:long_scans)]
+}
+
 test "a queue's consumer is split from its producer, with the backlog on the consumer's side" {
   var splitter = new_splitter()
   run(edit splitter, 3, 1000, n => if n % 5 < 3 { n } else { 1_000_000 + n })
