@@ -82,6 +82,36 @@ It can only compare keys, and not measure the distance between them. So traffic 
 such as a queue with a long backlog, gets splits that help until it has moved past them, and the
 ranges that it leaves behind are merged again.
 
+## The far ends of the options
+
+A split is judged by samples, and has to pass in every window. A full sample holds from half of
+`sample_size` up to all of it. So a small sample, or a percentage that leaves no room for its error,
+makes for mistakes. These counts are out of 200 seeds, at six times `busy_load`. "At once" is in the
+first window that could propose a split, and "in ten" is in that one or the next nine. The hot key
+and the tail each take 90% of their load.
+
+| Options | Even traffic: split at once | split in ten | called a tail | Hot key: split in ten | Tail: split in ten |
+|-|-|-|-|-|-|
+| The defaults | 200 | 200 | 0 | 0 | 0 |
+| `sample_size` 64 | 200 | 200 | 0 | 0 | 0 |
+| `busy_windows` 2 or 30 | 200 | 200 | 0 | 0 | 0 |
+| `sample_size` 16 | 154 | 200 | 10 | 0 | 7 |
+| `sample_size` 16, `busy_windows` 2 | 182 | 200 | 18 | 7 | 96 |
+| `sample_size` 16, `busy_windows` 30 | 0 | 7 | 0 | 0 | 0 |
+| `min_relief_percent` 1 | 200 | 200 | 0 | 200 | 200 |
+| `min_relief_percent` 45 | 111 | 199 | 0 | 0 | 0 |
+| `min_relief_percent` 45, `sample_size` 1024 | 200 | 200 | 0 | 0 | 0 |
+| `min_relief_percent` 50 | 0 | 0 | 0 | 0 | 0 |
+
+- Keep `sample_size` at 64 or more, and raise it if `min_relief_percent` is above 40.
+- A `min_relief_percent` of 50 takes exact halves in every sample, so it all but turns splitting off,
+  and even traffic is called `:unsettled`. At 1, a hot key or a tail is parted from the little other
+  traffic that there is.
+- With a `max_cut_percent` of 0, one sampled scan across a key rules that key out. At 100, a split
+  still has to bring its relief.
+- `sample_size` and the counts of windows have no upper limit, but a busy range's memory grows with
+  `sample_size` times `busy_windows`.
+
 ## Cost
 
 `record` is a binary search, and only copies the keys that it samples. `record_scan` takes time for
