@@ -33,6 +33,11 @@ test "scans alone are split where one ends and the next starts" {
   expect chosen([scans(50, none, 10) + scans(50, 10, none)]) == 10
 }
 
+test "a scan's end is tried when no start works in every window" {
+  expect chosen([scans(50, none, 10) + repeated(50, 20), scans(50, none, 10) + repeated(50, 15)])
+    == 10
+}
+
 test "a split has to take a set share of the load off the busier side" {
   expect chosen([repeated(75, 0) + points(1, 26)]) == 1
   expect chosen([repeated(76, 0) + points(1, 25)]) is none

@@ -96,6 +96,26 @@ test "a hot spot that jumps back and forth is neither split nor called a tail" {
   expect is_stuck(splitter, :unsettled)
 }
 
+test "short scans aren't blamed for a hot spot that jumps" {
+  var splitter = new_splitter()
+  for base in [0, 5000, 0] {
+    for n in 0..1000 { splitter.record_scan(base + spread(n), base + spread(n) + 5) }
+    splitter.end_window(1s)
+  }
+
+  expect is_stuck(splitter, :unsettled)
+}
+
+test "empty scans at one key make it a hot key" {
+  var splitter = new_splitter()
+  for _ in 0..3 {
+    splitter.record_scan(7, 7, weight: 1000)
+    splitter.end_window(1s)
+  }
+
+  expect is_stuck(splitter, :hot_key(7))
+}
+
 test "a range is split once its obstacle is gone" {
   var splitter = new_splitter()
   run(edit splitter, 5, 1000, _ => -1)
