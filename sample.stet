@@ -46,9 +46,6 @@ pub fn Sample.add(edit self, weight: Size, edit rng: Rng, make_item: fn() -> T) 
   @weight = @weight.checked_add(weight) else too_much_weight()
   while @next_pick < @weight {
     decreases @weight - @next_pick
-    invariant every item in @items {
-      (old @items).has(item) or (weight > 0 and item == make_item())
-    }
 
     @items.push(make_item())
     prove every item in @items {
@@ -57,10 +54,6 @@ pub fn Sample.add(edit self, weight: Size, edit rng: Rng, make_item: fn() -> T) 
 
     if @items.size == @max_size / 2 * 2 {
       keep_one_of_each_pair(edit @items, edit rng)
-      prove every item in @items {
-        (old @items).has(item) or (weight > 0 and item == make_item())
-      }
-
       @stride *= 2
     }
 

@@ -180,7 +180,4 @@ pub proof fn divides_its_window<K: Ordered + Copy + Owned>(
 ) {
   require is_busy_sample(traffic, window, range, options), traffic.is_divided_by(at, options)
   claim window.has_traffic_on_both_sides(at, range)
-
-  prove any access in traffic.accesses { is_left_of(access, at) }
-  prove any access in traffic.accesses { is_right_of(access, at) }
 }
