@@ -92,6 +92,7 @@ pub type Splitter<K: Ordered + Copy + Owned> {
     each.has_samples_of(@history, @partition.span(index), @options)
   }
 
+  // A pair's streak counts no window in which it wasn't fit to merge.
   claim every index, pair in @neighbors.pairs {
     at = @partition.boundaries[index]
     @history.has_stayed_quiet(pair.quiet_streak, @partition.merged_span(index), at, @options)
@@ -119,6 +120,7 @@ pub type Splitter<K: Ordered + Copy + Owned> {
 
   // An outdated proposal never stands again, since any that's new is from a later window.
   claim every pub method { @revives_nothing_since(old self) }
+  claim every pub method { @options == old @options }
   claim every pub method except [confirm] { @partition.boundaries == old @partition.boundaries }
 
 // Starts with the ranges that these boundaries divide, or with one range for all keys.
@@ -127,7 +129,9 @@ pub fn Splitter.new(options: Options, boundaries: [K] = []) -> Splitter<K>
   claim never panics
   claim succeeds == (is_rising(boundaries) and boundaries.all(key => is_orderable(key)))
   claim if succeeds {
-    result.boundaries() == boundaries and result.history == History<K>.empty()
+    result.boundaries() == boundaries
+      and result.options == options
+      and result.history == History<K>.empty()
   }
 
   Splitter {
@@ -406,7 +410,11 @@ pub fn Splitter.decline(edit self, proposal: Proposal<K>) {
 }
 
 // Returns the keys at which one range ends and the next starts, in rising order.
-pub fn Splitter.boundaries(self) -> [K] { @partition.boundaries }
+pub fn Splitter.boundaries(self) -> [K] {
+  claim never panics
+
+  @partition.boundaries
+}
 
 // Returns all the ranges, in the order of their keys.
 pub fn Splitter.ranges(self) -> List<Range<K>> {
