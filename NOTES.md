@@ -6,6 +6,11 @@
 - **Is it useless to split around a key that takes most of the traffic, but not all?** We split if
   that takes a set share of the load (a quarter, by default) off the busier side, and otherwise
   report the hot key, even if the rest of the range's traffic is heavy. The same goes for a tail.
+- **Should the options refuse values that work badly?** A `sample_size` near 16 sometimes splits a hot
+  key or a tail that has other traffic around it, against rule 6, and calls even traffic a tail. A
+  `min_relief_percent` of 50 almost never splits. We still accept them, since a narrower limit would
+  make a caller's working options panic. README.md has the counts. Limits of 64 and 40 would avoid
+  the worst.
 
 ## Rules that must always hold
 1. Every key is in exactly one range.
@@ -17,6 +22,7 @@
 6. A proposed split really divides the traffic and cuts few scans. So one hot key or an advancing
    tail is reported, and not split.
 7. The sample of each range stays small, however much traffic I report.
+8. No two proposals share a range, so I can confirm them all.
 
 ## Other rules
 - A range that a split or a merge makes has no history, and has to earn its own proposals.
@@ -27,6 +33,7 @@
 - Neighbors are paired for merging from the lowest keys up, and a merge that stands keeps its ranges.
 - A scan that reaches two neighbors counts twice toward their combined load.
 - To outdate a merge partway through a window, that window is taken to be as long as the last.
+- In naming a tail, a scan that comes from below a range is taken to start where that range does.
 - A scan whose start equals its end counts as an access to that key.
 - Declining a proposal that's already outdated does nothing.
 - The boundaries that you start with can be merged away like any others.

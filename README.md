@@ -66,7 +66,7 @@ scan that it cuts. If there's none, the range's status is `:unsplittable(obstacl
 | Obstacle | Meaning |
 |-|-|
 | `:hot_key(key)` | That key takes more than half of the load. |
-| `:advancing_tail` | The traffic moves on to higher keys in every window, or to lower ones. |
+| `:advancing_tail` | The traffic moves on to higher keys of the range in every window, or to lower ones. |
 | `:long_scans` | Scans run across every key that could balance the load. |
 | `:unsettled` | Anything else, such as a hot spot that jumps around. |
 
@@ -130,26 +130,49 @@ text keys that comes to about 23 KB for a busy range.
 
 ## What's proved
 
-These are proved for `Int` and `Text` keys, with any options and any calls:
+These are proved for `Int` and `Text` keys, with any options and any calls. Loads here are those of
+the accesses and scans that you reported, which the proofs keep in full (history.stet).
 
 - Every key is in exactly one range.
 - Only `confirm` changes the boundaries, and it adds or removes just the one that was proposed.
 - `confirm` accepts exactly the proposals that stand, and a refusal changes nothing. One that stands
   describes the ranges as they are now. One that was confirmed, declined or outdated never stands
   again.
-- A merge never stands if its two ranges together would have been busy in the last window, or have
-  had that much traffic since.
-- A split only stands if its range was busy in the last window, and its key meets both percentages in
-  each of the `busy_windows` samples that the range holds.
+- `proposals` lists exactly those that stand, and no two share a range. Confirming or declining one
+  leaves the rest standing.
+- An access or a scan is charged to just the ranges that it reaches. When a range shows a load, that's
+  what it was charged in the last window, per second.
+- A merge only stands if, in each of the last `quiet_windows` windows, both ranges were quiet and the
+  merged range wouldn't have been busy. Nor has it had a busy window's worth of traffic since.
+- A split only stands if its range was busy in each of the last `busy_windows` windows, and its key
+  meets both percentages in a sample of each. That sample holds only accesses that were reported to
+  that range in that window. It has at least half of `sample_size`, or else one for each unit of
+  weight.
+- However the samples fell, each of those windows had a real access wholly on each side of the key. So
+  there's no split of traffic that's all on one key, or that's all past that of the window before.
 - A range never holds more than `busy_windows + 1` samples, or more than `sample_size` accesses in one.
+- `new`, `record_scan` and `end_window` fail just when the table of calls says, and a call that fails
+  changes nothing.
+- No call panics, except as listed below, or when memory runs out.
 
-These are only tested, by examples and against a model that keeps every access:
+The proofs stop there. They'd all hold of a splitter that never proposed anything, and they don't say
+how often an access appears in a sample. So these are only tested, by examples and against a model
+that keeps every access:
 
-- Loads add up correctly, and a range has been busy or quiet for enough windows in a row.
-- A proposal is made whenever one is due, and no two share a range.
-- Samples are fair, and the key that's chosen is close to the best. A sample is an estimate, so
-  traffic that's within several points of either percentage may be judged either way.
-- Hot keys, tails and long scans are left unsplit and given the right names.
+- A proposal is made whenever one is due, and stands for as long as it's supported. The model only
+  knows when a split is due if its windows were light enough to be sampled whole.
+- A new range, or one whose proposal was declined, waits for the full number of windows.
+- Each range has the right status, and a load once it has been watched for a whole window.
+- Samples are fair, and the key that's chosen is close to the best. A sample is an estimate, so at the
+  default size, traffic that's within about ten points of either percentage may be judged either way.
+- Hot keys and tails among other traffic, and long scans, are left unsplit. Each obstacle is given the
+  right name.
+- Other types of key work, in a few examples.
 
-These are checked at run time, and panic: an option or a weight that's out of range, a NaN passed as a
-key, and a range whose weight in one window nears 2^63.
+These are checked at run time, and panic: an option or a weight that's out of range, a NaN passed to
+`record`, `record_scan` or `range_of`, a range whose weight in one window reaches 2^63, and a
+splitter's 2^63rd window.
+
+`stet add` still counts some unproved guards and a loop, since it doesn't read the claims that rule
+them out. `must only panic explicitly` would clear the guards, but a program with float keys then
+couldn't be released.
