@@ -173,6 +173,6 @@ These are checked at run time, and panic: an option or a weight that's out of ra
 `record`, `record_scan` or `range_of`, a range whose weight in one window reaches 2^63, and a
 splitter's 2^63rd window.
 
-`stet add` still counts some unproved guards and a loop, since it doesn't read the claims that rule
-them out. `must only panic explicitly` would clear the guards, but a program with float keys then
-couldn't be released.
+`stet add` still counts some unproved guards and a loop, since it doesn't use the claims about
+them. `must only panic explicitly` would take nearly all the guards off its count, but a program with
+float keys then couldn't be released.
