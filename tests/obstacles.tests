@@ -44,6 +44,23 @@ test "a tail is never split, whichever way it runs, and even if its keys are a l
   }
 }
 
+test "a tail isn't split when its traffic reaches four windows back" {
+  var splitter = new_splitter(), rng = random.new(1)
+  direction = each(1, -1)
+  for window in 0..10 {
+    run(edit splitter, 1, 500, n => direction * (500 * window + n - rng.below(2000)))
+    expect splitter.proposals().is_empty()
+  }
+}
+
+test "a queue isn't split when its consumer is two windows behind its producer" {
+  var splitter = new_splitter()
+  for window in 0..10 {
+    run(edit splitter, 1, 500, n => 500 * window + n - n % 2 * 1000)
+    expect splitter.proposals().is_empty()
+  }
+}
+
 test "a tail is recognized among a few reads of old keys" {
   var splitter = new_splitter()
   run(edit splitter, 3, 1000, n => if n % 10 == 0 { spread(n) } else { 1000 + n })
