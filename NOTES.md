@@ -29,7 +29,8 @@
 - If the ranges that it replaces already had traffic in the open window, it stays unmeasured for that
   window.
 - A window counts as one, however long it is. A long pause isn't a streak of quiet windows.
-- A split that still works is kept, even if another key has become better.
+- A split that still works is kept, even if another key has become better, or the traffic has started
+  to move past it.
 - Neighbors are paired for merging from the lowest keys up, and a merge that stands keeps its ranges.
 - A scan that reaches two neighbors counts twice toward their combined load.
 - To outdate a merge partway through a window, that window is taken to be as long as the last.

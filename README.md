@@ -60,8 +60,11 @@ Splitter is a plain value, so tasks that share one need to keep it in a shared t
 ## How it decides
 
 **A split** has to meet both percentages in each of the last `busy_windows` windows, judging by their
-samples. Of the keys that do, it picks the one that best balances the load, with a penalty for each
-scan that it cuts. If there's none, the range's status is `:unsplittable(obstacle)`:
+samples. The traffic mustn't be about to leave it behind, either: if each side's share changed by as
+much again as it did over those windows, it would still have to be `min_relief_percent`, or 25% if
+that's less. Of the keys in the oldest sample that pass, it picks the one that best balances the load,
+with a penalty for each scan that it cuts. If there's none, the range's status is
+`:unsplittable(obstacle)`:
 
 | Obstacle | Meaning |
 |-|-|
@@ -93,11 +96,12 @@ and the tail each take 90% of their load.
 | Options | Even traffic: split at once | split in ten | called a tail | Hot key: split in ten | Tail: split in ten |
 |-|-|-|-|-|-|
 | The defaults | 200 | 200 | 0 | 0 | 0 |
-| `sample_size` 64 | 200 | 200 | 0 | 0 | 0 |
-| `busy_windows` 2 or 30 | 200 | 200 | 0 | 0 | 0 |
-| `sample_size` 16 | 154 | 200 | 10 | 0 | 7 |
-| `sample_size` 16, `busy_windows` 2 | 182 | 200 | 18 | 7 | 96 |
-| `sample_size` 16, `busy_windows` 30 | 0 | 7 | 0 | 0 | 0 |
+| `sample_size` 64 | 195 | 200 | 0 | 0 | 0 |
+| `busy_windows` 2 | 199 | 200 | 1 | 0 | 0 |
+| `busy_windows` 30 | 200 | 200 | 0 | 0 | 0 |
+| `sample_size` 16 | 119 | 200 | 15 | 0 | 7 |
+| `sample_size` 16, `busy_windows` 2 | 145 | 200 | 53 | 7 | 96 |
+| `sample_size` 16, `busy_windows` 30 | 0 | 4 | 0 | 0 | 0 |
 | `min_relief_percent` 1 | 200 | 200 | 0 | 200 | 200 |
 | `min_relief_percent` 45 | 111 | 199 | 0 | 0 | 0 |
 | `min_relief_percent` 45, `sample_size` 1024 | 200 | 200 | 0 | 0 | 0 |

@@ -4,7 +4,12 @@ import ./options { Options }
 import ./span { Span }
 import ./traffic { Division, Traffic }
 
-// Returns the key that best balances the load and spares the scans, of those that work.
+// A forecast doubles a sample's error, so asking it for more relief than this would turn down the
+// keys of traffic that isn't moving at all.
+const max_forecast_percent = 25
+
+// Returns the key that best balances the load and spares the scans, of those that work and look set
+// to go on working.
 //
 // Only the oldest window supplies candidates, so that the later ones are a fair trial of them. A
 // key from the latest window may be one that a tail has only just passed. It would seem to divide
@@ -17,8 +22,10 @@ pub fn choose<K: Ordered + Copy + Owned>(
   claim if result is some(at) { range.can_split_at(at) and works(windows, at, options) }
 
   oldest = try windows.first()
+  latest = windows[windows.size - 1]
   (oldest.starts() + oldest.scan_ends)
     .filter(at => range.can_split_at(at) and works(windows, at, options))
+    .filter(at => will_last(oldest, latest, at, options))
     .max_by(at => score(windows, at))
 }
 
@@ -40,6 +47,25 @@ fn is_worthwhile(division: Division, size: Size, options: Options) -> Bool {
   relief = min(division.left, division.right)
   100 * relief >= options.min_relief_percent * size
     and 100 * division.cut <= options.max_cut_percent * size
+}
+
+// Whether each side would still bring relief, if its share of the load changed by as much again. A
+// tail that's a few windows deep is divided by a key in every window that it takes to pass that
+// key, and then never again.
+fn will_last<K: Ordered + Copy + Owned>(
+  oldest: Traffic<K>,
+  latest: Traffic<K>,
+  at: K,
+  options: Options,
+) -> Bool {
+  before = oldest.divide(at)
+  now = latest.divide(at)
+
+  // The samples differ in size, so these are shares of the product of their sizes.
+  left = 2 * i128(now.left) * oldest.size - i128(before.left) * latest.size
+  right = 2 * i128(now.right) * oldest.size - i128(before.right) * latest.size
+  percent = min(options.min_relief_percent, max_forecast_percent)
+  100 * min(left, right) >= i128(percent) * oldest.size * latest.size
 }
 
 // The accesses that the busier side is spared, less one for each scan that has to be served twice.

@@ -73,18 +73,20 @@ fn table_row(sample_size: Int, busy_windows: Int, min_relief_percent: Int) -> [I
 
 test "a sample of 64 or more judges clear cases rightly, over few windows or many" {
   set_time_limit(120s)
-  (sample_size, busy_windows) = each((128, 3), (64, 3), (128, 2), (128, 30))
+  (sample_size, busy_windows, split_at_once, called_a_tail) =
+    each((128, 3, seeds, 0), (64, 3, 195, 0), (128, 2, 199, 1), (128, 30, seeds, 0))
+
   base = Options { ..options, sample_size, busy_windows }
-  expect count_outcomes(base, :even) == Counts { split_at_once: seeds, split_in_ten: seeds }
+  expect count_outcomes(base, :even) == Counts { split_at_once, called_a_tail, split_in_ten: seeds }
   expect count_outcomes(base, :hot_key) == Counts { called_a_hot_key: seeds }
   expect count_outcomes(base, :tail) == Counts { called_a_tail: seeds }
 }
 
 test "the smallest sample errs both ways, and the number of windows decides which" {
   set_time_limit(120s)
-  expect table_row(16, 3, 25) == [154, 200, 10, 0, 7]
-  expect table_row(16, 2, 25) == [182, 200, 18, 7, 96]
-  expect table_row(16, 30, 25) == [0, 7, 0, 0, 0]
+  expect table_row(16, 3, 25) == [119, 200, 15, 0, 7]
+  expect table_row(16, 2, 25) == [145, 200, 53, 7, 96]
+  expect table_row(16, 30, 25) == [0, 4, 0, 0, 0]
 }
 
 test "the least relief parts a hot key or a tail from a tenth of the load" {

@@ -108,6 +108,20 @@ fn Model.may_split(self, range: ModelRange, at: Int) -> Bool {
     })
 }
 
+// A new split also has to leave each side its relief, or a quarter of the load if that's less, when
+// the side's share has changed by as much again as it did over the recent windows.
+fn Model.is_split_due(self, range: ModelRange, at: Int) -> Bool {
+  if not @may_split(range, at) { return false }
+  recent = @recent(range)
+  first = recent[0].accesses
+  last = recent[recent.size - 1].accesses
+  [Keys { low: -1, high: at }, Keys { low: at, high: key_count + 1 }].all(side => {
+    was = first.count(access => side.low <= access.low and access.high <= side.high) * last.size
+    now = last.count(access => side.low <= access.low and access.high <= side.high) * first.size
+    100 * (now + (now - was)) >= min(@options.min_relief_percent, 25) * first.size * last.size
+  })
+}
+
 fn Model.may_merge(self, left: ModelRange, right: ModelRange) -> Bool {
   count = @options.quiet_windows
   if left.past.size - left.merge_from < count or right.past.size < count { return false }
@@ -178,13 +192,21 @@ fn expect_none_missing(proposals: [Proposal<Int>], model: Model) {
     if proposals.any(each => overlaps(each, range)) { continue }
 
     if model.has_stayed_busy(range) and model.knows_samples(range) {
-      expect not model.recent(range)[0].accesses.any(each => model.may_split(range, each.low))
+      expect not model.recent(range)[0].accesses.any(each => model.is_split_due(range, each.low))
     }
 
     next = model.ranges.get(index + 1) else continue
     if model.may_merge(range, next) {
       expect proposals.any(each => each.action == :merge and each.span.start == next.keys.low)
     }
+  }
+}
+
+fn expect_new_splits_due(before: [Proposal<Int>], splitter: Splitter<Int>, model: Model) {
+  for proposal in splitter.proposals() {
+    if proposal.action == :merge or before.has(proposal) { continue }
+    range = model.covered(keys_of(proposal))[0]
+    if model.knows_samples(range) { expect model.is_split_due(range, proposal.at) }
   }
 }
 
@@ -260,6 +282,7 @@ fn compare(options: Options, edit rng: Rng) -> Set<Text> {
         splitter.end_window(seconds * 1s)
         model.end_window(seconds)
         expect_none_missing(splitter.proposals(), model)
+        expect_new_splits_due(before, splitter, model)
         expect_none_dropped(before, splitter, model)
       }
       7 => {
