@@ -28,6 +28,13 @@ test "a hot key that has cooled down isn't named" {
   expect is_stuck(splitter, :hot_key(2))
 }
 
+test "a key that has cooled down isn't named just because it's still the commonest" {
+  var splitter = new_splitter()
+  run(edit splitter, 2, 120, _ => 1)
+  run(edit splitter, 1, 100_000, n => if n % 10 == 0 { 1 } else { 2 + n })
+  expect is_stuck(splitter, :unsettled)
+}
+
 test "a hot key is split from traffic that's as heavy" {
   var splitter = new_splitter()
   run(edit splitter, 3, 1000, n => if n % 2 == 0 { -1 } else { spread(n) })
