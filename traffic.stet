@@ -41,6 +41,8 @@ pub type Traffic<K: Ordered + Copy + Owned> {
     holds_counts(@accesses, @points, @scan_starts, @scan_ends, at)
   }
 
+  claim every key: K { holds_hits(@accesses, @points, key) }
+
 pub fn Traffic.of(accesses: [Access<K>]) -> Traffic<K> {
   claim result.accesses == accesses
 
@@ -49,6 +51,8 @@ pub fn Traffic.of(accesses: [Access<K>]) -> Traffic<K> {
     invariant every at: K {
       holds_counts(accesses[..index], points, scan_starts, scan_ends, at)
     }
+
+    invariant every key: K { holds_hits(accesses[..index], points, key) }
 
     match access {
       :point(key) => points.push(key)
@@ -78,7 +82,11 @@ pub fn Traffic.divide(self, at: K) -> Division {
 }
 
 // Counts the point accesses to this key.
-pub fn Traffic.hits(self, key: K) -> Size { count_up_to(@points, key) - count_below(@points, key) }
+pub fn Traffic.hits(self, key: K) -> Size {
+  claim result == @accesses.count(access => access == :point(key))
+
+  count_up_to(@points, key) - count_below(@points, key)
+}
 
 // Returns the first key of each access that has one, in no particular order.
 pub fn Traffic.starts(self) -> List<K> { @points + @scan_starts }
@@ -135,6 +143,12 @@ spec fn holds_counts<K: Ordered + Copy + Owned>(
         - points.count(key => key < at)
         + scan_starts.size
         - scan_starts.count(key => key < at)
+}
+
+// Whether the list of keys has this one as often as the accesses do.
+spec fn holds_hits<K: Ordered + Copy + Owned>(accesses: [Access<K>], points: [K], key: K) -> Bool {
+  accesses.count(access => access == :point(key))
+    == points.count(point => point <= key) - points.count(point => point < key)
 }
 
 spec fn is_ascending<K: Ordered + Exact>(keys: [K]) -> Bool {

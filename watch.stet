@@ -43,6 +43,11 @@ pub type Watch<K: Ordered + Copy + Owned> {
   pub readonly status: Status<K> = :unmeasured,
   pub readonly split: Split<K>? = none,
 }
+  // A key is only called hot while it takes more than half of the last window's sample.
+  claim if @status is :unsplittable(:hot_key(key)) {
+    @busy_streak.last() is some(latest)
+      and 2 * latest.accesses.count(access => access == :point(key)) > latest.size
+  }
 
 pub fn Watch.new(options: Options, is_partial: Bool) -> Watch<K> {
   Watch { open: Sample.new(options.sample_size), is_partial }
