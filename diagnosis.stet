@@ -7,7 +7,7 @@ import ./split_point
 import ./traffic { Traffic }
 
 pub type Obstacle<K: Ordered + Copy + Owned> =
-  // This key has taken more than half of the load.
+  // This key takes more than half of the load.
   | hot_key(K)
   // The traffic has moved on to higher keys in every window, or to lower keys in every window.
   | advancing_tail
@@ -30,10 +30,12 @@ pub fn diagnose<K: Ordered + Copy + Owned>(
   :unsettled
 }
 
-// Only the latest window's commonest key is tried, so that one that has cooled down isn't named.
+// The key has to take most of the latest window, so that one that has cooled down isn't named, and
+// most of all the samples together, so that a hot spot that jumps around isn't.
 fn hot_key<K: Ordered + Copy + Owned>(windows: [Traffic<K>]) -> K? {
   latest = try windows.last()
   key = try latest.points.max_by(point => latest.hits(point))
+  if 2 * latest.hits(key) <= latest.size { return none }
   hits = windows.sum(traffic => i128(traffic.hits(key)))
   if 2 * hits > windows.sum(traffic => i128(traffic.size)) { key } else { none }
 }

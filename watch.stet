@@ -43,6 +43,8 @@ pub type Watch<K: Ordered + Copy + Owned> {
   pub readonly status: Status<K> = :unmeasured,
   pub readonly split: Split<K>? = none,
 }
+  claim (@status is :splittable) == (@split is not none)
+
   // A key is only called hot while it takes more than half of the last window's sample.
   claim if @status is :unsplittable(:hot_key(key)) {
     @busy_streak.last() is some(latest)
