@@ -114,6 +114,24 @@ test "scans that any split would cut are reported" {
   expect is_stuck(splitter, :long_scans)
 }
 
+test "scans are named when there are few enough to cut, but they leave too little relief" {
+  var splitter = Splitter<Int>.new(Options { ..options, min_relief_percent: 40 })
+  for _ in 0..3 {
+    splitter.record_scan(none, none, weight: 22)
+    run(edit splitter, 1, 78, n => n)
+  }
+
+  expect is_stuck(splitter, :long_scans)
+}
+
+test "short scans aren't blamed for a key that has just become hot" {
+  var splitter = new_splitter()
+  run(edit splitter, 2, 100, spread)
+  for n in 0..30 { splitter.record_scan(35 * n, 35 * n + 2) }
+  run(edit splitter, 1, 70, _ => 500)
+  expect is_stuck(splitter, :unsettled)
+}
+
 test "a hot spot that jumps back and forth is neither split nor called a tail" {
   var splitter = new_splitter()
   run(edit splitter, 4, 1000, n => n / 1000 % 2 * 5000 + spread(n))
