@@ -74,13 +74,22 @@ fn starts_within<K: Ordered + Copy + Owned>(traffic: Traffic<K>, range: Span<K>)
   starts
 }
 
-// Whether there are enough scans to be in the way, and no key would split even this one window.
+// Whether no key would split even this one window, and that isn't down to a heavy key. Points can
+// be divided anywhere else, so only scans are left to blame.
 fn is_held_by_scans<K: Ordered + Copy + Owned>(
   traffic: Traffic<K>,
   range: Span<K>,
   options: Options,
 ) -> Bool {
-  scans = traffic.size - traffic.points.size
-  100 * scans > min(options.max_cut_percent, options.min_relief_percent) * traffic.size
+  not traffic.points.any(key => is_too_heavy(traffic, key, options))
     and split_point.choose([traffic], range, options) is none
+}
+
+// Whether too little is on either side of this key to bring relief, even if a split could count
+// every scan that reaches that side.
+fn is_too_heavy<K: Ordered + Copy + Owned>(traffic: Traffic<K>, key: K, options: Options) -> Bool {
+  division = traffic.divide(key)
+  below = division.left + division.cut
+  above = division.right + division.cut - traffic.hits(key)
+  100 * max(below, above) < options.min_relief_percent * traffic.size
 }
