@@ -60,11 +60,12 @@ test "a tail isn't split when its traffic reaches four windows back" {
   }
 }
 
-test "a queue isn't split when its consumer is two windows behind its producer" {
+test "a queue is a tail, and isn't split, when its consumer is two windows behind its producer" {
   var splitter = new_splitter()
   for window in 0..10 {
     run(edit splitter, 1, 500, n => 500 * window + n - n % 2 * 1000)
     expect splitter.proposals().is_empty()
+    expect window < 2 or is_stuck(splitter, :advancing_tail)
   }
 }
 
@@ -94,6 +95,16 @@ test "a range that those scans only run across isn't called a tail" {
 
   expect splitter.ranges().map(range => range.status)
     == [:unsplittable(:advancing_tail), :unsplittable(:long_scans)]
+}
+
+test "a range isn't called a tail when three quarters of its traffic stays where it is" {
+  var splitter = Splitter<Int>.new(options, [0])
+  for window in 0..3 {
+    splitter.record_scan(-1, none, weight: 30)
+    run(edit splitter, 1, 70, n => if n < 25 { 25 * window + n } else { 1000 + n })
+  }
+
+  expect is_stuck(splitter, :long_scans)
 }
 
 test "a queue's consumer is split from its producer, with the backlog on the consumer's side" {
