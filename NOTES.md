@@ -34,7 +34,8 @@
 - Neighbors are paired for merging from the lowest keys up, and a merge that stands keeps its ranges.
 - A scan that reaches two neighbors counts twice toward their combined load.
 - To outdate a merge partway through a window, that window is taken to be as long as the last.
-- In naming a tail, a scan that comes from below a range is taken to start where that range does.
+- In naming a tail, a scan that comes from below a range counts as staying where it is.
+- A hot key is named once it has most of the last window, and most of the recent samples together.
 - A scan whose start equals its end counts as an access to that key.
 - Declining a proposal that's already outdated does nothing.
 - The boundaries that you start with can be merged away like any others.

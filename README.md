@@ -69,7 +69,7 @@ with a penalty for each scan that it cuts. If there's none, the range's status i
 | Obstacle | Meaning |
 |-|-|
 | `:hot_key(key)` | That key takes more than half of the load. |
-| `:advancing_tail` | The traffic moves on to higher keys of the range in every window, or to lower ones. |
+| `:advancing_tail` | Most of the traffic moves on to higher keys of the range in every window, or to lower ones. |
 | `:long_scans` | Scans run across every key that could balance the load. |
 | `:unsettled` | Anything else, such as a hot spot that jumps around. |
 
@@ -99,8 +99,8 @@ and the tail each take 90% of their load.
 | `sample_size` 64 | 195 | 200 | 0 | 0 | 0 |
 | `busy_windows` 2 | 199 | 200 | 1 | 0 | 0 |
 | `busy_windows` 30 | 200 | 200 | 0 | 0 | 0 |
-| `sample_size` 16 | 119 | 200 | 15 | 0 | 7 |
-| `sample_size` 16, `busy_windows` 2 | 145 | 200 | 53 | 7 | 96 |
+| `sample_size` 16 | 119 | 200 | 2 | 0 | 7 |
+| `sample_size` 16, `busy_windows` 2 | 145 | 200 | 45 | 7 | 96 |
 | `sample_size` 16, `busy_windows` 30 | 0 | 4 | 0 | 0 | 0 |
 | `min_relief_percent` 1 | 200 | 200 | 0 | 200 | 200 |
 | `min_relief_percent` 45 | 111 | 199 | 0 | 0 | 0 |

@@ -9,12 +9,14 @@ import ./traffic { Traffic }
 pub type Obstacle<K: Ordered + Copy + Owned> =
   // This key takes more than half of the load.
   | hot_key(K)
-  // The traffic has moved on to higher keys in every window, or to lower keys in every window.
+  // Most of the traffic has moved on to higher keys in every window, or to lower keys in every one.
   | advancing_tail
   // Scans run across every key that could balance the load.
   | long_scans
   // Anything else, such as a hot spot that jumps around.
   | unsettled
+
+type Movement = up | down | still
 
 // The windows are oldest first.
 pub fn diagnose<K: Ordered + Copy + Owned>(
@@ -41,37 +43,34 @@ fn hot_key<K: Ordered + Copy + Owned>(windows: [Traffic<K>]) -> K? {
 }
 
 fn is_tail<K: Ordered + Copy + Owned>(windows: [Traffic<K>], range: Span<K>) -> Bool {
-  keeps_moving(windows, range, (key, median) => key > median)
-    or keeps_moving(windows, range, (key, median) => key < median)
+  require windows.size >= 2
+
+  moves = List.filled_by(windows.size - 1, at => movement(windows[at], windows[at + 1], range))
+  moves.all(each => each == :up) or moves.all(each => each == :down)
 }
 
-// Whether two thirds of each window's accesses start beyond the median of the window before. In
-// traffic that stays where it is, at most half would.
-fn keeps_moving<K: Ordered + Copy + Owned>(
-  windows: [Traffic<K>],
+// Pairs each access of one window with each of the next, and sees how many more pairs step up than
+// down. Traffic that stays where it is cancels out, so a tail with half of the load leaves a
+// quarter of the pairs, wherever it is in the range. A queue's two ends leave half.
+fn movement<K: Ordered + Copy + Owned>(
+  earlier: Traffic<K>,
+  later: Traffic<K>,
   range: Span<K>,
-  is_beyond: fn(K, K) -> Bool,
-) -> Bool {
-  for index in 1..windows.size {
-    earlier = starts_within(windows[index - 1], range).sorted()
-    median = earlier.get(earlier.size / 2) else return false
-    moved = starts_within(windows[index], range).count(key => is_beyond(key, median))
-    if 3 * moved < 2 * windows[index].size { return false }
-  }
+) -> Movement {
+  before = starts_within(earlier, range).sorted()
+  rise = starts_within(later, range).sum(key => {
+    below = before.partition_point(each => each < key)
+    above = before.size - before.partition_point(each => each <= key)
+    i128(below - above)
+  })
 
-  true
+  quarter = i128(earlier.size) * later.size / 4
+  if rise > quarter { :up } else if rise < -quarter { :down } else { :still }
 }
 
-// A scan that comes from below enters the range at its start, wherever it began.
+// A scan that comes from below enters the range at its start, so it doesn't move within the range.
 fn starts_within<K: Ordered + Copy + Owned>(traffic: Traffic<K>, range: Span<K>) -> List<K> {
-  var starts = traffic.starts()
-  if range.start is some(first) {
-    for edit key in starts {
-      if key < first { key = first }
-    }
-  }
-
-  starts
+  traffic.starts().filter(key => range.has(key))
 }
 
 // Whether no key would split even this one window, and that isn't down to a heavy key. Points can

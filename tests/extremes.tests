@@ -84,8 +84,8 @@ test "a sample of 64 or more judges clear cases rightly, over few windows or man
 
 test "the smallest sample errs both ways, and the number of windows decides which" {
   set_time_limit(120s)
-  expect table_row(16, 3, 25) == [119, 200, 15, 0, 7]
-  expect table_row(16, 2, 25) == [145, 200, 53, 7, 96]
+  expect table_row(16, 3, 25) == [119, 200, 2, 0, 7]
+  expect table_row(16, 2, 25) == [145, 200, 45, 7, 96]
   expect table_row(16, 30, 25) == [0, 4, 0, 0, 0]
 }
 
