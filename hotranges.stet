@@ -14,7 +14,7 @@ import ./options
 import ./partition { Partition, is_rising }
 import ./sample { too_much_weight }
 import ./span { is_orderable }
-import ./traffic { reaches, scanned }
+import ./traffic { Access, reaches, scanned }
 import ./watch { Watch, Window, divides_its_window, is_busy_sample }
 
 pub type Options = options.Options
@@ -148,6 +148,7 @@ pub fn Splitter.new(options: Options, boundaries: [K] = []) -> Splitter<K>
 pub fn Splitter.record(edit self, key: K, weight: Weight = 1) {
   require is_orderable(key)
   claim never panics except [too_much_weight]
+  claim before too_much_weight() { (old self).would_overflow(:point(key), weight) }
   claim @history == (old @history).after_report(:point(key), weight)
   claim every index, each in @watches {
     added = if @partition.span(index).has(key) { weight } else { 0 }
@@ -164,6 +165,7 @@ pub fn Splitter.record(edit self, key: K, weight: Weight = 1) {
 pub fn Splitter.record_scan(edit self, start: K?, end: K?, weight: Weight = 1) fails BackwardScan {
   require is_orderable(start), is_orderable(end)
   claim never panics except [too_much_weight]
+  claim before too_much_weight() { (old self).would_overflow(scanned(start, end), weight) }
   claim fails == (start is some(low) and end is some(high) and high < low)
   claim if fails { identical(self, old self) }
   claim if succeeds {
@@ -209,6 +211,7 @@ pub fn Splitter.record_scan(edit self, start: K?, end: K?, weight: Weight = 1) f
 // Judges what was reported since the last call, which was `elapsed` ago, and opens a new window.
 pub fn Splitter.end_window(edit self, elapsed: Duration) fails NoTimePassed {
   claim never panics except [too_many_windows]
+  claim before too_many_windows() { (old @history).ended.size == Int.max_value() }
   claim fails == (elapsed <= 0s)
   claim if fails { identical(self, old self) }
   claim if succeeds { @history == (old @history).after_window(elapsed) }
@@ -539,6 +542,13 @@ fn too_many_windows() -> never { panic("a splitter can't end 2^63 windows") }
 
 spec fn Splitter.is_below_busy(self, weight: Int) -> Bool {
   weight * 1_000_000 < @options.busy_load * @elapsed.micros()
+}
+
+// Whether this report would take the open window of a range that it reaches to a weight of 2^63.
+spec fn Splitter.would_overflow(self, access: Access<K>, weight: Int) -> Bool {
+  any index, each in @watches {
+    reaches(access, @partition.span(index)) and each.open.weight + weight > Int.max_value()
+  }
 }
 
 // If it has a load, that's the weight that was reported for its keys in the last window, per

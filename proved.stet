@@ -22,7 +22,7 @@ fn use_every_call<K: Ordered + Copy + Owned>(
   splitter.end_window(elapsed)
   if splitter.proposals().first() is some(proposal) { splitter.decline(proposal) }
   confirm_all(edit splitter)
-  splitter.ranges() + keys.map(key => splitter.range_of(key))
+  splitter.ranges() + splitter.boundaries().map(key => splitter.range_of(key))
 }
 
 fn confirm_all<K: Ordered + Copy + Owned>(edit splitter: Splitter<K>) {
