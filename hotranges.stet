@@ -430,6 +430,7 @@ pub fn Splitter.ranges(self) -> List<Range<K>> {
   }
 
   claim every range in result { @has_true_load(range) }
+  claim every index, range in result { @has_true_status(range, index) }
 
   List.filled_by(@watches.size, index => @range_at(index))
 }
@@ -439,6 +440,7 @@ pub fn Splitter.range_of(self, key: K) -> Range<K> {
   require is_orderable(key)
   claim never panics
   claim result.span.has(key) and @has_true_load(result)
+  claim @has_true_status(result, @partition.index_of(key))
 
   @range_at(@partition.index_of(key))
 }
@@ -560,6 +562,20 @@ spec fn Splitter.has_true_load(self, range: Range<K>) -> Bool {
     weight == weight_in(window.reports, range.span)
       and identical(load, F64(weight) / window.elapsed.float_seconds())
   }
+}
+
+// It's splittable just when a split of it stands, and a hot key has most of a sample of its last
+// window.
+spec fn Splitter.has_true_status(self, range: Range<K>, index: Int) -> Bool {
+  require 0 <= index < @watches.size
+
+  (range.status is :splittable) == (@split_proposal(index) is some(split) and @stands(split))
+    and if range.status is :unsplittable(:hot_key(key)) {
+      @watches[index].busy_streak.last() is some(latest)
+        and @history.ended.last() is some(window)
+        and is_busy_sample(latest, window, range.span, @options)
+        and latest.is_mostly(key)
+    }
 }
 
 spec fn Splitter.revives_nothing_since(self, before: Splitter<K>) -> Bool {

@@ -114,6 +114,11 @@ pub spec fn Traffic.is_divided_by(self, at: K, options: Options) -> Bool {
     and 100 * (@size - left - right) <= options.max_cut_percent * @size
 }
 
+// Whether more than half of the sample is point accesses to this key.
+pub spec fn Traffic.is_mostly(self, key: K) -> Bool {
+  2 * @accesses.count(access => access == :point(key)) > @size
+}
+
 pub spec fn is_left_of<K: Ordered + Copy + Owned>(access: Access<K>, at: K) -> Bool {
   match access {
     :point(key) => key < at

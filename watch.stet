@@ -47,8 +47,7 @@ pub type Watch<K: Ordered + Copy + Owned> {
 
   // A key is only called hot while it takes more than half of the last window's sample.
   claim if @status is :unsplittable(:hot_key(key)) {
-    @busy_streak.last() is some(latest)
-      and 2 * latest.accesses.count(access => access == :point(key)) > latest.size
+    @busy_streak.last() is some(latest) and latest.is_mostly(key)
   }
 
 pub fn Watch.new(options: Options, is_partial: Bool) -> Watch<K> {
