@@ -45,6 +45,13 @@ pub fn Neighbors.end_window(edit self, window: Int, were_fit: [Bool], options: O
       }
   }
 
+  // A merge that has been earned only waits if one of its ranges is in another.
+  claim every index, pair in @pairs {
+    if pair.quiet_streak >= options.quiet_windows {
+      @is_proposed(index - 1) or @is_proposed(index) or @is_proposed(index + 1)
+    }
+  }
+
   for index, was_fit in were_fit {
     if was_fit { @pairs[index].quiet_streak += 1 } else { @restart(index) }
   }

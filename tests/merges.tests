@@ -123,3 +123,19 @@ test "declining a merge lets its ranges merge with their other neighbors" {
 
   expect splitter.boundaries() == [1]
 }
+
+test "every one of thousands of ranges is split, and then they're all merged" {
+  var splitter = Splitter<Int>.new(options, List.filled_by(1999, at => 2 * at + 2))
+  load(edit splitter, 3, List.filled(4000, 50))
+  expect proposed_keys(splitter) == List.filled_by(2000, at => 2 * at + 1)
+  for proposal in splitter.proposals() { splitter.confirm(proposal) }
+
+  load(edit splitter, 4, [])
+  expect proposed_keys(splitter) == List.filled_by(2000, at => 2 * at + 1)
+  for _ in 0..12 {
+    for proposal in splitter.proposals() { splitter.confirm(proposal) }
+    load(edit splitter, 4, [])
+  }
+
+  expect splitter.boundaries().is_empty()
+}
