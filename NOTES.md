@@ -1,6 +1,20 @@
 # Notes
 
 ## Open questions
+- **Should a very short window count toward a merge?** It does today. A timer that catches up after a
+  stall, by ending ten empty windows of a microsecond each, gets a merge of two ranges that were at
+  50 times `busy_load` just before. That's against the spirit of rules 4 and 5. We can't tell what's
+  too short without knowing the caller's usual window, so README.md only warns of it. The alternative
+  is an option for the least time that a merge takes.
+- **Should it learn from a split that didn't help?** A queue whose backlog is about `busy_windows`
+  windows is split every few windows for next to no relief, against rule 6. By the order of its keys,
+  it looks just like a queue with a long backlog, where the split halves the load. The alternative is
+  to stop splitting a range that inherited all of its parent's load, which would also hold back some
+  splits that help.
+- **How slowly can a tail move and still be one?** We split if the key looks set to bring relief for
+  `busy_windows - 1` more windows. With the defaults, traffic that's up to four windows deep is
+  hardly ever split, and from six it usually is. With `busy_windows` 2, sampling error still lets
+  through many useless splits of traffic that's three deep.
 - **Is a proposal outdated as soon as time has passed?** We say no. It stands until its ranges
   change or the traffic stops supporting it, so a caller may take several windows to decide.
 - **Is it useless to split around a key that takes most of the traffic, but not all?** We split if
@@ -10,7 +24,7 @@
   key or a tail that has other traffic around it, against rule 6, and calls even traffic a tail. A
   `min_relief_percent` of 50 almost never splits. We still accept them, since a narrower limit would
   make a caller's working options panic. README.md has the counts. Limits of 64 and 40 would avoid
-  the worst.
+  the worst, though a long run also needs `busy_windows` to be at least 3.
 
 ## Rules that must always hold
 1. Every key is in exactly one range.

@@ -62,8 +62,8 @@ Splitter is a plain value, so tasks that share one need to keep it in a shared t
 **A split** has to meet both percentages in each of the last `busy_windows` windows, judging by their
 samples. The traffic mustn't be about to leave it behind, either: if each side's share changed by as
 much again as it did over those windows, it would still have to be `min_relief_percent`, or 25% if
-that's less. Of the keys in the oldest sample that pass, it picks the one that best balances the load,
-with a penalty for each scan that it cuts. If there's none, the range's status is
+that's less. Of the keys in the oldest sample that pass, it picks the one that best balances the
+load, with a penalty for each scan that it cuts. If there's none, the range's status is
 `:unsplittable(obstacle)`:
 
 | Obstacle | Meaning |
@@ -76,14 +76,18 @@ with a penalty for each scan that it cuts. If there's none, the range's status i
 The other statuses are `:unmeasured`, `:quiet`, `:normal`, `:busy` and `:splittable`.
 
 **A merge** needs two neighbors that, in each of the last `quiet_windows` windows, were both quiet and
-wouldn't have been busy as one.
+wouldn't have been busy as one. A window counts however short it is, so if your timer falls behind,
+end one long window and skip the ticks that you missed. A run of empty windows of a microsecond each
+would have even your busiest ranges merged.
 
 **A proposal stands** until you confirm or decline it, or a window ends that no longer supports it. A
 merge is also outdated at once if its ranges get a busy window's worth of traffic.
 
-It can only compare keys, and not measure the distance between them. So traffic that drifts slowly,
-such as a queue with a long backlog, gets splits that help until it has moved past them, and the
-ranges that it leaves behind are merged again.
+It can only compare keys, and not measure the distance between them. So traffic that drifts slowly
+gets splits that help until it has moved past them, which may be just a window or two, and the ranges
+that it leaves behind are merged again. Nor can it tell how soon a queue's consumer will reach a
+split. With a backlog of about `busy_windows` windows, the queue is split again and again for next to
+no relief. Raise `busy_windows` to a window above the backlog, and it's called a tail instead.
 
 ## The far ends of the options
 
@@ -108,19 +112,22 @@ and the tail each take 90% of their load.
 | `min_relief_percent` 50 | 0 | 0 | 0 | 0 | 0 |
 
 - Keep `sample_size` at 64 or more, and raise it if `min_relief_percent` is above 40.
+- Every window is another chance of a mistake. In 1,000 windows, that tail was split for none of 100
+  seeds with the defaults, 2 with `sample_size` 64, 14 with `busy_windows` 2, and 99 with both.
 - A `min_relief_percent` of 50 takes exact halves in every sample, so it all but turns splitting off,
   and even traffic is called `:unsettled`. At 1, a hot key or a tail is parted from the little other
   traffic that there is.
 - With a `max_cut_percent` of 0, one sampled scan across a key rules that key out. At 100, a split
   still has to bring its relief.
 - `sample_size` and the counts of windows have no upper limit, but a busy range's memory grows with
-  `sample_size` times `busy_windows`.
+  `sample_size` times `busy_windows`. A sample takes an access once for each unit of its weight, so
+  one heavy access can fill it.
 
 ## Cost
 
 `record` is a binary search, and only copies the keys that it samples. `record_scan` takes time for
 each range that it reaches, and `end_window`, `proposals` and `confirm` for each range that there is.
-bench/main.stet measured these with every range busy, which is the worst case:
+bench/main.stet measured these with weights of 1 and every range busy:
 
 | Ranges | `record` | `end_window` | `confirm` |
 |-|-|-|-|
@@ -130,7 +137,8 @@ bench/main.stet measured these with every range busy, which is the worst case:
 | 50,000 of `Text` | 650 ns | 2.3 s | 110 µs |
 
 A range keeps a sample of the open window, and up to `busy_windows` more while it's busy. For short
-text keys that comes to about 23 KB for a busy range.
+text keys that comes to about 23 KB for a busy range. Large weights fill even a quiet range's sample,
+which takes up to about 25 µs for each range in each window.
 
 ## What's proved
 
@@ -154,6 +162,8 @@ the accesses and scans that you reported, which the proofs keep in full (history
   weight.
 - However the samples fell, each of those windows had a real access wholly on each side of the key. So
   there's no split of traffic that's all on one key, or that's all past that of the window before.
+- A range is `:splittable` just when a split of it stands. A key that's called hot takes more than
+  half of a sample of its range's last window.
 - A range never holds more than `busy_windows + 1` samples, or more than `sample_size` accesses in one.
 - `new`, `record_scan` and `end_window` fail just when the table of calls says, and a call that fails
   changes nothing.
@@ -165,12 +175,14 @@ that keeps every access:
 
 - A proposal is made whenever one is due, and stands for as long as it's supported. The model only
   knows when a split is due if its windows were light enough to be sampled whole.
+- A split isn't proposed at a key that the traffic is about to leave behind.
 - A new range, or one whose proposal was declined, waits for the full number of windows.
-- Each range has the right status, and a load once it has been watched for a whole window.
+- The other statuses are right, and a range has a load once it has been watched for a whole window.
 - Samples are fair, and the key that's chosen is close to the best. A sample is an estimate, so at the
   default size, traffic that's within about ten points of either percentage may be judged either way.
 - Hot keys and tails among other traffic, and long scans, are left unsplit. Each obstacle is given the
-  right name.
+  right name, though a hot key or a tail with less than about 70% of the load is sometimes called
+  `:unsettled`.
 - Other types of key work, in a few examples.
 
 These are checked at run time, and panic: an option or a weight that's out of range, a NaN passed to
