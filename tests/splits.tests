@@ -58,6 +58,15 @@ test "the split falls between the prefixes that are scanned" {
   expect proposal.at is "ann0" | "bo/" | "bo0" | "cy/"
 }
 
+test "two keys that take turns at being the busier are parted" {
+  var splitter = Splitter<Int>.new(options)
+  for share in [60, 60, 40] {
+    run(edit splitter, 1, 100, n => if n < share { 1 } else { 2 })
+  }
+
+  expect only_proposal(splitter).at == 2
+}
+
 test "a split stands for as long as it works" {
   var splitter = busy_splitter()
   proposal = only_proposal(splitter)
