@@ -66,3 +66,19 @@ test "traffic that moves slowly enough is split" (seed: Int) {
 
   expect first_split(drift, options) is not none
 }
+
+test "load that swings from side to side is split within one swing" (seed: Int) {
+  var rng = random.new(seed)
+  options = Options { ..any_options(edit rng), busy_windows: 3 + rng.below(3) }
+  room = 101 - 2 * options.min_relief_percent
+  shares = List.filled_by(2 + rng.below(4), _ => options.min_relief_percent + rng.below(room))
+
+  var splitter = Splitter<Int>.new(options)
+  for window in 0..options.busy_windows + shares.size - 1 {
+    splitter.record(1, shares[window % shares.size])
+    splitter.record(2, 100 - shares[window % shares.size])
+    splitter.end_window(1s)
+  }
+
+  expect splitter.proposals().map(proposal => proposal.at) == [2]
+}
