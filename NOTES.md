@@ -13,8 +13,9 @@
   splits that help.
 - **How slowly can a tail move and still be one?** We split if the key looks set to bring relief for
   `busy_windows - 1` more windows. With the defaults, traffic that's up to four windows deep is
-  hardly ever split, and from six it usually is. With `busy_windows` 2, sampling error still lets
-  through many useless splits of traffic that's three deep.
+  seldom split, and from six it usually is. In between, some splits bring little relief. With
+  `busy_windows` 2, sampling error lets through many useless splits of traffic that's three deep, and
+  load that swings widely from side to side in every window is taken for a tail and isn't split.
 - **Is a proposal outdated as soon as time has passed?** We say no. It stands until its ranges
   change or the traffic stops supporting it, so a caller may take several windows to decide.
 - **Is it useless to split around a key that takes most of the traffic, but not all?** We split if

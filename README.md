@@ -60,11 +60,11 @@ Splitter is a plain value, so tasks that share one need to keep it in a shared t
 ## How it decides
 
 **A split** has to meet both percentages in each of the last `busy_windows` windows, judging by their
-samples. The traffic mustn't be about to leave it behind, either: if each side's share changed by as
-much again as it did over those windows, it would still have to be `min_relief_percent`, or 25% if
-that's less. Of the keys in the oldest sample that pass, it picks the one that best balances the
-load, with a penalty for each scan that it cuts. If there's none, the range's status is
-`:unsplittable(obstacle)`:
+samples. The traffic mustn't be about to leave it behind, either. If a side's share has fallen from
+each of those windows to the next, it has to be able to fall as far again and still be
+`min_relief_percent`, or 25% if that's less. Of the keys in the oldest sample that pass, it picks the
+one that best balances the load, with a penalty for each scan that it cuts. If there's none, the
+range's status is `:unsplittable(obstacle)`:
 
 | Obstacle | Meaning |
 |-|-|
@@ -100,12 +100,12 @@ and the tail each take 90% of their load.
 | Options | Even traffic: split at once | split in ten | called a tail | Hot key: split in ten | Tail: split in ten |
 |-|-|-|-|-|-|
 | The defaults | 200 | 200 | 0 | 0 | 0 |
-| `sample_size` 64 | 195 | 200 | 0 | 0 | 0 |
+| `sample_size` 64 | 198 | 200 | 0 | 0 | 0 |
 | `busy_windows` 2 | 199 | 200 | 1 | 0 | 0 |
 | `busy_windows` 30 | 200 | 200 | 0 | 0 | 0 |
-| `sample_size` 16 | 119 | 200 | 2 | 0 | 7 |
+| `sample_size` 16 | 139 | 200 | 2 | 0 | 7 |
 | `sample_size` 16, `busy_windows` 2 | 145 | 200 | 45 | 7 | 96 |
-| `sample_size` 16, `busy_windows` 30 | 0 | 4 | 0 | 0 | 0 |
+| `sample_size` 16, `busy_windows` 30 | 0 | 7 | 0 | 0 | 0 |
 | `min_relief_percent` 1 | 200 | 200 | 0 | 200 | 200 |
 | `min_relief_percent` 45 | 111 | 199 | 0 | 0 | 0 |
 | `min_relief_percent` 45, `sample_size` 1024 | 200 | 200 | 0 | 0 | 0 |
@@ -113,7 +113,7 @@ and the tail each take 90% of their load.
 
 - Keep `sample_size` at 64 or more, and raise it if `min_relief_percent` is above 40.
 - Every window is another chance of a mistake. In 1,000 windows, that tail was split for none of 100
-  seeds with the defaults, 2 with `sample_size` 64, 14 with `busy_windows` 2, and 99 with both.
+  seeds with the defaults, 3 with `sample_size` 64, 14 with `busy_windows` 2, and 99 with both.
 - A `min_relief_percent` of 50 takes exact halves in every sample, so it all but turns splitting off,
   and even traffic is called `:unsettled`. At 1, a hot key or a tail is parted from the little other
   traffic that there is.
@@ -131,10 +131,10 @@ bench/main.stet measured these with weights of 1 and every range busy:
 
 | Ranges | `record` | `end_window` | `confirm` |
 |-|-|-|-|
-| 1,000 of `Int` | 22 ns | 5 ms | 1 µs |
+| 1,000 of `Int` | 22 ns | 7 ms | 1 µs |
 | 1,000 of `Text` | 150 ns | 40 ms | 8 µs |
-| 50,000 of `Int` | 200 ns | 0.3 s | 60 µs |
-| 50,000 of `Text` | 650 ns | 2.3 s | 110 µs |
+| 50,000 of `Int` | 200 ns | 0.4 s | 60 µs |
+| 50,000 of `Text` | 650 ns | 2.4 s | 110 µs |
 
 A range keeps a sample of the open window, and up to `busy_windows` more while it's busy. For short
 text keys that comes to about 23 KB for a busy range. Large weights fill even a quiet range's sample,

@@ -8,6 +8,13 @@ import ./traffic { Division, Traffic }
 // keys of traffic that isn't moving at all.
 const max_forecast_percent = 25
 
+// So many of a sample's accesses.
+data Share { count: Size, size: Size }
+
+fn Share.is_below(self, other: Share) -> Bool {
+  i128(@count) * other.size < i128(other.count) * @size
+}
+
 // Returns the key that best balances the load and spares the scans, of those that work and look set
 // to go on working.
 //
@@ -22,10 +29,9 @@ pub fn choose<K: Ordered + Copy + Owned>(
   claim if result is some(at) { range.can_split_at(at) and works(windows, at, options) }
 
   oldest = try windows.first()
-  latest = windows[windows.size - 1]
   (oldest.starts() + oldest.scan_ends)
     .filter(at => range.can_split_at(at) and works(windows, at, options))
-    .filter(at => will_last(oldest, latest, at, options))
+    .filter(at => not is_being_passed(windows, at, options))
     .max_by(at => score(windows, at))
 }
 
@@ -49,23 +55,34 @@ fn is_worthwhile(division: Division, size: Size, options: Options) -> Bool {
     and 100 * division.cut <= options.max_cut_percent * size
 }
 
-// Whether each side would still bring relief, if its share of the load changed by as much again. A
-// tail that's a few windows deep is divided by a key in every window that it takes to pass that
+// A tail that's a few windows deep is divided by a key in every window that it takes to pass that
 // key, and then never again.
-fn will_last<K: Ordered + Copy + Owned>(
-  oldest: Traffic<K>,
-  latest: Traffic<K>,
+fn is_being_passed<K: Ordered + Copy + Owned>(
+  windows: [Traffic<K>],
   at: K,
   options: Options,
 ) -> Bool {
-  before = oldest.divide(at)
-  now = latest.divide(at)
+  require not windows.is_empty()
 
-  // The samples differ in size, so these are shares of the product of their sizes.
-  left = 2 * i128(now.left) * oldest.size - i128(before.left) * latest.size
-  right = 2 * i128(now.right) * oldest.size - i128(before.right) * latest.size
+  left = windows.map(traffic => Share { count: traffic.divide(at).left, size: traffic.size })
+  right = windows.map(traffic => Share { count: traffic.divide(at).right, size: traffic.size })
+  is_draining(left, options) or is_draining(right, options)
+}
+
+// Whether a side's share has fallen in every window, and would be too little relief if it fell as
+// far again. Load that only swings from side to side doesn't keep falling.
+fn is_draining(shares: [Share], options: Options) -> Bool {
+  require not shares.is_empty()
+
+  for index in 1..shares.size {
+    if not shares[index].is_below(shares[index - 1]) { return false }
+  }
+
+  oldest = shares[0]
+  latest = shares[shares.size - 1]
+  forecast = 2 * i128(latest.count) * oldest.size - i128(oldest.count) * latest.size
   percent = min(options.min_relief_percent, max_forecast_percent)
-  100 * min(left, right) >= i128(percent) * oldest.size * latest.size
+  100 * forecast < i128(percent) * oldest.size * latest.size
 }
 
 // The accesses that the busier side is spared, less one for each scan that has to be served twice.

@@ -74,7 +74,7 @@ fn table_row(sample_size: Int, busy_windows: Int, min_relief_percent: Int) -> [I
 test "a sample of 64 or more judges clear cases rightly, over few windows or many" {
   set_time_limit(120s)
   (sample_size, busy_windows, split_at_once, called_a_tail) =
-    each((128, 3, seeds, 0), (64, 3, 195, 0), (128, 2, 199, 1), (128, 30, seeds, 0))
+    each((128, 3, seeds, 0), (64, 3, 198, 0), (128, 2, 199, 1), (128, 30, seeds, 0))
 
   base = Options { ..options, sample_size, busy_windows }
   expect count_outcomes(base, :even) == Counts { split_at_once, called_a_tail, split_in_ten: seeds }
@@ -84,9 +84,9 @@ test "a sample of 64 or more judges clear cases rightly, over few windows or man
 
 test "the smallest sample errs both ways, and the number of windows decides which" {
   set_time_limit(120s)
-  expect table_row(16, 3, 25) == [119, 200, 2, 0, 7]
+  expect table_row(16, 3, 25) == [139, 200, 2, 0, 7]
   expect table_row(16, 2, 25) == [145, 200, 45, 7, 96]
-  expect table_row(16, 30, 25) == [0, 4, 0, 0, 0]
+  expect table_row(16, 30, 25) == [0, 7, 0, 0, 0]
 }
 
 test "the least relief parts a hot key or a tail from a tenth of the load" {

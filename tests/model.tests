@@ -108,17 +108,23 @@ fn Model.may_split(self, range: ModelRange, at: Int) -> Bool {
     })
 }
 
-// A new split also has to leave each side its relief, or a quarter of the load if that's less, when
-// the side's share has changed by as much again as it did over the recent windows.
+// A side whose share has fallen in every window has to be able to fall as far again, and still have
+// its relief, or a quarter of the load if that's less.
 fn Model.is_split_due(self, range: ModelRange, at: Int) -> Bool {
   if not @may_split(range, at) { return false }
-  recent = @recent(range)
-  first = recent[0].accesses
-  last = recent[recent.size - 1].accesses
+
+  // Every window's total divides this, so the shares are exact.
+  var whole: i128 = 100
+  for window in @recent(range) { whole *= window.accesses.size }
   [Keys { low: -1, high: at }, Keys { low: at, high: key_count + 1 }].all(side => {
-    was = first.count(access => side.low <= access.low and access.high <= side.high) * last.size
-    now = last.count(access => side.low <= access.low and access.high <= side.high) * first.size
-    100 * (now + (now - was)) >= min(@options.min_relief_percent, 25) * first.size * last.size
+    shares = @recent(range).map(window => {
+      count = window.accesses.count(access => side.low <= access.low and access.high <= side.high)
+      whole / window.accesses.size * count
+    })
+
+    last = shares[shares.size - 1]
+    List.filled_by(shares.size - 1, index => shares[index + 1] >= shares[index]).has(true)
+      or last - (shares[0] - last) >= whole / 100 * min(@options.min_relief_percent, 25)
   })
 }
 
