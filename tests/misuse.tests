@@ -32,13 +32,13 @@ test "each option is accepted at its limit, and panics just past it" {
     ("busy_load", 1, 0),
     ("quiet_load", 0, -1),
     ("quiet_load", options.busy_load, options.busy_load + 1),
-    ("busy_windows", 2, 1),
+    ("busy_windows", 3, 2),
     ("quiet_windows", 2, 1),
     ("min_relief_percent", 1, 0),
-    ("min_relief_percent", 50, 51),
+    ("min_relief_percent", 45, 46),
     ("max_cut_percent", 0, -1),
     ("max_cut_percent", 100, 101),
-    ("sample_size", 16, 15),
+    ("sample_size", 64, 63),
   )
 
   expect not panics(() => { _ = options_with(name, limit) })
