@@ -11,21 +11,6 @@
   it looks just like a queue with a long backlog, where the split halves the load. The alternative is
   to stop splitting a range that inherited all of its parent's load, which would also hold back some
   splits that help.
-- **How slowly can a tail move and still be one?** We split if the key looks set to bring relief for
-  `busy_windows - 1` more windows. With the defaults, traffic that's up to four windows deep is
-  seldom split, and from six it usually is. In between, some splits bring little relief. With
-  `busy_windows` 2, sampling error lets through many useless splits of traffic that's three deep, and
-  load that swings widely from side to side in every window is taken for a tail and isn't split.
-- **Is a proposal outdated as soon as time has passed?** We say no. It stands until its ranges
-  change or the traffic stops supporting it, so a caller may take several windows to decide.
-- **Is it useless to split around a key that takes most of the traffic, but not all?** We split if
-  that takes a set share of the load (a quarter, by default) off the busier side, and otherwise
-  report the hot key, even if the rest of the range's traffic is heavy. The same goes for a tail.
-- **Should the options refuse values that work badly?** A `sample_size` near 16 sometimes splits a hot
-  key or a tail that has other traffic around it, against rule 6, and calls even traffic a tail. A
-  `min_relief_percent` of 50 almost never splits. We still accept them, since a narrower limit would
-  make a caller's working options panic. README.md has the counts. Limits of 64 and 40 would avoid
-  the worst, though a long run also needs `busy_windows` to be at least 3.
 
 ## Rules that must always hold
 1. Every key is in exactly one range.
@@ -46,6 +31,11 @@
 - A window counts as one, however long it is. A long pause isn't a streak of quiet windows.
 - A split that still works is kept, even if another key has become better, or the traffic has started
   to move past it.
+- A proposal doesn't expire with time alone, so a caller may take several windows to decide.
+- A slow tail is split if the key looks set to bring relief for `busy_windows - 1` more windows. With
+  the defaults, traffic that's up to four windows deep is seldom split, and from six it usually is.
+- A hot key or a tail that takes most of a range's traffic is only split from the rest if that brings
+  `min_relief_percent`. Otherwise it's reported, even if the rest is heavy.
 - Neighbors are paired for merging from the lowest keys up, and a merge that stands keeps its ranges.
 - A scan that reaches two neighbors counts twice toward their combined load.
 - To outdate a merge partway through a window, that window is taken to be as long as the last.

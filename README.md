@@ -50,11 +50,11 @@ Splitter is a plain value, so tasks that share one need to keep it in a shared t
 |-|-|-|
 | `busy_load` | | A range is busy at this weight per second or more. |
 | `quiet_load` | | A range is quiet below this, which can't be above `busy_load`. 0 turns merging off. |
-| `busy_windows` | 3 | The busy windows in a row that a split takes. At least 2. |
+| `busy_windows` | 3 | The busy windows in a row that a split takes. At least 3. |
 | `quiet_windows` | 10 | The quiet windows in a row that a merge takes. At least 2. |
-| `min_relief_percent` | 25 | The share of the load that a split has to take off the busier side, from 1 to 50. |
+| `min_relief_percent` | 25 | The share of the load that a split has to take off the busier side, from 1 to 45. |
 | `max_cut_percent` | 25 | The share of the load that may be scans which the split cuts. |
-| `sample_size` | 128 | The most accesses that are kept from one window of one range. At least 16. |
+| `sample_size` | 128 | The most accesses that are kept from one window of one range. At least 64. |
 | `seed` | 0 | Seeds the sampling. The same calls always give the same proposals. |
 
 ## How it decides
@@ -101,22 +101,18 @@ and the tail each take 90% of their load.
 |-|-|-|-|-|-|
 | The defaults | 200 | 200 | 0 | 0 | 0 |
 | `sample_size` 64 | 198 | 200 | 0 | 0 | 0 |
-| `busy_windows` 2 | 199 | 200 | 1 | 0 | 0 |
 | `busy_windows` 30 | 200 | 200 | 0 | 0 | 0 |
-| `sample_size` 16 | 139 | 200 | 2 | 0 | 7 |
-| `sample_size` 16, `busy_windows` 2 | 145 | 200 | 45 | 7 | 96 |
-| `sample_size` 16, `busy_windows` 30 | 0 | 7 | 0 | 0 | 0 |
+| `sample_size` 64, `busy_windows` 30 | 196 | 199 | 0 | 0 | 0 |
 | `min_relief_percent` 1 | 200 | 200 | 0 | 200 | 200 |
 | `min_relief_percent` 45 | 111 | 199 | 0 | 0 | 0 |
+| `min_relief_percent` 45, `sample_size` 64 | 34 | 170 | 0 | 0 | 0 |
 | `min_relief_percent` 45, `sample_size` 1024 | 200 | 200 | 0 | 0 | 0 |
-| `min_relief_percent` 50 | 0 | 0 | 0 | 0 | 0 |
 
-- Keep `sample_size` at 64 or more, and raise it if `min_relief_percent` is above 40.
+- Raise `sample_size` if `min_relief_percent` is above 40.
 - Every window is another chance of a mistake. In 1,000 windows, that tail was split for none of 100
-  seeds with the defaults, 3 with `sample_size` 64, 14 with `busy_windows` 2, and 99 with both.
-- A `min_relief_percent` of 50 takes exact halves in every sample, so it all but turns splitting off,
-  and even traffic is called `:unsettled`. At 1, a hot key or a tail is parted from the little other
-  traffic that there is.
+  seeds with the defaults, and 3 with `sample_size` 64.
+- With a `min_relief_percent` of 1, a hot key or a tail is parted from the little other traffic that
+  there is.
 - With a `max_cut_percent` of 0, one sampled scan across a key rules that key out. At 100, a split
   still has to bring its relief.
 - `sample_size` and the counts of windows have no upper limit, but a busy range's memory grows with

@@ -18,6 +18,7 @@ import ./traffic { Access, reaches, scanned }
 import ./watch { Watch, Window, divides_its_window, is_busy_sample }
 
 pub type Options = options.Options
+pub type BusyWindowCount = options.BusyWindowCount
 pub type Percent = options.Percent
 pub type ReliefPercent = options.ReliefPercent
 pub type SampleSize = sample.SampleSize

@@ -2,13 +2,16 @@
 
 import ./sample { SampleSize }
 
-// One window can't tell a lasting load from a burst, or a steady spread of keys from a tail.
+// One window can't tell a lasting load from a burst.
 pub type WindowCount = Int where it >= 2
+
+// Two samples can't tell a tail from sampling error, or from load that swings from side to side.
+pub type BusyWindowCount = Int where it >= 3
 
 pub type Percent = Int where 0 <= it <= 100
 
-// A perfect split takes away half of the load.
-pub type ReliefPercent = Int where 1 <= it <= 50
+// A perfect split takes away half of the load, and a sample needs some room for its error.
+pub type ReliefPercent = Int where 1 <= it <= 45
 
 pub data Options {
   // A range is busy when its load, in weight per second, is at least this.
@@ -16,7 +19,7 @@ pub data Options {
   // A range is quiet when its load is less than this.
   quiet_load: Int,
   // How many windows in a row a range has to be busy before a split is proposed.
-  busy_windows: WindowCount = 3,
+  busy_windows: BusyWindowCount = 3,
   // How many windows in a row two neighbors have to be quiet before a merge is proposed.
   quiet_windows: WindowCount = 10,
   // A split has to take at least this share of the range's load off its busier side.

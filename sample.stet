@@ -7,8 +7,8 @@
 
 import random { Rng }
 
-// With fewer than 16 items, a sample says too little about where the traffic's middle is.
-pub type SampleSize = Int where it >= 16
+// With fewer than 64 items, a sample's error gets hot keys and tails split.
+pub type SampleSize = Int where it >= 64
 
 pub type Sample<T: Copy + Owned> {
   pub readonly max_size: SampleSize,

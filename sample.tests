@@ -18,7 +18,7 @@ test "a sample is small, and at least half full once the stream is long enough" 
   weights: List<u32>,
   extra_size: u8,
 ) {
-  max_size = 16 + Int(extra_size)
+  max_size = 64 + Int(extra_size)
   var sample = Sample<Int>.new(max_size), rng = random.new(1), total = 0
   for at, weight in weights {
     sample.add(weight, edit rng, () => at)
@@ -51,7 +51,7 @@ test "one heavy item has a share that matches its weight" {
 }
 
 test "a stream can weigh as much as an Int holds, and no more" {
-  var sample = Sample<Int>.new(each(16, 18, 128, 255)), rng = random.new(each(0..5))
+  var sample = Sample<Int>.new(each(64, 66, 128, 255)), rng = random.new(each(0..5))
   for at in 0..128 {
     sample.add(if at == 0 { (1 << 56) - 1 } else { 1 << 56 }, edit rng, () => at)
   }

@@ -19,7 +19,7 @@ fn any_options(edit rng: Rng) -> Options {
   Options {
     busy_load: 1,
     quiet_load: 0,
-    busy_windows: 2 + rng.below(4),
+    busy_windows: 3 + rng.below(3),
     min_relief_percent: [5, 10, 25, 25, 40][rng.below(5)],
     sample_size: Int.max_value(),
   }
@@ -69,7 +69,7 @@ test "traffic that moves slowly enough is split" (seed: Int) {
 
 test "load that swings from side to side is split within one swing" (seed: Int) {
   var rng = random.new(seed)
-  options = Options { ..any_options(edit rng), busy_windows: 3 + rng.below(3) }
+  options = any_options(edit rng)
   room = 101 - 2 * options.min_relief_percent
   shares = List.filled_by(2 + rng.below(4), _ => options.min_relief_percent + rng.below(room))
 

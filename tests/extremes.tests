@@ -73,20 +73,18 @@ fn table_row(sample_size: Int, busy_windows: Int, min_relief_percent: Int) -> [I
 
 test "a sample of 64 or more judges clear cases rightly, over few windows or many" {
   set_time_limit(120s)
-  (sample_size, busy_windows, split_at_once, called_a_tail) =
-    each((128, 3, seeds, 0), (64, 3, 198, 0), (128, 2, 199, 1), (128, 30, seeds, 0))
+  (sample_size, busy_windows, split_at_once) = each((128, 3, seeds), (64, 3, 198), (128, 30, seeds))
 
   base = Options { ..options, sample_size, busy_windows }
-  expect count_outcomes(base, :even) == Counts { split_at_once, called_a_tail, split_in_ten: seeds }
+  expect count_outcomes(base, :even) == Counts { split_at_once, split_in_ten: seeds }
   expect count_outcomes(base, :hot_key) == Counts { called_a_hot_key: seeds }
   expect count_outcomes(base, :tail) == Counts { called_a_tail: seeds }
 }
 
-test "the smallest sample errs both ways, and the number of windows decides which" {
+test "the smallest sample sometimes waits to split, and more so over many windows" {
   set_time_limit(120s)
-  expect table_row(16, 3, 25) == [139, 200, 2, 0, 7]
-  expect table_row(16, 2, 25) == [145, 200, 45, 7, 96]
-  expect table_row(16, 30, 25) == [0, 7, 0, 0, 0]
+  expect table_row(64, 3, 25) == [198, 200, 0, 0, 0]
+  expect table_row(64, 30, 25) == [196, 199, 0, 0, 0]
 }
 
 test "the least relief parts a hot key or a tail from a tenth of the load" {
@@ -94,27 +92,27 @@ test "the least relief parts a hot key or a tail from a tenth of the load" {
   expect table_row(128, 3, 1) == [200, 200, 0, 200, 200]
 }
 
-test "a relief near half needs a large sample, and half is out of reach" {
+test "the most relief needs a large sample" {
   set_time_limit(120s)
+  expect table_row(64, 3, 45) == [34, 170, 0, 0, 0]
   expect table_row(128, 3, 45) == [111, 199, 0, 0, 0]
   expect table_row(1024, 3, 45) == [200, 200, 0, 0, 0]
-  expect table_row(128, 3, 50) == [0, 0, 0, 0, 0]
 }
 
-test "a relief of half is met by a whole sample with exact halves" {
-  var splitter = Splitter<Int>.new(Options { ..options, min_relief_percent: 50 })
-  run(edit splitter, 3, 101, n => n % 101)
+test "the most relief is met by a whole sample with exactly that much on one side" {
+  var splitter = Splitter<Int>.new(Options { ..options, min_relief_percent: 45 })
+  run(edit splitter, 3, 100, n => if n % 100 < 44 { 1 } else if n % 100 < 56 { 2 } else { 3 })
   expect splitter.range_of(0).status == :unsplittable(:unsettled)
-  run(edit splitter, 3, 100, n => n % 100)
-  expect only_proposal(splitter).at == 50
+  run(edit splitter, 3, 100, n => if n % 100 < 45 { 1 } else if n % 100 < 56 { 2 } else { 3 })
+  expect only_proposal(splitter).at == 2
 }
 
 test "one key or a strict tail is named and never split, even by the laxest options" {
   set_time_limit(120s)
   laxest = Options {
     ..options,
-    sample_size: 16,
-    busy_windows: 2,
+    sample_size: 64,
+    busy_windows: 3,
     min_relief_percent: 1,
     max_cut_percent: 100,
   }

@@ -339,11 +339,11 @@ fn any_options(edit rng: Rng) -> Options {
   Options {
     busy_load,
     quiet_load: rng.below(busy_load + 1),
-    busy_windows: 2 + rng.below(3),
+    busy_windows: 3 + rng.below(2),
     quiet_windows: 2 + rng.below(3),
-    min_relief_percent: [1, 10, 25, 25, 40, 50][rng.below(6)],
+    min_relief_percent: [1, 10, 25, 25, 40, 45][rng.below(6)],
     max_cut_percent: [0, 10, 25, 100][rng.below(4)],
-    sample_size: [16, 17, 40, Int.max_value()][rng.below(4)],
+    sample_size: [64, 64, 65, Int.max_value()][rng.below(4)],
     seed: rng.below(1000),
   }
 }
@@ -355,7 +355,7 @@ test "every proposal is allowed, none is missing, and only those that stand are 
   options = Options {
     busy_load: 8,
     quiet_load: 6,
-    busy_windows: 2,
+    busy_windows: 3,
     quiet_windows: 3,
     sample_size: 10_000,
   }

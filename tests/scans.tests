@@ -36,7 +36,7 @@ fn any_options(edit rng: Rng) -> Options {
   Options {
     busy_load: 1,
     quiet_load: 0,
-    min_relief_percent: 1 + rng.below(50),
+    min_relief_percent: 1 + rng.below(45),
     max_cut_percent: [0, 10, 25, 25, 100][rng.below(5)],
     sample_size: Int.max_value(),
   }

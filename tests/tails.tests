@@ -11,14 +11,15 @@ fn Mix.steady(self) -> Int { @steady_below + @steady_above + @on_one_key + @long
 
 // Each window's moving keys come after those of the last, and are shared by one or two cursors.
 fn is_called_a_tail(mix: Mix, cursors: Int, edit rng: Rng) -> Bool {
-  // With an odd total, no key can bring this much relief, so there's always an obstacle.
-  require (mix.moving * cursors + mix.steady()) % 2 == 1
+  // A long scan rules out every key, since no cuts are allowed. So there's always an obstacle.
+  require mix.long_scans > 0
 
   options = Options {
     busy_load: 1,
     quiet_load: 0,
-    busy_windows: 2 + rng.below(3),
-    min_relief_percent: 50,
+    busy_windows: 3 + rng.below(2),
+    min_relief_percent: 45,
+    max_cut_percent: 0,
     sample_size: Int.max_value(),
   }
 
@@ -46,15 +47,14 @@ test "a range is called a tail just when more than half of its load is one" (see
   var rng = random.new(seed)
   [below, above, on_one_key, scans] =
     List.filled_by(4, _ => rng.below(2) * rng.below(40)) else never
-  var mix = Mix {
+  mix = Mix {
     moving: 2 + rng.below(100),
     steady_below: below,
     steady_above: above,
     on_one_key,
-    long_scans: scans,
+    long_scans: 1 + scans,
   }
 
-  if (mix.moving + mix.steady()) % 2 == 0 { mix.moving += 1 }
   expect is_called_a_tail(mix, 1, edit rng) == (mix.moving > mix.steady())
 }
 
@@ -65,7 +65,7 @@ test "two cursors are a tail too, with a little other traffic on either side" (s
     steady_below: 2 * rng.below(5),
     steady_above: 2 * rng.below(5) + 1,
     on_one_key: 0,
-    long_scans: 0,
+    long_scans: 1,
   }
 
   expect is_called_a_tail(mix, 2, edit rng)
