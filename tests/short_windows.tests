@@ -1,0 +1,34 @@
+// Calls of end_window that come too soon after the last window to be judged.
+
+import hotranges { Options, Splitter }
+import ./helpers { only_proposal, run }
+
+const defaults = Options { busy_load: 100, quiet_load: 10 }
+
+test "a timer that catches up doesn't get busy ranges merged" {
+  var splitter = Splitter<Int>.new(defaults, [1000])
+  run(edit splitter, 1, 10_000, n => n % 2000)
+  for _ in 0..10 { splitter.end_window(1us) }
+  expect splitter.proposals().is_empty()
+  expect splitter.ranges().map(range => range.status) == [:busy, :busy]
+  expect splitter.ranges().filter_map(range => range.load) == [5000.0, 5000.0]
+}
+
+test "a very short window doesn't withdraw a split" {
+  var splitter = Splitter<Int>.new(defaults)
+  run(edit splitter, 3, 1000, n => n % 1000)
+  proposal = only_proposal(splitter)
+  splitter.end_window(1us)
+  expect splitter.proposals() == [proposal]
+  expect splitter.confirm(proposal) succeeds
+}
+
+test "a few accesses in very short windows don't earn a split" {
+  var splitter = Splitter<Int>.new(defaults)
+  for _ in 0..3 {
+    for key in [1, 2] { splitter.record(key) }
+    splitter.end_window(1us)
+  }
+
+  expect splitter.proposals().is_empty() and splitter.range_of(0).status == :unmeasured
+}
