@@ -19,6 +19,7 @@ import ./watch { Watch, Window, divides_its_window, is_busy_sample }
 
 pub type Options = options.Options
 pub type BusyWindowCount = options.BusyWindowCount
+pub type MinWindow = options.MinWindow
 pub type Percent = options.Percent
 pub type ReliefPercent = options.ReliefPercent
 pub type SampleSize = sample.SampleSize
@@ -92,6 +93,9 @@ pub type Splitter<K: Ordered + Copy + Owned> {
   claim every index, each in @watches {
     each.has_samples_of(@history, @partition.span(index), @options)
   }
+
+  // No window is judged that's shorter than `min_window`.
+  claim every window in @history.ended { window.elapsed >= @options.min_window }
 
   // A pair's streak counts no window in which it wasn't fit to merge.
   claim every index, pair in @neighbors.pairs {

@@ -13,6 +13,8 @@ pub type Percent = Int where 0 <= it <= 100
 // A perfect split takes away half of the load, and a sample needs some room for its error.
 pub type ReliefPercent = Int where 1 <= it <= 45
 
+pub type MinWindow = Duration where it >= 0s
+
 pub data Options {
   // A range is busy when its load, in weight per second, is at least this.
   busy_load: Int,
@@ -22,6 +24,8 @@ pub data Options {
   busy_windows: BusyWindowCount = 3,
   // How many windows in a row two neighbors have to be quiet before a merge is proposed.
   quiet_windows: WindowCount = 10,
+  // A window stays open until it has lasted this long.
+  min_window: MinWindow = 100ms,
   // A split has to take at least this share of the range's load off its busier side.
   min_relief_percent: ReliefPercent = 25,
   // The scans that a split cuts may be at most this share of the range's load.

@@ -20,6 +20,7 @@ fn options_with(name: Str, value: Int) -> Options {
     "quiet_load" => Options { ..options, quiet_load: value }
     "busy_windows" => Options { ..options, busy_windows: value }
     "quiet_windows" => Options { ..options, quiet_windows: value }
+    "min_window" => Options { ..options, min_window: value * 1us }
     "min_relief_percent" => Options { ..options, min_relief_percent: value }
     "max_cut_percent" => Options { ..options, max_cut_percent: value }
     "sample_size" => Options { ..options, sample_size: value }
@@ -34,6 +35,7 @@ test "each option is accepted at its limit, and panics just past it" {
     ("quiet_load", options.busy_load, options.busy_load + 1),
     ("busy_windows", 3, 2),
     ("quiet_windows", 2, 1),
+    ("min_window", 0, -1),
     ("min_relief_percent", 1, 0),
     ("min_relief_percent", 45, 46),
     ("max_cut_percent", 0, -1),

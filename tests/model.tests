@@ -11,7 +11,9 @@ const key_count = 12
 data Keys { low: Int, high: Int }
 
 // An access is listed once for each unit of its weight.
-data Window { accesses: List<Keys>, seconds: Int }
+data Window { accesses: List<Keys>, elapsed: Duration }
+
+fn Window.reaches(self, load: Int) -> Bool { @accesses.size * 1s >= load * @elapsed }
 
 data ModelRange {
   keys: Keys,
@@ -24,7 +26,7 @@ data ModelRange {
   merge_from: Int = 0,
 }
 
-type Model { options: Options, ranges: List<ModelRange> }
+type Model { options: Options, ranges: List<ModelRange>, open_time: Duration = 0s }
 
 fn Model.record(edit self, access: Keys, weight: Int) {
   for edit range in @ranges {
@@ -34,12 +36,21 @@ fn Model.record(edit self, access: Keys, weight: Int) {
   }
 }
 
-fn Model.end_window(edit self, seconds: Int) {
+// Returns whether the window has lasted long enough to end.
+fn Model.end_window(edit self, elapsed: Duration) -> Bool {
+  @open_time += elapsed
+  if @open_time < @options.min_window { return false }
   for edit range in @ranges {
-    if not range.is_partial { range.past.push(Window { accesses: range.open, seconds }) }
+    if not range.is_partial {
+      range.past.push(Window { accesses: range.open, elapsed: @open_time })
+    }
+
     range.open = []
     range.is_partial = false
   }
+
+  @open_time = 0s
+  true
 }
 
 // Replaces the ranges that a proposal covers.
@@ -80,7 +91,7 @@ fn keys_of(proposal: Proposal<Int>) -> Keys {
 
 fn Model.has_stayed_busy(self, range: ModelRange) -> Bool {
   range.past.size - range.split_from >= @options.busy_windows
-    and @recent(range).all(window => window.accesses.size >= @options.busy_load * window.seconds)
+    and @recent(range).all(window => window.reaches(@options.busy_load))
 }
 
 fn Model.recent(self, range: ModelRange) -> List<Window> {
@@ -132,14 +143,16 @@ fn Model.may_merge(self, left: ModelRange, right: ModelRange) -> Bool {
   count = @options.quiet_windows
   if left.past.size - left.merge_from < count or right.past.size < count { return false }
   for age in 1..=count {
-    seconds = left.past[left.past.size - age].seconds
-    a = left.past[left.past.size - age].accesses.size
-    b = right.past[right.past.size - age].accesses.size
-    if max(a, b) >= @options.quiet_load * seconds { return false }
-    if a + b >= @options.busy_load * seconds { return false }
+    a = left.past[left.past.size - age]
+    b = right.past[right.past.size - age]
+    if a.reaches(@options.quiet_load) or b.reaches(@options.quiet_load) { return false }
+    if Window { ..a, accesses: a.accesses + b.accesses }.reaches(@options.busy_load) {
+      return false
+    }
   }
 
-  left.open.size + right.open.size < @options.busy_load * left.past[left.past.size - 1].seconds
+  so_far = Window { ..left.past[left.past.size - 1], accesses: left.open + right.open }
+  not so_far.reaches(@options.busy_load)
 }
 
 fn Model.allows(self, proposal: Proposal<Int>) -> Bool {
@@ -165,7 +178,8 @@ fn expect_same_ranges(splitter: Splitter<Int>, model: Model) {
     expected = model.ranges[index]
     expect (range.span.start else -1) == expected.keys.low
     expect (range.span.end else (key_count + 1)) == expected.keys.high
-    expect range.load == expected.past.last().map(w => F64(w.accesses.size) / F64(w.seconds))
+    expect range.load
+      == expected.past.last().map(w => F64(w.accesses.size) / w.elapsed.float_seconds())
     expect proposals.count(each => overlaps(each, expected)) <= 1
 
     if not model.has_stayed_busy(expected) {
@@ -181,8 +195,8 @@ fn expect_same_ranges(splitter: Splitter<Int>, model: Model) {
 
 fn Model.status_by_load(self, range: ModelRange) -> Status<Int> {
   window = range.past.last() else return :unmeasured
-  if window.accesses.size >= @options.busy_load * window.seconds { return :busy }
-  if window.accesses.size < @options.quiet_load * window.seconds { :quiet } else { :normal }
+  if window.reaches(@options.busy_load) { return :busy }
+  if window.reaches(@options.quiet_load) { :normal } else { :quiet }
 }
 
 // The model can't tell a point from a scan of one key, so either may count toward a hot key.
@@ -274,7 +288,7 @@ fn compare(options: Options, edit rng: Rng) -> Set<Text> {
 
   // Each window has `pace` accesses as well as the bursts, so that a range can stay busy.
   var seen = List<Proposal<Int>>(), outdated = List<Proposal<Int>>(), focus = 0, pace = 0
-  for _ in 0..150 {
+  for _ in 0..200 {
     before = splitter.proposals()
     match rng.below(11) {
       0..=3 => {
@@ -284,9 +298,19 @@ fn compare(options: Options, edit rng: Rng) -> Set<Text> {
       }
       4..=6 => {
         record_many(edit splitter, edit model, edit rng, focus, pace)
-        seconds = 1 + rng.below(2)
-        splitter.end_window(seconds * 1s)
-        model.end_window(seconds)
+        elapsed = if rng.below(4) == 0 {
+          [1us, 40ms, 60ms][rng.below(3)]
+        } else {
+          (1 + rng.below(2)) * 1s
+        }
+
+        (ranges, proposals) = (splitter.ranges(), splitter.proposals())
+        splitter.end_window(elapsed)
+        if not model.end_window(elapsed) {
+          expect splitter.ranges() == ranges and splitter.proposals() == proposals
+          if not proposals.is_empty() { events.add("short window") }
+        }
+
         expect_none_missing(splitter.proposals(), model)
         expect_new_splits_due(before, splitter, model)
         expect_none_dropped(before, splitter, model)
@@ -341,6 +365,7 @@ fn any_options(edit rng: Rng) -> Options {
     quiet_load: rng.below(busy_load + 1),
     busy_windows: 3 + rng.below(2),
     quiet_windows: 2 + rng.below(3),
+    min_window: [0s, 100ms, 100ms, 2s][rng.below(4)],
     min_relief_percent: [1, 10, 25, 25, 40, 45][rng.below(6)],
     max_cut_percent: [0, 10, 25, 100][rng.below(4)],
     sample_size: [64, 64, 65, Int.max_value()][rng.below(4)],
@@ -383,6 +408,7 @@ test "the random calls reach every kind of outcome" {
     "decline merge",
     "decline outdated",
     "decline split",
+    "short window",
     "split of full samples",
     "split of whole samples",
     "surge",
