@@ -1,11 +1,6 @@
 # Notes
 
 ## Open questions
-- **Should a very short window count toward a merge?** It does today. A timer that catches up after a
-  stall, by ending ten empty windows of a microsecond each, gets a merge of two ranges that were at
-  50 times `busy_load` just before. That's against the spirit of rules 4 and 5. We can't tell what's
-  too short without knowing the caller's usual window, so README.md only warns of it. The alternative
-  is an option for the least time that a merge takes.
 - **Should it learn from a split that didn't help?** A queue whose backlog is about `busy_windows`
   windows is split every few windows for next to no relief, against rule 6. By the order of its keys,
   it looks just like a queue with a long backlog, where the split halves the load. The alternative is
@@ -23,12 +18,15 @@
    tail is reported, and not split.
 7. The sample of each range stays small, however much traffic I report.
 8. No two proposals share a range, so I can confirm them all.
+9. No window shorter than `min_window` is ever judged, and no traffic or time that I reported is lost
+   by waiting.
 
 ## Other rules
 - A range that a split or a merge makes has no history, and has to earn its own proposals.
 - If the ranges that it replaces already had traffic in the open window, it stays unmeasured for that
   window.
-- A window counts as one, however long it is. A long pause isn't a streak of quiet windows.
+- A window counts as one, however far past `min_window` it runs. A long pause isn't a streak of quiet
+  windows.
 - A split that still works is kept, even if another key has become better, or the traffic has started
   to move past it.
 - A proposal doesn't expire with time alone, so a caller may take several windows to decide.
@@ -38,7 +36,8 @@
   `min_relief_percent`. Otherwise it's reported, even if the rest is heavy.
 - Neighbors are paired for merging from the lowest keys up, and a merge that stands keeps its ranges.
 - A scan that reaches two neighbors counts twice toward their combined load.
-- To outdate a merge partway through a window, that window is taken to be as long as the last.
+- To outdate a merge partway through a window, that window is taken to be as long as the last,
+  whatever time has been reported for it so far.
 - In naming a tail, a scan that comes from below a range counts as staying where it is.
 - A hot key is named once it has most of the last window, and most of the recent samples together.
 - A scan whose start equals its end counts as an access to that key.

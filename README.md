@@ -36,7 +36,7 @@ waited may be refused. demo/main.stet follows a hot spot around a store with tex
 | `Splitter<K>.new(options, boundaries = [])` | Starts with one range, or with those that you already have. Fails with `BoundaryOutOfOrder` unless the boundaries rise. |
 | `record(key, weight = 1)` | Reports an access. A weight is a cost in a unit of your choice, from 0 to 2^32 - 1. |
 | `record_scan(start, end, weight = 1)` | Reports a scan, which adds its whole weight to each range that it reaches. Fails with `BackwardScan` if `end` is before `start`. |
-| `end_window(elapsed)` | Judges the traffic since the last call. Fails with `NoTimePassed` unless `elapsed` is positive. |
+| `end_window(elapsed)` | Adds `elapsed` to the open window's time. If that has reached `min_window`, judges the window's traffic and opens a new one. Fails with `NoTimePassed` unless `elapsed` is positive. |
 | `proposals()` | Lists the splits and merges that stand. No two share a range, so you can confirm them all. |
 | `confirm(proposal)` | Changes the boundaries, or fails with `Outdated`. `stands(proposal)` says which it would do. |
 | `decline(proposal)` | Withdraws a proposal until it's earned again. Decline a merge that you'll never want, so that its ranges can merge with their other neighbors. |
@@ -52,12 +52,18 @@ Splitter is a plain value, so tasks that share one need to keep it in a shared t
 | `quiet_load` | | A range is quiet below this, which can't be above `busy_load`. 0 turns merging off. |
 | `busy_windows` | 3 | The busy windows in a row that a split takes. At least 3. |
 | `quiet_windows` | 10 | The quiet windows in a row that a merge takes. At least 2. |
+| `min_window` | 100 ms | A window stays open until it has lasted this long. Zero or more. |
 | `min_relief_percent` | 25 | The share of the load that a split has to take off the busier side, from 1 to 45. |
 | `max_cut_percent` | 25 | The share of the load that may be scans which the split cuts. |
 | `sample_size` | 128 | The most accesses that are kept from one window of one range. At least 64. |
 | `seed` | 0 | Seeds the sampling. The same calls always give the same proposals. |
 
 ## How it decides
+
+**A window** ends at the first call of `end_window` that brings its time to `min_window`, and is judged
+on all of its traffic and all of that time. An earlier call succeeds, and leaves the loads, statuses,
+streaks and proposals as they were. So a timer that catches up with a burst of calls does no harm, as
+long as you pass the time that has really gone by.
 
 **A split** has to meet both percentages in each of the last `busy_windows` windows, judging by their
 samples. The traffic mustn't be about to leave it behind, either. If a side's share has fallen from
@@ -76,9 +82,7 @@ range's status is `:unsplittable(obstacle)`:
 The other statuses are `:unmeasured`, `:quiet`, `:normal`, `:busy` and `:splittable`.
 
 **A merge** needs two neighbors that, in each of the last `quiet_windows` windows, were both quiet and
-wouldn't have been busy as one. A window counts however short it is, so if your timer falls behind,
-end one long window and skip the ticks that you missed. A run of empty windows of a microsecond each
-would have even your busiest ranges merged.
+wouldn't have been busy as one.
 
 **A proposal stands** until you confirm or decline it, or a window ends that no longer supports it. A
 merge is also outdated at once if its ranges get a busy window's worth of traffic.
@@ -150,6 +154,9 @@ the accesses and scans that you reported, which the proofs keep in full (history
   leaves the rest standing.
 - An access or a scan is charged to just the ranges that it reaches. When a range shows a load, that's
   what it was charged in the last window, per second.
+- No window shorter than `min_window` is judged. A call that comes too soon only adds its time, and
+  the window is then judged on all of its traffic and time (up to the longest `Duration`, which is
+  36,000 years).
 - A merge only stands if, in each of the last `quiet_windows` windows, both ranges were quiet and the
   merged range wouldn't have been busy. Nor has it had a busy window's worth of traffic since.
 - A split only stands if its range was busy in each of the last `busy_windows` windows, and its key

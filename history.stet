@@ -14,6 +14,7 @@ pub spec data PastWindow<K: Ordered + Copy + Owned> { reports: List<Report<K>>, 
 pub spec data History<K: Ordered + Copy + Owned> {
   ended: List<PastWindow<K>>,
   open: List<Report<K>>,
+  open_time: Duration,
 }
 
 // Whether this range's load in the window was below so much weight per second.
@@ -49,16 +50,22 @@ pub spec fn PastWindow.was_quiet(self, whole: Span<K>, at: K, options: Options) 
 
 spec fn Report.loads(self, range: Span<K>) -> Bool { @weight > 0 and reaches(@access, range) }
 
-pub spec fn History.empty() -> History<K> { History { ended: [], open: [] } }
+pub spec fn History.empty() -> History<K> { History { ended: [], open: [], open_time: 0s } }
 
 pub spec fn History.after_report(self, access: Access<K>, weight: Size) -> History<K> {
   require is_well_formed(access)
 
-  History { ended: @ended, open: @open + [Report { access, weight }] }
+  History { ..self, open: @open + [Report { access, weight }] }
 }
 
+// The open window has now lasted this long in all, and stays open.
+pub spec fn History.after_wait(self, open_time: Duration) -> History<K> {
+  History { ..self, open_time }
+}
+
+// The open window ends, having lasted this long in all.
 pub spec fn History.after_window(self, elapsed: Duration) -> History<K> {
-  History { ended: @ended + [PastWindow { reports: @open, elapsed }], open: [] }
+  History { ended: @ended + [PastWindow { reports: @open, elapsed }], open: [], open_time: 0s }
 }
 
 // The window that ended this many windows before the last one did.

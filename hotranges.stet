@@ -78,6 +78,8 @@ pub type Splitter<K: Ordered + Copy + Owned> {
   windows_ended: Int = 0,
   // The length of the last window.
   elapsed: Duration = 0s,
+  // The time that has been reported for the window that's still open.
+  open_time: Duration = 0s,
   history: ProofOnly<History<K>>,
 }
   claim @watches.size == @partition.boundaries.size + 1
@@ -88,6 +90,7 @@ pub type Splitter<K: Ordered + Copy + Owned> {
   // history, and each claims exactly what it adds.
   claim every pub method except [record, record_scan, end_window] { @history == old @history }
   claim @windows_ended == @history.ended.size
+  claim @open_time == @history.open_time and @open_time >= 0s
   claim if @history.ended.last() is some(window) { @elapsed == window.elapsed }
   claim every index, each in @watches { each.has_weights_of(@history, @partition.span(index)) }
   claim every index, each in @watches {
@@ -213,18 +216,46 @@ pub fn Splitter.record_scan(edit self, start: K?, end: K?, weight: Weight = 1) f
   @history = proof_only(@history.after_report(scanned(start, end), weight))
 }
 
-// Judges what was reported since the last call, which was `elapsed` ago, and opens a new window.
+// Adds `elapsed`, the time since the last call, to the open window. If that has now lasted for
+// `min_window`, judges it and opens a new one. Otherwise it stays open, with its traffic and time.
 pub fn Splitter.end_window(edit self, elapsed: Duration) fails NoTimePassed {
+  spec total = (old @history).open_time + elapsed
+
   claim never panics except [too_many_windows]
   claim before too_many_windows() { (old @history).ended.size == Int.max_value() }
   claim fails == (elapsed <= 0s)
   claim if fails { identical(self, old self) }
-  claim if succeeds { @history == (old @history).after_window(elapsed) }
+  claim if succeeds and total >= @options.min_window {
+    @history == (old @history).after_window(total)
+  }
+
+  claim if succeeds and total < @options.min_window {
+    @history == (old @history).after_wait(total)
+      and identical(self, Splitter { ..old self, open_time: total, history: @history })
+  }
 
   if elapsed <= 0s { fail NoTimePassed {} }
+  open_time = @open_time + elapsed
+  if open_time < @options.min_window {
+    @open_time = open_time
+    @history = proof_only(@history.after_wait(open_time))
+  } else {
+    @judge_window(open_time)
+  }
+}
+
+// Ends the open window, which has lasted for `elapsed` in all.
+fn Splitter.judge_window(edit self, elapsed: Duration) {
+  proved require elapsed > 0s, elapsed >= @options.min_window
+  claim never panics except [too_many_windows]
+  claim before too_many_windows() { (old @history).ended.size == Int.max_value() }
+  claim @history == (old @history).after_window(elapsed)
+  claim @revives_nothing_since(old self)
+
   @withdraw_surged_merges()
   @windows_ended = @windows_ended.checked_add(1) else too_many_windows()
   @elapsed = elapsed
+  @open_time = 0s
   @history = proof_only(@history.after_window(elapsed))
   window = Window { number: @windows_ended, elapsed }
   for index in 0..@watches.size {

@@ -160,7 +160,7 @@ test "the largest sample keeps everything, whatever the seed" {
 }
 
 test "the least busy load still needs traffic, however short the window" {
-  var splitter = Splitter<Int>.new(Options { busy_load: 1, quiet_load: 1 }, [10])
+  var splitter = Splitter<Int>.new(Options { busy_load: 1, quiet_load: 1, min_window: 0s }, [10])
   for _ in 0..3 {
     for key in [1, 2] { splitter.record(key) }
     splitter.record(10, weight: 0)

@@ -51,7 +51,7 @@ test "a backward scan and a window with no length are refused, and change nothin
 
 test "the largest loads, weights and windows don't overflow" {
   most = Int.max_value()
-  var splitter = Splitter<Int>.new(Options { busy_load: most, quiet_load: most })
+  var splitter = Splitter<Int>.new(Options { busy_load: most, quiet_load: most, min_window: 0s })
   splitter.record(0, weight: 0xffff_ffff)
   splitter.end_window(each(1us, Duration.from_ms(most)))
   expect splitter.range_of(0).status == :quiet

@@ -306,12 +306,13 @@ fn compare(options: Options, edit rng: Rng) -> Set<Text> {
 
         (ranges, proposals) = (splitter.ranges(), splitter.proposals())
         splitter.end_window(elapsed)
-        if not model.end_window(elapsed) {
+        if model.end_window(elapsed) {
+          expect_none_missing(splitter.proposals(), model)
+        } else {
           expect splitter.ranges() == ranges and splitter.proposals() == proposals
           if not proposals.is_empty() { events.add("short window") }
         }
 
-        expect_none_missing(splitter.proposals(), model)
         expect_new_splits_due(before, splitter, model)
         expect_none_dropped(before, splitter, model)
       }
