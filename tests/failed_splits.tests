@@ -1,0 +1,69 @@
+// Splits that leave nearly all of the load on one half.
+
+import hotranges { Options, Splitter }
+import ./helpers { only_proposal, run }
+
+const defaults = Options { busy_load: 100, quiet_load: 10 }
+
+// Runs 200 windows of a queue whose producer is `backlog` keys ahead of its consumer, and confirms
+// every proposal. Returns the number of splits.
+fn run_queue(edit splitter: Splitter<Int>, backlog: Int) -> Int {
+  var splits = 0
+  for window in 0..200 {
+    for key in 1500 * window..1500 * (window + 1) {
+      splitter.record(key)
+      splitter.record(key + backlog)
+    }
+
+    splitter.end_window(1s)
+    for proposal in splitter.proposals() {
+      splitter.confirm(proposal)
+      if proposal.action == :split { splits += 1 }
+    }
+  }
+
+  splits
+}
+
+// The keys from 0 to 999 have just been split near 500.
+fn just_split() -> Splitter<Int> {
+  var splitter = Splitter<Int>.new(defaults)
+  run(edit splitter, 3, 1000, n => n % 1000)
+  splitter.confirm(only_proposal(splitter))
+  splitter
+}
+
+// Runs windows of the keys from 800 to 999, and returns how many it takes to get a split of them.
+fn windows_until_split(edit splitter: Splitter<Int>) -> Int? {
+  for count in 1..=10 {
+    run(edit splitter, 1, 200, n => 800 + n % 200)
+    if splitter.proposals().any(each => each.action == :split and each.at > 800) { return count }
+    expect splitter.range_of(999).status == :busy
+  }
+
+  none
+}
+
+test "a queue that's three windows behind is split once, and then called a tail" {
+  var splitter = Splitter<Int>.new(defaults)
+  expect run_queue(edit splitter, 4500) == 1
+  expect splitter.range_of(Int.max_value()).status == :unsplittable(:advancing_tail)
+}
+
+test "a queue that's ten windows behind goes on being split" {
+  var splitter = Splitter<Int>.new(defaults)
+  expect run_queue(edit splitter, 15_000) >= 15
+}
+
+test "the half that's left with all of the load takes twice as long to be split" {
+  var splitter = just_split()
+  expect windows_until_split(edit splitter) == 6
+}
+
+test "the halves of a split that helped take the usual time" {
+  var splitter = just_split()
+  run(edit splitter, 2, 1000, n => n % 1000)
+  expect splitter.proposals().is_empty()
+  run(edit splitter, 1, 1000, n => n % 1000)
+  expect splitter.proposals().map(proposal => proposal.action) == [:split, :split]
+}
