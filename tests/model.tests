@@ -24,6 +24,9 @@ data ModelRange {
   // range.
   split_from: Int = 0,
   merge_from: Int = 0,
+  // If a split made it, the other half, and the first two windows that measured that half.
+  other_half: Keys? = none,
+  other_past: List<Window> = [],
 }
 
 type Model { options: Options, ranges: List<ModelRange>, open_time: Duration = 0s }
@@ -49,6 +52,11 @@ fn Model.end_window(edit self, elapsed: Duration) -> Bool {
     range.is_partial = false
   }
 
+  for index in 0..@ranges.size {
+    other = @ranges.first_where(each => each.keys == @ranges[index].other_half) else continue
+    if @ranges[index].past.size <= 2 { @ranges[index].other_past = copy other.past }
+  }
+
   @open_time = 0s
   true
 }
@@ -68,7 +76,14 @@ fn Model.apply(edit self, proposal: Proposal<Int>) {
     if range.keys.high == whole.low { range.merge_from = range.past.size }
   }
 
-  for keys in parts { @ranges.push(ModelRange { keys, is_partial }) }
+  for keys in parts {
+    @ranges.push(ModelRange {
+      keys,
+      is_partial,
+      other_half: parts.first_where(each => each != keys),
+    })
+  }
+
   @ranges.sort_by(range => range.keys.low)
 }
 
@@ -89,13 +104,28 @@ fn keys_of(proposal: Proposal<Int>) -> Keys {
   Keys { low: proposal.span.start else -1, high: proposal.span.end else (key_count + 1) }
 }
 
+// Whether the split that made this range left it nearly all of the load, and it's been busy since.
+fn Model.has_failed(self, range: ModelRange) -> Bool {
+  for index, other in range.other_past {
+    total = other.accesses.size + range.past[index].accesses.size
+    is_still_busy = range.past[index..].all(window => window.reaches(@options.busy_load))
+    if is_still_busy and 10 * other.accesses.size < total { return true }
+  }
+
+  false
+}
+
+fn Model.busy_windows(self, range: ModelRange) -> Int {
+  @options.busy_windows * if @has_failed(range) { 2 } else { 1 }
+}
+
 fn Model.has_stayed_busy(self, range: ModelRange) -> Bool {
-  range.past.size - range.split_from >= @options.busy_windows
+  range.past.size - range.split_from >= @busy_windows(range)
     and @recent(range).all(window => window.reaches(@options.busy_load))
 }
 
 fn Model.recent(self, range: ModelRange) -> List<Window> {
-  copy range.past.last_items(@options.busy_windows)
+  copy range.past.last_items(@busy_windows(range))
 }
 
 fn Model.is_kept_whole(self, window: Window) -> Bool {
@@ -347,7 +377,9 @@ fn compare(options: Options, edit rng: Rng) -> Set<Text> {
       expect model.allows(proposal) and not outdated.has(proposal)
       seen.push_unique(proposal)
       if proposal.action == :split {
-        is_whole = model.knows_samples(model.covered(keys_of(proposal))[0])
+        range = model.covered(keys_of(proposal))[0]
+        if model.has_failed(range) { events.add("split after one failed") }
+        is_whole = model.knows_samples(range)
         events.add(if is_whole { "split of whole samples" } else { "split of full samples" })
       }
     }
@@ -410,8 +442,78 @@ test "the random calls reach every kind of outcome" {
     "decline outdated",
     "decline split",
     "short window",
+    "split after one failed",
     "split of full samples",
     "split of whole samples",
     "surge",
   ]
+}
+
+// Reports this much weight to both, shared evenly by the keys from `low` up to `high`.
+fn record_evenly(edit splitter: Splitter<Int>, edit model: Model, keys: Keys, weight: Int) {
+  for n in 0..weight {
+    key = keys.low + n % (keys.high - keys.low)
+    splitter.record(key)
+    model.record(Keys { low: key, high: key + 1 }, 1)
+  }
+}
+
+// The random calls above seldom keep a half busy for long. Here, each range keeps its load for a
+// few windows at a time, and the loads are often right at a tenth of their total or at `busy_load`.
+test "a split that fails doubles the wait of its busy half, and of no other range" (seed: Int) {
+  var rng = random.new(seed)
+  options = Options {
+    busy_load: 9,
+    quiet_load: 2,
+    busy_windows: 3 + rng.below(2),
+    quiet_windows: 2,
+    sample_size: 10_000,
+  }
+
+  var splitter = Splitter<Int>.new(options)
+  var model = Model {
+    options,
+    ranges: [ModelRange { keys: Keys { low: -1, high: key_count + 1 } }],
+  }
+
+  var weights = Map<Keys, Int>()
+  for _ in 0..60 {
+    for keys in model.ranges.map(range => range.keys) {
+      if not weights.has(keys) or rng.below(6) == 0 {
+        weights[keys] = [0, 1, 8, 9, 10, 81, 82, 90, 90][rng.below(9)]
+      }
+
+      inside = Keys { low: max(keys.low, 0), high: min(keys.high, key_count) }
+      record_evenly(edit splitter, edit model, inside, weights[keys])
+    }
+
+    // A proposal that's settled here is partway through a window, and one below is between two.
+    settle_some(edit splitter, edit model, edit rng)
+    before = splitter.proposals()
+    elapsed = if rng.below(8) == 0 { 1us } else { 1s }
+    splitter.end_window(elapsed)
+    if model.end_window(elapsed) { expect_none_missing(splitter.proposals(), model) }
+    expect splitter.proposals().all(proposal => model.allows(proposal))
+    expect_new_splits_due(before, splitter, model)
+    expect_none_dropped(before, splitter, model)
+    expect_same_ranges(splitter, model)
+    settle_some(edit splitter, edit model, edit rng)
+  }
+}
+
+// Confirms some of the proposals, declines a few, and leaves the rest.
+fn settle_some(edit splitter: Splitter<Int>, edit model: Model, edit rng: Rng) {
+  for proposal in splitter.proposals() {
+    match rng.below(6) {
+      0 | 1 => {
+        splitter.confirm(proposal)
+        model.apply(proposal)
+      }
+      2 => {
+        splitter.decline(proposal)
+        model.withdraw(proposal)
+      }
+      else => {}
+    }
+  }
 }
