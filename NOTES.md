@@ -1,11 +1,7 @@
 # Notes
 
 ## Open questions
-- **Should it learn from a split that didn't help?** A queue whose backlog is about `busy_windows`
-  windows is split every few windows for next to no relief, against rule 6. By the order of its keys,
-  it looks just like a queue with a long backlog, where the split halves the load. The alternative is
-  to stop splitting a range that inherited all of its parent's load, which would also hold back some
-  splits that help.
+None.
 
 ## Rules that must always hold
 1. Every key is in exactly one range.
@@ -20,11 +16,15 @@
 8. No two proposals share a range, so I can confirm them all.
 9. No window shorter than `min_window` is ever judged, and no traffic or time that I reported is lost
    by waiting.
+10. After a split fails, its busy half, while it stays busy, is only split at a key that has divided
+    its traffic for twice `busy_windows` windows in a row.
 
 ## Other rules
 - A range that a split or a merge makes has no history, and has to earn its own proposals.
 - If the ranges that it replaces already had traffic in the open window, it stays unmeasured for that
-  window.
+  window. That includes a window that `min_window` has kept open.
+- Each half of a split is judged for itself, so both wait twice as long if each has its turn with
+  nearly all of the load, and both stay busy.
 - A window counts as one, however far past `min_window` it runs. A long pause isn't a streak of quiet
   windows.
 - A split that still works is kept, even if another key has become better, or the traffic has started

@@ -81,6 +81,13 @@ range's status is `:unsplittable(obstacle)`:
 
 The other statuses are `:unmeasured`, `:quiet`, `:normal`, `:busy` and `:splittable`.
 
+**A split has failed** if, in either of the first two windows that measure its halves, one half is busy
+and the other has less than a tenth of their two loads added together. For that busy half alone,
+`busy_windows` then counts double: in choosing and keeping a split, in its status, and in the samples
+that it keeps. Its busy windows so far count. That lasts until it's split or has a window that isn't
+busy, even if you decline a proposal. The halves of a later split start at the usual count, so it's
+never more than double.
+
 **A merge** needs two neighbors that, in each of the last `quiet_windows` windows, were both quiet and
 wouldn't have been busy as one.
 
@@ -89,9 +96,14 @@ merge is also outdated at once if its ranges get a busy window's worth of traffi
 
 It can only compare keys, and not measure the distance between them. So traffic that drifts slowly
 gets splits that help until it has moved past them, which may be just a window or two, and the ranges
-that it leaves behind are merged again. Nor can it tell how soon a queue's consumer will reach a
-split. With a backlog of about `busy_windows` windows, the queue is split again and again for next to
-no relief. Raise `busy_windows` to a window above the backlog, and it's called a tail instead.
+that it leaves behind are merged again.
+
+Nor can it tell how soon a queue's consumer will reach a split, and it only learns that by trying. So
+the first useless split is still proposed, and so is another whenever the range has stopped being
+busy. Some good splits also come later: a half whose split failed waits twice as long, even if its
+traffic has since settled. With the defaults, a steady queue that's up to four windows behind is split
+once at most, and then called a tail. One that's further behind is split every few windows, which
+leaves its busiest range with an average of 75% of the load at four and a half windows, and 59% at ten.
 
 ## The far ends of the options
 
@@ -137,8 +149,9 @@ bench/main.stet measured these with weights of 1 and every range busy:
 | 50,000 of `Text` | 650 ns | 2.4 s | 110 µs |
 
 A range keeps a sample of the open window, and up to `busy_windows` more while it's busy. For short
-text keys that comes to about 23 KB for a busy range. Large weights fill even a quiet range's sample,
-which takes up to about 25 µs for each range in each window.
+text keys that comes to about 23 KB for a busy range. A half whose split failed keeps twice as many,
+and takes about twice as long to judge. Large weights fill even a quiet range's sample, which takes up
+to about 25 µs for each range in each window.
 
 ## What's proved
 
@@ -167,7 +180,8 @@ the accesses and scans that you reported, which the proofs keep in full (history
   there's no split of traffic that's all on one key, or that's all past that of the window before.
 - A range is `:splittable` just when a split of it stands. A key that's called hot takes more than
   half of a sample of its range's last window.
-- A range never holds more than `busy_windows + 1` samples, or more than `sample_size` accesses in one.
+- A range never holds more than `busy_windows + 1` samples, or `2 * busy_windows + 1` after a failed
+  split, or more than `sample_size` accesses in one.
 - `new`, `record_scan` and `end_window` fail just when the table of calls says, and a call that fails
   changes nothing.
 - No call panics, except as listed below, or when memory runs out.
@@ -179,6 +193,7 @@ that keeps every access:
 - A proposal is made whenever one is due, and stands for as long as it's supported. The model only
   knows when a split is due if its windows were light enough to be sampled whole.
 - A split isn't proposed at a key that the traffic is about to leave behind.
+- A split that fails doubles the wait of its busy half, and of no other range.
 - A new range, or one whose proposal was declined, waits for the full number of windows.
 - The other statuses are right, and a range has a load once it has been watched for a whole window.
 - Samples are fair, and the key that's chosen is close to the best. A sample is an estimate, so at the

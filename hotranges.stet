@@ -15,7 +15,7 @@ import ./partition { Partition, is_rising }
 import ./sample { too_much_weight }
 import ./span { is_orderable }
 import ./traffic { Access, reaches, scanned }
-import ./watch { Watch, Window, divides_its_window, is_busy_sample }
+import ./watch { Trial, Watch, Window, divides_its_window, is_busy_sample }
 
 pub type Options = options.Options
 pub type BusyWindowCount = options.BusyWindowCount
@@ -104,6 +104,23 @@ pub type Splitter<K: Ordered + Copy + Owned> {
   claim every index, pair in @neighbors.pairs {
     at = @partition.boundaries[index]
     @history.has_stayed_quiet(pair.quiet_streak, @partition.merged_span(index), at, @options)
+  }
+
+  // The two halves of a split are on trial together. Neither has been watched for long enough to be
+  // split or merged, so each stays next to the other.
+  claim every index, each in @watches {
+    if each.trial is some(trial) {
+      @watches.get(index + trial.other_half.offset) is some(other)
+        and other.trial is some(other_trial)
+        and other_trial.other_half != trial.other_half
+        and other_trial.windows_left == trial.windows_left
+        and other.is_partial == each.is_partial
+    }
+  }
+
+  claim every index, pair in @neighbors.pairs {
+    @watches[index].allows_streak(pair.quiet_streak)
+      and @watches[index + 1].allows_streak(pair.quiet_streak)
   }
 
   // A split is inside its range, and the last window still supports it.
@@ -253,6 +270,7 @@ fn Splitter.judge_window(edit self, elapsed: Duration) {
   claim @revives_nothing_since(old self)
 
   @withdraw_surged_merges()
+  other_weights = List.filled_by(@watches.size, index => @other_half_weight(index))
   @windows_ended = @windows_ended.checked_add(1) else too_many_windows()
   @elapsed = elapsed
   @open_time = 0s
@@ -260,6 +278,12 @@ fn Splitter.judge_window(edit self, elapsed: Duration) {
   window = Window { number: @windows_ended, elapsed }
   for index in 0..@watches.size {
     invariant every at in index..@watches.size { identical(@watches[at], (old @watches)[at]) }
+    invariant every at in 0..index { @watches[at].trial == (old @watches)[at].next_trial() }
+    invariant every at in 0..index {
+      @watches[at].is_partial == false
+        and (@watches[at].last_weight is none) == (old @watches)[at].is_partial
+    }
+
     invariant every at in 0..index { @watches[at].has_weights_of(@history, @partition.span(at)) }
     invariant every at in 0..index {
       @watches[at].has_samples_of(@history, @partition.span(at), @options)
@@ -271,7 +295,7 @@ fn Splitter.judge_window(edit self, elapsed: Duration) {
       }
     }
 
-    @watches[index].end_window(window, @partition.span(index), @options)
+    @watches[index].end_window(window, @partition.span(index), other_weights[index], @options)
   }
 
   prove @watches.size == @neighbors.pairs.size + 1
@@ -369,7 +393,7 @@ pub fn Splitter.stands(self, proposal: Proposal<K>) -> Bool {
   claim if result and proposal.action == :split {
     @watches[right].last_weight is some(weight)
       and not @is_below_busy(weight)
-      and @watches[right].busy_streak.size == @options.busy_windows
+      and @watches[right].busy_streak.size == @watches[right].busy_windows(@options)
       and every traffic in @watches[right].busy_streak {
         traffic.is_divided_by(proposal.at, @options)
       }
@@ -377,7 +401,7 @@ pub fn Splitter.stands(self, proposal: Proposal<K>) -> Bool {
 
   // Those samples are of the latest windows, and the range was busy in each.
   claim if result and proposal.action == :split {
-    first = @history.ended.size - @options.busy_windows
+    first = @history.ended.size - @watches[right].busy_windows(@options)
     first >= 0 and every index, traffic in @watches[right].busy_streak {
       is_busy_sample(traffic, @history.ended[first + index], proposal.span, @options)
     }
@@ -386,14 +410,14 @@ pub fn Splitter.stands(self, proposal: Proposal<K>) -> Bool {
   // However the sampling fell, the split is never beside all of a recent window's traffic, as it
   // would be with a single hot key, or with a tail that has moved on.
   claim if result and proposal.action == :split {
-    every age in 0..@options.busy_windows {
+    every age in 0..@watches[right].busy_windows(@options) {
       @history.ago(age).has_traffic_on_both_sides(proposal.at, proposal.span)
     }
   } by {
-    prove every age in 0..@options.busy_windows {
+    prove every age in 0..@watches[right].busy_windows(@options) {
       @history.ago(age).has_traffic_on_both_sides(proposal.at, proposal.span)
     } by {
-      traffic = @watches[right].busy_streak[@options.busy_windows - 1 - age]
+      traffic = @watches[right].busy_streak[@watches[right].busy_windows(@options) - 1 - age]
       divides_its_window(traffic, @history.ago(age), proposal.span, proposal.at, @options)
     }
   }
@@ -515,6 +539,14 @@ fn Splitter.has_surged(self, index: Int) -> Bool {
   @options.are_busy_together(@watches[index].open.weight, @watches[index + 1].open.weight, @elapsed)
 }
 
+// If the range at this index is on trial, returns its other half's weight in the open window.
+fn Splitter.other_half_weight(self, index: Int) -> Int? {
+  proved require 0 <= index < @watches.size
+
+  trial = try @watches[index].trial
+  @watches[index + trial.other_half.offset].open.weight
+}
+
 // A merge that a surge has outdated stays so, even if the whole window turns out to be quiet.
 fn Splitter.withdraw_surged_merges(edit self) {
   claim identical(self, Splitter { ..old self, neighbors: @neighbors })
@@ -532,7 +564,7 @@ fn Splitter.withdraw_surged_merges(edit self) {
 
 fn Splitter.split(edit self, index: Int, at: K) {
   proved require 0 <= index < @watches.size, @partition.span(index).can_split_at(at)
-  proved require not @watches[index].is_partial
+  proved require not @watches[index].is_partial, @watches[index].trial is none
   claim every proposal: Proposal<K> {
     if (old self).stands(proposal) and proposal.action == :split {
       @stands(proposal) or (old @partition).index_of(proposal.at) == index
@@ -546,9 +578,9 @@ fn Splitter.split(edit self, index: Int, at: K) {
   }
 
   proof parts_and_whole(@history.open, @partition.span(index), at)
-  fresh = Box.of(Watch<K>.new(@options, is_partial: @watches[index].open.weight > 0))
-  @watches[index] = fresh
-  @watches.insert(index, fresh)
+  is_partial = @watches[index].open.weight > 0
+  @watches[index] = Box.of(Watch<K>.new(@options, is_partial, Trial { other_half: :below }))
+  @watches.insert(index, Box.of(Watch<K>.new(@options, is_partial, Trial { other_half: :above })))
   @partition.split(index, at)
   @neighbors.add_boundary(index)
 }
@@ -556,6 +588,7 @@ fn Splitter.split(edit self, index: Int, at: K) {
 fn Splitter.merge(edit self, index: Int) {
   proved require 0 <= index < @partition.boundaries.size
   proved require not @watches[index].is_partial, not @watches[index + 1].is_partial
+  proved require @watches[index].trial is none, @watches[index + 1].trial is none
   claim every proposal: Proposal<K> {
     if (old self).stands(proposal) and proposal.action == :split {
       @stands(proposal) or index <= (old @partition).index_of(proposal.at) <= index + 1

@@ -30,6 +30,18 @@ pub data Window { number: Int, elapsed: Duration }
 // A split that was first proposed at the end of this window.
 pub data Split<K: Ordered + Copy + Owned> { at: K, window: Int }
 
+// A split is judged by the first few windows that measure its halves.
+const trial_windows = 2
+
+pub table Side | offset: Int {
+  below        | -1
+  above        | 1
+}
+
+// What a half of a split needs to know until that split has been judged.
+pub data Trial { other_half: Side, windows_left: Int = trial_windows }
+  where 1 <= windows_left <= trial_windows
+
 pub type Watch<K: Ordered + Copy + Owned> {
   // The traffic of the window that's still open.
   pub readonly open: Sample<Access<K>>,
@@ -42,16 +54,25 @@ pub type Watch<K: Ordered + Copy + Owned> {
   pub readonly busy_streak: List<Traffic<K>> = [],
   pub readonly status: Status<K> = :unmeasured,
   pub readonly split: Split<K>? = none,
+  pub readonly trial: Trial? = none,
+  // The split that made this range left it nearly all of the load, and it's been busy ever since.
+  pub readonly has_failed: Bool = false,
 }
   claim (@status is :splittable) == (@split is not none)
+  claim @allows_streak(@busy_streak.size)
 
   // A key is only called hot while it takes more than half of the last window's sample.
   claim if @status is :unsplittable(:hot_key(key)) {
     @busy_streak.last() is some(latest) and latest.is_mostly(key)
   }
 
-pub fn Watch.new(options: Options, is_partial: Bool) -> Watch<K> {
-  Watch { open: Sample.new(options.sample_size), is_partial }
+pub fn Watch.new(options: Options, is_partial: Bool, trial: Trial? = none) -> Watch<K> {
+  Watch { open: Sample.new(options.sample_size), is_partial, trial }
+}
+
+// How many busy windows in a row it takes to split this range. Twice the option may not fit an Int.
+pub fn Watch.busy_windows(self, options: Options) -> i128 {
+  if @has_failed { 2 * i128(options.busy_windows) } else { options.busy_windows }
 }
 
 pub fn Watch.record(edit self, weight: Weight, edit rng: Rng, make_access: fn() -> Access<K>) {
@@ -64,7 +85,14 @@ pub fn Watch.record(edit self, weight: Weight, edit rng: Rng, make_access: fn() 
   @open.add(weight, edit rng, make_access)
 }
 
-pub fn Watch.end_window(edit self, window: Window, range: Span<K>, options: Options) {
+// While the range is on trial, `other_weight` is the other half's total for the same window.
+pub fn Watch.end_window(
+  edit self,
+  window: Window,
+  range: Span<K>,
+  other_weight: Int?,
+  options: Options,
+) {
   claim if @split is some(split) and @split != old @split {
     range.can_split_at(split.at) and split.window == window.number
   }
@@ -73,6 +101,7 @@ pub fn Watch.end_window(edit self, window: Window, range: Span<K>, options: Opti
   claim @supports_its_split(window.elapsed, options)
   claim @last_weight == if old @is_partial { none } else { some(old @open.weight) }
   claim not @is_partial and @open.weight == 0
+  claim @trial == (old self).next_trial()
   claim every history: History<K> {
     if window.elapsed > 0s
         and (old self).is_small(options)
@@ -83,22 +112,26 @@ pub fn Watch.end_window(edit self, window: Window, range: Span<K>, options: Opti
   }
 
   if @is_partial {
-    self = Watch.new(options, is_partial: false)
+    self = Watch.new(options, is_partial: false, trial: @trial)
     return
   }
 
   sample = replace(edit @open, Sample.new(options.sample_size))
   @last_weight = sample.weight
+  @trial = @trial?.after_window()
   if not options.is_busy(sample.weight, window.elapsed) {
+    @has_failed = false
     @busy_streak = []
     @split = none
     @status = if options.is_quiet(sample.weight, window.elapsed) { :quiet } else { :normal }
     return
   }
 
+  if other_weight is some(other) and is_lopsided(sample.weight, other) { @has_failed = true }
+  needed = @busy_windows(options)
   @busy_streak.push(Traffic.of(sample.items))
-  @busy_streak.remove_range(0, max(@busy_streak.size - options.busy_windows, 0))
-  if @busy_streak.size < options.busy_windows {
+  @busy_streak.remove_range(0, Int(max(@busy_streak.size - needed, 0)))
+  if @busy_streak.size < needed {
     @split = none
     @status = :busy
     return
@@ -115,6 +148,15 @@ pub fn Watch.end_window(edit self, window: Window, range: Span<K>, options: Opti
   }
 }
 
+fn Trial.after_window(self) -> Trial? {
+  if @windows_left > 1 { Trial { ..self, windows_left: @windows_left - 1 } } else { none }
+}
+
+// Whether the other half has less than a tenth of the two halves' weight.
+fn is_lopsided(weight: Int, other_weight: Int) -> Bool {
+  10 * i128(other_weight) < i128(weight) + other_weight
+}
+
 // The range has to stay busy all over again before it gets another proposal.
 pub fn Watch.withdraw_split(edit self) {
   @busy_streak = []
@@ -122,12 +164,22 @@ pub fn Watch.withdraw_split(edit self) {
   @status = :busy
 }
 
+// A range that's on trial is new, so it can't have a streak of more windows than it has had.
+pub spec fn Watch.allows_streak(self, windows: Int) -> Bool {
+  if @trial is some(trial) { windows <= trial_windows - trial.windows_left }
+}
+
+// What the trial becomes when the open window ends.
+pub spec fn Watch.next_trial(self) -> Trial? {
+  if @is_partial { @trial } else { @trial?.after_window() }
+}
+
 // If there's a split, the range has been busy for long enough, and the split still works.
 pub spec fn Watch.supports_its_split(self, elapsed: Duration, options: Options) -> Bool {
   split = @split else return true
   @last_weight is some(weight)
     and options.is_busy(weight, elapsed)
-    and @busy_streak.size == options.busy_windows
+    and @busy_streak.size == @busy_windows(options)
     and every traffic in @busy_streak { traffic.is_divided_by(split.at, options) }
 }
 
@@ -135,7 +187,7 @@ pub spec fn Watch.supports_its_split(self, elapsed: Duration, options: Options) 
 pub spec fn Watch.is_small(self, options: Options) -> Bool {
   @open.items.size < options.sample_size
     and @open.max_size == options.sample_size
-    and @busy_streak.size <= options.busy_windows
+    and @busy_streak.size <= @busy_windows(options)
     and every traffic in @busy_streak { traffic.size < options.sample_size }
 }
 

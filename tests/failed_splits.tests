@@ -67,3 +67,65 @@ test "the halves of a split that helped take the usual time" {
   run(edit splitter, 1, 1000, n => n % 1000)
   expect splitter.proposals().map(proposal => proposal.action) == [:split, :split]
 }
+
+// Runs a window with these weights on the lowest and the highest keys of the two halves.
+fn load_halves(edit splitter: Splitter<Int>, lower: Int, upper: Int) {
+  splitter.record(0, lower)
+  splitter.record(999, upper)
+  splitter.end_window(1s)
+}
+
+test "a split fails if either of the first two windows leaves one half under a tenth" {
+  (lower_weights, fails_it) = each(
+    ([99, 900, 900], true),
+    ([900, 99, 900], true),
+    ([900, 900, 99], false),
+    ([100, 100, 100], false),
+  )
+
+  var splitter = just_split()
+  for lower in lower_weights { load_halves(edit splitter, lower, 900) }
+  expect splitter.range_of(999).status
+    == if fails_it { :busy } else { :unsplittable(:hot_key(999)) }
+}
+
+test "the other half keeps the usual count, unless it has its own turn with all of the load" {
+  var splitter = just_split()
+  has_turn = each(false, true)
+  load_halves(edit splitter, 100, 1000)
+  load_halves(edit splitter, if has_turn { 1000 } else { 100 }, 100)
+  load_halves(edit splitter, 100, 100)
+  expect splitter.ranges().map(range => range.status)
+    == [if has_turn { :busy } else { :unsplittable(:hot_key(0)) }, :busy]
+}
+
+test "a window that doesn't measure the halves isn't one of the two" {
+  var splitter = Splitter<Int>.new(defaults)
+  run(edit splitter, 3, 1000, n => n % 1000)
+  splitter.record(0)
+  splitter.confirm(only_proposal(splitter))
+  load_halves(edit splitter, 500, 500)
+  for _ in 0..3 { splitter.end_window(1us) }
+  run(edit splitter, 1, 1000, n => if n < 500 { n } else { 800 + n % 200 })
+  expect windows_until_split(edit splitter) == 5
+}
+
+test "a window that isn't busy ends the longer wait, and declining doesn't" {
+  var splitter = just_split()
+  expect windows_until_split(edit splitter) == 6
+  splitter.decline(only_proposal(splitter))
+  expect windows_until_split(edit splitter) == 6
+  load_halves(edit splitter, 0, 99)
+  expect windows_until_split(edit splitter) == 3
+}
+
+test "the halves of a later split start at the usual count, and never wait more than double" {
+  var splitter = just_split()
+  expect windows_until_split(edit splitter) == 6
+  splitter.confirm(only_proposal(splitter))
+  (lowest, windows) = each((800, 3), (960, 6))
+  run(edit splitter, windows - 1, 400, n => lowest + n % (1000 - lowest))
+  expect splitter.range_of(999).status == :busy
+  run(edit splitter, 1, 400, n => lowest + n % (1000 - lowest))
+  expect splitter.range_of(999).status == :splittable
+}

@@ -377,9 +377,7 @@ fn compare(options: Options, edit rng: Rng) -> Set<Text> {
       expect model.allows(proposal) and not outdated.has(proposal)
       seen.push_unique(proposal)
       if proposal.action == :split {
-        range = model.covered(keys_of(proposal))[0]
-        if model.has_failed(range) { events.add("split after one failed") }
-        is_whole = model.knows_samples(range)
+        is_whole = model.knows_samples(model.covered(keys_of(proposal))[0])
         events.add(if is_whole { "split of whole samples" } else { "split of full samples" })
       }
     }
@@ -442,7 +440,6 @@ test "the random calls reach every kind of outcome" {
     "decline outdated",
     "decline split",
     "short window",
-    "split after one failed",
     "split of full samples",
     "split of whole samples",
     "surge",
@@ -460,7 +457,8 @@ fn record_evenly(edit splitter: Splitter<Int>, edit model: Model, keys: Keys, we
 
 // The random calls above seldom keep a half busy for long. Here, each range keeps its load for a
 // few windows at a time, and the loads are often right at a tenth of their total or at `busy_load`.
-test "a split that fails doubles the wait of its busy half, and of no other range" (seed: Int) {
+// Returns whether a split was ever proposed for a half whose own split had failed.
+fn compare_lasting_loads(seed: Int) -> Bool {
   var rng = random.new(seed)
   options = Options {
     busy_load: 9,
@@ -476,7 +474,7 @@ test "a split that fails doubles the wait of its busy half, and of no other rang
     ranges: [ModelRange { keys: Keys { low: -1, high: key_count + 1 } }],
   }
 
-  var weights = Map<Keys, Int>()
+  var weights = Map<Keys, Int>(), has_split_again = false
   for _ in 0..60 {
     for keys in model.ranges.map(range => range.keys) {
       if not weights.has(keys) or rng.below(6) == 0 {
@@ -497,8 +495,14 @@ test "a split that fails doubles the wait of its busy half, and of no other rang
     expect_new_splits_due(before, splitter, model)
     expect_none_dropped(before, splitter, model)
     expect_same_ranges(splitter, model)
+    if splitter.proposals().any(each => model.has_failed(model.covered(keys_of(each))[0])) {
+      has_split_again = true
+    }
+
     settle_some(edit splitter, edit model, edit rng)
   }
+
+  has_split_again
 }
 
 // Confirms some of the proposals, declines a few, and leaves the rest.
@@ -516,4 +520,12 @@ fn settle_some(edit splitter: Splitter<Int>, edit model: Model, edit rng: Rng) {
       else => {}
     }
   }
+}
+
+test "a split that fails doubles the wait of its busy half, and of no other range" (seed: Int) {
+  _ = compare_lasting_loads(seed)
+}
+
+test "the lasting loads often get as far as splitting such a half" {
+  expect List.filled_by(40, seed => compare_lasting_loads(seed)).count(each => each) >= 10
 }
