@@ -156,7 +156,8 @@ to about 25 µs for each range in each window.
 ## What's proved
 
 These are proved for `Int` and `Text` keys, with any options and any calls. Loads here are those of
-the accesses and scans that you reported, which the proofs keep in full (history.stet).
+the accesses and scans that you reported, which the proofs keep in full (history.stet), along with
+the proposals that you confirmed (origins.stet).
 
 - Every key is in exactly one range.
 - Only `confirm` changes the boundaries, and it adds or removes just the one that was proposed.
@@ -178,10 +179,12 @@ the accesses and scans that you reported, which the proofs keep in full (history
   weight.
 - However the samples fell, each of those windows had a real access wholly on each side of the key. So
   there's no split of traffic that's all on one key, or that's all past that of the window before.
+- For the busy half of a split that failed, and while it stays busy, the last two points hold of twice
+  `busy_windows` windows. Declining a proposal doesn't change that.
 - A range is `:splittable` just when a split of it stands. A key that's called hot takes more than
   half of a sample of its range's last window.
-- A range never holds more than `busy_windows + 1` samples, or `2 * busy_windows + 1` after a failed
-  split, or more than `sample_size` accesses in one.
+- A range never holds more than `busy_windows + 1` samples, or `2 * busy_windows + 1` if it's such a
+  half, or more than `sample_size` accesses in one.
 - `new`, `record_scan` and `end_window` fail just when the table of calls says, and a call that fails
   changes nothing.
 - No call panics, except as listed below, or when memory runs out.
@@ -193,7 +196,8 @@ that keeps every access:
 - A proposal is made whenever one is due, and stands for as long as it's supported. The model only
   knows when a split is due if its windows were light enough to be sampled whole.
 - A split isn't proposed at a key that the traffic is about to leave behind.
-- A split that fails doubles the wait of its busy half, and of no other range.
+- The longer wait after a failed split stops a queue with a short backlog from being split again, and
+  doesn't stop one with a long backlog.
 - A new range, or one whose proposal was declined, waits for the full number of windows.
 - The other statuses are right, and a range has a load once it has been watched for a whole window.
 - Samples are fair, and the key that's chosen is close to the best. A sample is an estimate, so at the

@@ -11,6 +11,7 @@ import ./diagnosis
 import ./history { History, Report, parts_and_whole, report_adds, weight_in }
 import ./neighbors { Neighbors, Pair, are_fit_to_merge }
 import ./options
+import ./origins { Origins, has_failed }
 import ./partition { Partition, is_rising }
 import ./sample { too_much_weight }
 import ./span { is_orderable }
@@ -81,6 +82,7 @@ pub type Splitter<K: Ordered + Copy + Owned> {
   // The time that has been reported for the window that's still open.
   open_time: Duration = 0s,
   history: ProofOnly<History<K>>,
+  origins: ProofOnly<Origins<K>>,
 }
   claim @watches.size == @partition.boundaries.size + 1
   claim @neighbors.pairs.size == @partition.boundaries.size
@@ -123,6 +125,20 @@ pub type Splitter<K: Ordered + Copy + Owned> {
       and @watches[index + 1].allows_streak(pair.quiet_streak)
   }
 
+  // Each range's trial is that of the split that made it.
+  claim every pub method except [confirm] { @origins == old @origins }
+  claim every index, each in @watches {
+    range = @partition.span(index)
+    each.has_trial_of(@origins.half(range), @history.ended, range, @options)
+  }
+
+  claim every index, each in @watches {
+    if each.trial is some(trial) and @origins.half(@partition.span(index)) is some(half) {
+      other = index + trial.other_half.offset
+      0 <= other < @watches.size and half.other == @partition.span(other)
+    }
+  }
+
   // A split is inside its range, and the last window still supports it.
   claim every index, each in @watches {
     if each.split is some(split) {
@@ -157,6 +173,7 @@ pub fn Splitter.new(options: Options, boundaries: [K] = []) -> Splitter<K>
     result.boundaries() == boundaries
       and result.options == options
       and result.history == History<K>.empty()
+      and result.origins.made.is_empty()
   }
 
   Splitter {
@@ -166,6 +183,7 @@ pub fn Splitter.new(options: Options, boundaries: [K] = []) -> Splitter<K>
     neighbors: Neighbors.new(boundaries.size),
     rng: random.new(options.seed),
     history: proof_only(History<K>.empty()),
+    origins: proof_only(Origins<K> { made: [] }),
   }
 }
 
@@ -289,6 +307,11 @@ fn Splitter.judge_window(edit self, elapsed: Duration) {
       @watches[at].has_samples_of(@history, @partition.span(at), @options)
     }
 
+    invariant every at in 0..index {
+      range = @partition.span(at)
+      @watches[at].has_trial_of(@origins.half(range), @history.ended, range, @options)
+    }
+
     invariant every at, each in @watches {
       if each.split is some(split) {
         each.split == (old @watches)[at].split or split.window == window.number
@@ -360,6 +383,7 @@ pub fn Splitter.proposals(self) -> List<Proposal<K>> {
 // Whether confirm would accept this proposal now.
 pub fn Splitter.stands(self, proposal: Proposal<K>) -> Bool {
   spec right = @partition.index_of(proposal.at)
+  spec needed = @windows_to_split(proposal.span)
 
   claim never panics
 
@@ -393,7 +417,7 @@ pub fn Splitter.stands(self, proposal: Proposal<K>) -> Bool {
   claim if result and proposal.action == :split {
     @watches[right].last_weight is some(weight)
       and not @is_below_busy(weight)
-      and @watches[right].busy_streak.size == @watches[right].busy_windows(@options)
+      and @watches[right].busy_streak.size == needed
       and every traffic in @watches[right].busy_streak {
         traffic.is_divided_by(proposal.at, @options)
       }
@@ -401,7 +425,7 @@ pub fn Splitter.stands(self, proposal: Proposal<K>) -> Bool {
 
   // Those samples are of the latest windows, and the range was busy in each.
   claim if result and proposal.action == :split {
-    first = @history.ended.size - @watches[right].busy_windows(@options)
+    first = @history.ended.size - needed
     first >= 0 and every index, traffic in @watches[right].busy_streak {
       is_busy_sample(traffic, @history.ended[first + index], proposal.span, @options)
     }
@@ -410,14 +434,14 @@ pub fn Splitter.stands(self, proposal: Proposal<K>) -> Bool {
   // However the sampling fell, the split is never beside all of a recent window's traffic, as it
   // would be with a single hot key, or with a tail that has moved on.
   claim if result and proposal.action == :split {
-    every age in 0..@watches[right].busy_windows(@options) {
+    every age in 0..needed {
       @history.ago(age).has_traffic_on_both_sides(proposal.at, proposal.span)
     }
   } by {
-    prove every age in 0..@watches[right].busy_windows(@options) {
+    prove every age in 0..needed {
       @history.ago(age).has_traffic_on_both_sides(proposal.at, proposal.span)
     } by {
-      traffic = @watches[right].busy_streak[@watches[right].busy_windows(@options) - 1 - age]
+      traffic = @watches[right].busy_streak[needed - 1 - age]
       divides_its_window(traffic, @history.ago(age), proposal.span, proposal.at, @options)
     }
   }
@@ -436,6 +460,13 @@ pub fn Splitter.confirm(edit self, proposal: Proposal<K>) fails Outdated {
   claim if fails { identical(self, old self) }
   claim not @stands(proposal)
   claim @keeps_all_but(proposal, old self)
+  claim if succeeds {
+    @origins == match proposal.action {
+      :split => (old @origins).after_split(proposal.span, proposal.at, @history)
+      :merge => (old @origins).after_merge(proposal.span)
+    }
+  }
+
   claim if succeeds {
     every key: K {
       @boundaries().has(key)
@@ -578,6 +609,7 @@ fn Splitter.split(edit self, index: Int, at: K) {
   }
 
   proof parts_and_whole(@history.open, @partition.span(index), at)
+  @origins = proof_only(@origins.after_split(@partition.span(index), at, @history))
   is_partial = @watches[index].open.weight > 0
   @watches[index] = Box.of(Watch<K>.new(@options, is_partial, Trial { other_half: :below }))
   @watches.insert(index, Box.of(Watch<K>.new(@options, is_partial, Trial { other_half: :above })))
@@ -602,6 +634,7 @@ fn Splitter.merge(edit self, index: Int) {
   }
 
   proof parts_and_whole(@history.open, @partition.merged_span(index), @partition.boundaries[index])
+  @origins = proof_only(@origins.after_merge(@partition.merged_span(index)))
   is_partial = @watches[index].open.weight > 0 or @watches[index + 1].open.weight > 0
   @watches[index] = Box.of(Watch<K>.new(@options, is_partial))
   @watches.remove(index + 1)
@@ -610,6 +643,12 @@ fn Splitter.merge(edit self, index: Int) {
 }
 
 fn too_many_windows() -> never { panic("a splitter can't end 2^63 windows") }
+
+// The busy windows in a row that a split of this range takes, going by the calls that were made.
+spec fn Splitter.windows_to_split(self, range: Span<K>) -> Int {
+  is_doubled = has_failed(@origins.half(range), range, @history.ended, @options)
+  if is_doubled { 2 * @options.busy_windows } else { @options.busy_windows }
+}
 
 spec fn Splitter.is_below_busy(self, weight: Int) -> Bool {
   weight * 1_000_000 < @options.busy_load * @elapsed.micros()

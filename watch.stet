@@ -4,6 +4,7 @@ import random { Rng }
 import ./diagnosis { Obstacle, diagnose }
 import ./history { History, PastWindow, is_drawn_from, weight_in }
 import ./options { Options }
+import ./origins { Half, has_failed }
 import ./sample { Sample }
 import ./span { Span }
 import ./split_point
@@ -102,6 +103,11 @@ pub fn Watch.end_window(
   claim @last_weight == if old @is_partial { none } else { some(old @open.weight) }
   claim not @is_partial and @open.weight == 0
   claim @trial == (old self).next_trial()
+  claim @has_failed
+    == (not old @is_partial
+      and options.is_busy(old @open.weight, window.elapsed)
+      and (old @has_failed
+        or (other_weight is some(other) and is_lopsided(old @open.weight, other))))
   claim every history: History<K> {
     if window.elapsed > 0s
         and (old self).is_small(options)
@@ -197,6 +203,28 @@ pub spec fn Watch.has_weights_of(self, history: History<K>, range: Span<K>) -> B
   @open.weight == weight_in(history.open, range)
     and if @last_weight is some(weight) {
       history.ended.last() is some(window) and weight == weight_in(window.reports, range)
+    }
+}
+
+// It's on trial until two windows have measured it, and it has failed just when the history says.
+pub spec fn Watch.has_trial_of(
+  self,
+  origin: Half<K>?,
+  ended: [PastWindow<K>],
+  range: Span<K>,
+  options: Options,
+) -> Bool {
+  @has_failed == has_failed(origin, range, ended, options)
+    and if @trial is some(trial) {
+      origin is some(half)
+        and half.first_window >= 0
+        and half.first_window + trial_windows
+          == ended.size + trial.windows_left + if @is_partial { 1 } else { 0 }
+        and (not @is_partial or trial.windows_left == trial_windows)
+    } else {
+      if origin is some(half) {
+        not @is_partial and half.first_window + trial_windows <= ended.size
+      }
     }
 }
 
