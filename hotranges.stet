@@ -296,9 +296,9 @@ fn Splitter.judge_window(edit self, elapsed: Duration) {
   window = Window { number: @windows_ended, elapsed }
   for index in 0..@watches.size {
     invariant every at in index..@watches.size { identical(@watches[at], (old @watches)[at]) }
-    invariant every at in 0..index { @watches[at].trial == (old @watches)[at].next_trial() }
     invariant every at in 0..index {
-      @watches[at].is_partial == false
+      @watches[at].trial == (old @watches)[at].next_trial()
+        and not @watches[at].is_partial
         and (@watches[at].last_weight is none) == (old @watches)[at].is_partial
     }
 

@@ -103,11 +103,13 @@ pub fn Watch.end_window(
   claim @last_weight == if old @is_partial { none } else { some(old @open.weight) }
   claim not @is_partial and @open.weight == 0
   claim @trial == (old self).next_trial()
+
   claim @has_failed
     == (not old @is_partial
       and options.is_busy(old @open.weight, window.elapsed)
       and (old @has_failed
         or (other_weight is some(other) and is_lopsided(old @open.weight, other))))
+
   claim every history: History<K> {
     if window.elapsed > 0s
         and (old self).is_small(options)

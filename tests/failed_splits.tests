@@ -44,9 +44,9 @@ fn windows_until_split(edit splitter: Splitter<Int>) -> Int? {
   none
 }
 
-test "a queue that's three windows behind is split once, and then called a tail" {
+test "a queue that's three or four windows behind is split once, and then called a tail" {
   var splitter = Splitter<Int>.new(defaults)
-  expect run_queue(edit splitter, 4500) == 1
+  expect run_queue(edit splitter, each(4500, 5250, 6000)) == 1
   expect splitter.range_of(Int.max_value()).status == :unsplittable(:advancing_tail)
 }
 
