@@ -11,13 +11,16 @@ None.
 5. A split is only proposed for a range that has stayed busy, and a merge for ranges that have
    stayed quiet.
 6. A proposed split really divides the traffic and cuts few scans. So one hot key or an advancing
-   tail is reported, and not split.
-7. The sample of each range stays small, however much traffic I report.
+   tail is reported, and not split, unless I've asked for it to be set apart from other traffic.
+7. What's kept for each range stays small, however much traffic I report, on however many keys.
 8. No two proposals share a range, so I can confirm them all.
 9. No window shorter than `min_window` is ever judged, and no traffic or time that I reported is lost
    by waiting.
 10. After a split fails, its busy half, while it stays busy, is only split at a key that has divided
     its traffic for twice `busy_windows` windows in a row.
+11. A set-apart only stands if, in every window of its count, each side really had `set_apart_load`
+    wholly its own, and the cut scans were within their limit.
+12. Traffic that's all on one key, or only ever moves on, is never split.
 
 ## Other rules
 - A range that a split or a merge makes has no history, and has to earn its own proposals.
@@ -33,7 +36,11 @@ None.
 - A slow tail is split if the key looks set to bring relief for `busy_windows - 1` more windows. With
   the defaults, traffic that's up to four windows deep is seldom split, and from six it usually is.
 - A hot key or a tail that takes most of a range's traffic is only split from the rest if that brings
-  `min_relief_percent`. Otherwise it's reported, even if the rest is heavy.
+  `min_relief_percent`, or as a set-apart. Otherwise it's reported, even if the rest is heavy.
+- A set-apart's count only starts once its obstacle has been reported. Every count in the range starts
+  again if the obstacle changes or goes, or a split of the range is outdated or declined.
+- The nearest key above a hot key is that of the window before its count. It's kept while it passes,
+  even if a nearer one turns up. An access with a weight of 0 can be that key.
 - Neighbors are paired for merging from the lowest keys up, and a merge that stands keeps its ranges.
 - A scan that reaches two neighbors counts twice toward their combined load.
 - To outdate a merge partway through a window, that window is taken to be as long as the last,
