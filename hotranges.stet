@@ -24,6 +24,7 @@ pub type MinWindow = options.MinWindow
 pub type Percent = options.Percent
 pub type ReliefPercent = options.ReliefPercent
 pub type SampleSize = sample.SampleSize
+pub type SetApartLoad = options.SetApartLoad
 pub type WindowCount = options.WindowCount
 pub type Span<K: Ordered + Copy + Owned> = span.Span<K>
 pub type Status<K: Ordered + Copy + Owned> = watch.Status<K>

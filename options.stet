@@ -15,6 +15,9 @@ pub type ReliefPercent = Int where 1 <= it <= 45
 
 pub type MinWindow = Duration where it >= 0s
 
+// With a load of 0, a key could be set apart from nothing at all.
+pub type SetApartLoad = Int where it >= 1
+
 pub data Options {
   // A range is busy when its load, in weight per second, is at least this.
   busy_load: Int,
@@ -30,6 +33,8 @@ pub data Options {
   min_relief_percent: ReliefPercent = 25,
   // The scans that a split cuts may be at most this share of the range's load.
   max_cut_percent: Percent = 25,
+  // If this is set, a hot key or a tail is parted from other traffic that has at least this load.
+  set_apart_load: SetApartLoad? = none,
   // The most accesses that are kept from one window of one range.
   sample_size: SampleSize = 128,
   // The same seed and the same calls give the same proposals.

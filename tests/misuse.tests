@@ -23,6 +23,7 @@ fn options_with(name: Str, value: Int) -> Options {
     "min_window" => Options { ..options, min_window: value * 1us }
     "min_relief_percent" => Options { ..options, min_relief_percent: value }
     "max_cut_percent" => Options { ..options, max_cut_percent: value }
+    "set_apart_load" => Options { ..options, set_apart_load: value }
     "sample_size" => Options { ..options, sample_size: value }
     else => panic("there's no option {name}")
   }
@@ -40,6 +41,7 @@ test "each option is accepted at its limit, and panics just past it" {
     ("min_relief_percent", 45, 46),
     ("max_cut_percent", 0, -1),
     ("max_cut_percent", 100, 101),
+    ("set_apart_load", 1, 0),
     ("sample_size", 64, 63),
   )
 
