@@ -61,6 +61,12 @@ pub fn Options.is_quiet(self, weight: Int, elapsed: Duration) -> Bool {
   not reaches(@quiet_load, weight, elapsed)
 }
 
+pub fn Options.is_enough_to_set_apart(self, weight: Int, elapsed: Duration) -> Bool {
+  claim result == (@set_apart_load is some(load) and weight * 1_000_000 >= load * elapsed.micros())
+
+  @set_apart_load is some(load) and reaches(load, weight, elapsed)
+}
+
 inline fn reaches(load: Int, weight: i128, elapsed: Duration) -> Bool {
   weight * 1s.micros() >= i128(load) * elapsed.micros()
 }

@@ -3,6 +3,12 @@
 // The keys from `start` up to but not including `end`. A side that's none has no limit.
 pub data Span<K: Ordered + Copy + Owned> { start: K?, end: K? }
 
+// A side of a boundary, and the step from one range's index to that of its neighbor on that side.
+pub table Side | offset: Int {
+  below        | -1
+  above        | 1
+}
+
 pub fn Span.has(self, key: K) -> Bool {
   claim result
     == ((if @start is some(start) { start <= key }) and (if @end is some(end) { key < end }))

@@ -6,7 +6,7 @@ import ./history { History, PastWindow, is_drawn_from, weight_in }
 import ./options { Options }
 import ./origins { Half, has_failed }
 import ./sample { Sample }
-import ./span { Span }
+import ./span { Side, Span }
 import ./split_point
 import ./traffic { Access, Traffic, is_left_of, is_right_of }
 
@@ -33,11 +33,6 @@ pub data Split<K: Ordered + Copy + Owned> { at: K, window: Int }
 
 // A split is judged by the first few windows that measure its halves.
 const trial_windows = 2
-
-pub table Side | offset: Int {
-  below        | -1
-  above        | 1
-}
 
 // What a half of a split needs to know until that split has been judged.
 pub data Trial { other_half: Side, windows_left: Int = trial_windows }

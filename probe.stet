@@ -1,0 +1,53 @@
+// Weighs all of a range's traffic against one key, to see whether a set-apart there would pass. A
+// sample can't tell, since a key that's hot enough leaves no room in it for anything else.
+
+import ./options { Options }
+import ./span { Side, Span }
+import ./traffic { Division }
+
+const no_traffic = Division { left: 0, right: 0, cut: 0 }
+
+pub type Verdict = passed | too_light | cuts_too_much
+
+// It has to start between two windows, so that it misses none of their traffic.
+pub type Probe<K: Ordered + Copy + Owned> {
+  pub readonly at: K,
+  // Where the traffic to move away is.
+  pub readonly side: Side,
+  // The exact weights of the open window.
+  pub readonly open: Division = no_traffic,
+  // How the key did in the last window, if it was watched then.
+  pub readonly verdict: Verdict? = none,
+  // How many windows in a row it has passed, up to one more than it needs.
+  pub readonly passes: Int = 0,
+}
+
+pub fn Probe.new(take at: K, side: Side) -> Probe<K> { Probe { at, side } }
+
+pub fn Probe.record(edit self, key: K, weight: Size) {
+  if key < @at { @open.left += weight } else { @open.right += weight }
+}
+
+pub fn Probe.record_scan(edit self, scan: Span<K>, weight: Size) {
+  if scan.end is some(end) and end <= @at {
+    @open.left += weight
+  } else if scan.start is some(start) and start >= @at {
+    @open.right += weight
+  } else {
+    @open.cut += weight
+  }
+}
+
+pub fn Probe.end_window(edit self, elapsed: Duration, needed: Size, options: Options) {
+  verdict = judge(@open, elapsed, options)
+  @passes = if verdict == :passed { min(@passes, needed) + 1 } else { 0 }
+  @verdict = verdict
+  @open = no_traffic
+}
+
+fn judge(weights: Division, elapsed: Duration, options: Options) -> Verdict {
+  lighter = min(weights.left, weights.right)
+  if not options.is_enough_to_set_apart(lighter, elapsed) { return :too_light }
+  served = i128(lighter) + weights.cut
+  if 100 * i128(weights.cut) <= options.max_cut_percent * served { :passed } else { :cuts_too_much }
+}
