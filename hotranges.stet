@@ -14,6 +14,7 @@ import ./options
 import ./origins { Origins, has_failed }
 import ./partition { Partition, is_rising }
 import ./sample { too_much_weight }
+import ./search
 import ./span { is_orderable }
 import ./traffic { Access, reaches, scanned }
 import ./watch { Trial, Watch, Window, divides_its_window, is_busy_sample }
@@ -29,6 +30,8 @@ pub type WindowCount = options.WindowCount
 pub type Span<K: Ordered + Copy + Owned> = span.Span<K>
 pub type Status<K: Ordered + Copy + Owned> = watch.Status<K>
 pub type Obstacle<K: Ordered + Copy + Owned> = diagnosis.Obstacle<K>
+pub type SetApart<K: Ordered + Copy + Owned> = search.SetApart<K>
+pub type Side = span.Side
 pub type Weight = watch.Weight
 pub type BoundaryOutOfOrder = partition.BoundaryOutOfOrder
 
@@ -63,6 +66,8 @@ pub data Proposal<K: Ordered + Copy + Owned> {
   span: Span<K>,
   // The number of the window that led to it, which tells it from the same advice at another time.
   window: Int,
+  // Only a split that sets a hot key or a tail apart has this.
+  set_apart: SetApart<K>? = none,
 }
 
 // A range as of the last window. Its load is in weight per second, and is none while the range is
@@ -199,7 +204,7 @@ pub fn Splitter.record(edit self, key: K, weight: Weight = 1) {
     each.open.weight == (old @watches)[index].open.weight + added
   }
 
-  @watches[@partition.index_of(key)].record(weight, edit @rng, () => :point(key))
+  @watches[@partition.index_of(key)].record(key, weight, edit @rng)
   proof report_adds(@history.open, Report { access: :point(key), weight })
   @history = proof_only(@history.after_report(:point(key), weight))
 }
@@ -230,7 +235,8 @@ pub fn Splitter.record_scan(edit self, start: K?, end: K?, weight: Weight = 1) f
     if high == low { return @record(low, weight) }
   }
 
-  (first, last) = @partition.reached_by(Span { start, end })
+  scan = Span { start, end }
+  (first, last) = @partition.reached_by(scan)
   for index in first..last + 1 {
     invariant every at, each in @watches {
       identical(each.busy_streak, (old @watches)[at].busy_streak)
@@ -245,7 +251,7 @@ pub fn Splitter.record_scan(edit self, start: K?, end: K?, weight: Weight = 1) f
       each.open.weight == (old @watches)[at].open.weight + added
     }
 
-    @watches[index].record(weight, edit @rng, () => :scan(Span { start, end }))
+    @watches[index].record_scan(scan, weight, edit @rng)
   }
 
   proof report_adds(@history.open, Report { access: scanned(start, end), weight })
@@ -551,7 +557,13 @@ fn Splitter.split_proposal(self, index: Int) -> Proposal<K>? {
   proved require 0 <= index < @watches.size
 
   split = try @watches[index].split
-  Proposal { action: :split, at: split.at, span: @partition.span(index), window: split.window }
+  Proposal {
+    action: :split,
+    at: split.at,
+    span: @partition.span(index),
+    window: split.window,
+    set_apart: split.set_apart,
+  }
 }
 
 // Returns the merge of the range at this index with the next one, if that stands.

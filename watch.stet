@@ -6,6 +6,7 @@ import ./history { History, PastWindow, is_drawn_from, weight_in }
 import ./options { Options }
 import ./origins { Half, has_failed }
 import ./sample { Sample }
+import ./search { Search, SetApart }
 import ./span { Side, Span }
 import ./split_point
 import ./traffic { Access, Traffic, is_left_of, is_right_of }
@@ -29,7 +30,7 @@ pub type Status<K: Ordered + Copy + Owned> =
 pub data Window { number: Int, elapsed: Duration }
 
 // A split that was first proposed at the end of this window.
-pub data Split<K: Ordered + Copy + Owned> { at: K, window: Int }
+pub data Split<K: Ordered + Copy + Owned> { at: K, window: Int, set_apart: SetApart<K>? = none }
 
 // A split is judged by the first few windows that measure its halves.
 const trial_windows = 2
@@ -53,6 +54,8 @@ pub type Watch<K: Ordered + Copy + Owned> {
   pub readonly trial: Trial? = none,
   // The split that made this range left it nearly all of the load, and it's been busy ever since.
   pub readonly has_failed: Bool = false,
+  // It's empty unless the range has a set-apart, or an obstacle that could lead to one.
+  pub readonly search: Search<K> = Search.new(),
 }
   claim (@status is :splittable) == (@split is not none)
   claim @allows_streak(@busy_streak.size)
@@ -71,14 +74,18 @@ pub fn Watch.busy_windows(self, options: Options) -> i128 {
   if @has_failed { 2 * i128(options.busy_windows) } else { options.busy_windows }
 }
 
-pub fn Watch.record(edit self, weight: Weight, edit rng: Rng, make_access: fn() -> Access<K>) {
-  claim identical(self, Watch { ..old self, open: @open })
-  claim @open.weight == old @open.weight + weight and @open.max_size == old @open.max_size
-  claim every access in @open.items {
-    (old @open.items).has(access) or (weight > 0 and access == make_access())
-  }
+pub fn Watch.record(edit self, key: K, weight: Weight, edit rng: Rng) {
+  claim @has_sampled(:point(key), weight, old self)
 
-  @open.add(weight, edit rng, make_access)
+  @open.add(weight, edit rng, () => :point(key))
+  @search.record(key, weight)
+}
+
+pub fn Watch.record_scan(edit self, scan: Span<K>, weight: Weight, edit rng: Rng) {
+  claim @has_sampled(:scan(scan), weight, old self)
+
+  @open.add(weight, edit rng, () => :scan(scan))
+  @search.record_scan(scan, weight)
 }
 
 // While the range is on trial, `other_weight` is the other half's total for the same window.
@@ -126,6 +133,7 @@ pub fn Watch.end_window(
     @has_failed = false
     @busy_streak = []
     @split = none
+    @search = Search.new()
     @status = if options.is_quiet(sample.weight, window.elapsed) { :quiet } else { :normal }
     return
   }
@@ -140,15 +148,31 @@ pub fn Watch.end_window(
     return
   }
 
+  @search.end_window(window.elapsed, @busy_streak.size, options)
+
   // A split that still works is kept, so that sampling noise doesn't outdate it in every window.
-  if @split is some(split) and split_point.works(@busy_streak, split.at, options) { return }
+  if @split is some(split) and @still_works(split, options) { return }
   if split_point.choose(@busy_streak, range, options) is some(at) {
     @split = Split { at, window: window.number }
+    @search = Search.new()
+    @status = :splittable
+    return
+  }
+
+  obstacle = diagnose(@busy_streak, range, options)
+  if options.set_apart_load is not none { @search.follow(obstacle) }
+  if @search.settle(@busy_streak.size, range) is some((at, set_apart)) {
+    @split = Split { at, window: window.number, set_apart }
     @status = :splittable
   } else {
     @split = none
-    @status = :unsplittable(diagnose(@busy_streak, range, options))
+    @status = :unsplittable(obstacle)
   }
+}
+
+fn Watch.still_works(self, split: Split<K>, options: Options) -> Bool {
+  if split.set_apart is none { return split_point.works(@busy_streak, split.at, options) }
+  @search.is_due_at(split.at, @busy_streak.size)
 }
 
 fn Trial.after_window(self) -> Trial? {
@@ -164,7 +188,18 @@ fn is_lopsided(weight: Int, other_weight: Int) -> Bool {
 pub fn Watch.withdraw_split(edit self) {
   @busy_streak = []
   @split = none
+  @search = Search.new()
   @status = :busy
+}
+
+// The open window has gained this access, and nothing else has changed.
+spec fn Watch.has_sampled(self, access: Access<K>, weight: Int, before: Watch<K>) -> Bool {
+  identical(self, Watch { ..before, open: @open, search: @search })
+    and @open.weight == before.open.weight + weight
+    and @open.max_size == before.open.max_size
+    and every item in @open.items {
+      before.open.items.has(item) or (weight > 0 and item == access)
+    }
 }
 
 // A range that's on trial is new, so it can't have a streak of more windows than it has had.

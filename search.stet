@@ -1,0 +1,76 @@
+// Looks for a key at which to set a hot key apart from the rest of its range.
+//
+// Exact weights can only be kept for keys that are known in advance. So once the obstacle has been
+// reported, this picks two keys and probes them in the windows that follow.
+
+import ./diagnosis { Obstacle }
+import ./options { Options }
+import ./probe { Probe }
+import ./span { Side, Span }
+
+// Why a set-apart was proposed, and which side of its boundary has the traffic to move away.
+pub data SetApart<K: Ordered + Copy + Owned> { obstacle: Obstacle<K>, side: Side }
+
+// What's to be set apart.
+type Target<K: Ordered + Copy + Owned> = hot_key(K)
+
+pub type Search<K: Ordered + Copy + Owned> {
+  // There's none once a set-apart has been found, and just its probe is left.
+  target: Target<K>? = none,
+  // If more than one is due, the first wins.
+  pub readonly probes: List<Probe<K>> = [],
+  // The nearest key above the hot key at which an access of the open window starts.
+  next_key: K? = none,
+}
+
+pub fn Search.new() -> Search<K> { Search {} }
+
+pub fn Search.record(edit self, key: K, weight: Size) {
+  for edit probe in @probes { probe.record(key, weight) }
+  @note_start(key)
+}
+
+pub fn Search.record_scan(edit self, scan: Span<K>, weight: Size) {
+  for edit probe in @probes { probe.record_scan(scan, weight) }
+  if scan.start is some(start) { @note_start(start) }
+}
+
+fn Search.note_start(edit self, key: K) {
+  if @target is some(:hot_key(hot)) and hot < key {
+    if @next_key is some(next) and next <= key { return }
+    @next_key = key
+  }
+}
+
+// `needed` is the number of windows in a row that a key has to pass.
+pub fn Search.end_window(edit self, elapsed: Duration, needed: Size, options: Options) {
+  for edit probe in @probes { probe.end_window(elapsed, needed, options) }
+}
+
+pub fn Search.is_due_at(self, at: K, needed: Size) -> Bool {
+  @probes.any(probe => probe.at == at and probe.passes >= needed)
+}
+
+// Picks the keys to probe in the next window, given the obstacle of the one that has just ended.
+pub fn Search.follow(edit self, obstacle: Obstacle<K>) {
+  target: Target<K>? = if obstacle is :hot_key(key) { some(:hot_key(key)) } else { none }
+  if target is none or target != @target { self = Search { target } }
+  if target is some(:hot_key(key)) { @probe_around(key) }
+}
+
+// A key that's passing is kept even if a nearer one turns up, or scattered traffic, whose nearest
+// key is different in every window, would never finish a count.
+fn Search.probe_around(edit self, hot: K) {
+  if @probes.is_empty() { @probes.push(Probe.new(hot, :below)) }
+  if @probes.get(1) is some(above) and above.passes == 0 { @probes.truncate(1) }
+  if @next_key.take() is some(next) and @probes.size == 1 { @probes.push(Probe.new(next, :above)) }
+}
+
+// If a set-apart is due, returns it and its key, and from then on only probes that key.
+pub fn Search.settle(edit self, needed: Size, range: Span<K>) -> (K, SetApart<K>)? {
+  :hot_key(hot) = try @target
+  probe = try @probes.first_where(each => each.passes >= needed and range.can_split_at(each.at))
+  found = (probe.at, SetApart { obstacle: :hot_key(hot), side: probe.side })
+  self = Search { probes: [probe] }
+  found
+}
