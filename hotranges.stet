@@ -469,7 +469,12 @@ pub fn Splitter.confirm(edit self, proposal: Proposal<K>) fails Outdated {
   claim @keeps_all_but(proposal, old self)
   claim if succeeds {
     @origins == match proposal.action {
-      :split => (old @origins).after_split(proposal.span, proposal.at, @history)
+      :split => (old @origins).after_split(
+        proposal.span,
+        proposal.at,
+        proposal.set_apart is not none,
+        @history,
+      )
       :merge => (old @origins).after_merge(proposal.span)
     }
   }
@@ -488,7 +493,7 @@ pub fn Splitter.confirm(edit self, proposal: Proposal<K>) fails Outdated {
   if not @stands(proposal) { fail Outdated {} }
   index = @partition.index_of(proposal.at)
   match proposal.action {
-    :split => @split(index, proposal.at)
+    :split => @split(index, proposal.at, is_set_apart: proposal.set_apart is not none)
     :merge => @merge(index - 1)
   }
 }
@@ -606,7 +611,7 @@ fn Splitter.withdraw_surged_merges(edit self) {
   }
 }
 
-fn Splitter.split(edit self, index: Int, at: K) {
+fn Splitter.split(edit self, index: Int, at: K, is_set_apart: Bool) {
   proved require 0 <= index < @watches.size, @partition.span(index).can_split_at(at)
   proved require not @watches[index].is_partial, @watches[index].trial is none
   claim every proposal: Proposal<K> {
@@ -622,10 +627,12 @@ fn Splitter.split(edit self, index: Int, at: K) {
   }
 
   proof parts_and_whole(@history.open, @partition.span(index), at)
-  @origins = proof_only(@origins.after_split(@partition.span(index), at, @history))
+  @origins = proof_only(@origins.after_split(@partition.span(index), at, is_set_apart, @history))
   is_partial = @watches[index].open.weight > 0
-  @watches[index] = Box.of(Watch<K>.new(@options, is_partial, Trial { other_half: :below }))
-  @watches.insert(index, Box.of(Watch<K>.new(@options, is_partial, Trial { other_half: :above })))
+  lower = Watch<K>.new(@options, is_partial, Trial { other_half: :above, is_set_apart })
+  upper = Watch<K>.new(@options, is_partial, Trial { other_half: :below, is_set_apart })
+  @watches[index] = Box.of(upper)
+  @watches.insert(index, Box.of(lower))
   @partition.split(index, at)
   @neighbors.add_boundary(index)
 }

@@ -6,7 +6,11 @@ import ./options { Options }
 import ./span { Span }
 
 // A half of a split, which is first measured by the window at this index of the history.
-pub spec data Half<K: Ordered + Copy + Owned> { other: Span<K>, first_window: Int }
+pub spec data Half<K: Ordered + Copy + Owned> {
+  other: Span<K>,
+  first_window: Int,
+  is_set_apart: Bool,
+}
 
 // A range that a proposal made. It isn't a half if that was a merge.
 pub spec data Made<K: Ordered + Copy + Owned> { range: Span<K>, half: Half<K>? }
@@ -14,12 +18,18 @@ pub spec data Made<K: Ordered + Copy + Owned> { range: Span<K>, half: Half<K>? }
 // The ranges that confirmed proposals have made, oldest first.
 pub spec data Origins<K: Ordered + Copy + Owned> { made: List<Made<K>> }
 
-pub spec fn Origins.after_split(self, whole: Span<K>, at: K, history: History<K>) -> Origins<K> {
+pub spec fn Origins.after_split(
+  self,
+  whole: Span<K>,
+  at: K,
+  is_set_apart: Bool,
+  history: History<K>,
+) -> Origins<K> {
   lower = Span { start: whole.start, end: at }
   upper = Span { start: at, end: whole.end }
   first_window = history.ended.size + if weight_in(history.open, whole) > 0 { 1 } else { 0 }
-  @with_range(lower, Half { other: upper, first_window })
-    .with_range(upper, Half { other: lower, first_window })
+  @with_range(lower, Half { other: upper, first_window, is_set_apart })
+    .with_range(upper, Half { other: lower, first_window, is_set_apart })
 }
 
 pub spec fn Origins.after_merge(self, whole: Span<K>) -> Origins<K> { @with_range(whole, none) }
@@ -48,19 +58,22 @@ pub spec fn has_failed<K: Ordered + Copy + Owned>(
   options: Options,
 ) -> Bool {
   half = origin else return false
-  has_failed_in(half.first_window, range, half.other, ended, options)
-    or has_failed_in(half.first_window + 1, range, half.other, ended, options)
+  has_failed_in(half.first_window, range, half, ended, options)
+    or has_failed_in(half.first_window + 1, range, half, ended, options)
 }
 
 spec fn has_failed_in<K: Ordered + Copy + Owned>(
   index: Int,
   range: Span<K>,
-  other: Span<K>,
+  half: Half<K>,
   ended: [PastWindow<K>],
   options: Options,
 ) -> Bool {
   window = ended.get(index) else return false
-  other_weight = weight_in(window.reports, other)
+  other_weight = weight_in(window.reports, half.other)
   10 * other_weight < other_weight + weight_in(window.reports, range)
+    and (if half.is_set_apart and options.set_apart_load is some(load) {
+      window.is_below(load, half.other)
+    })
     and every later in index..ended.size { not ended[later].is_below(options.busy_load, range) }
 }

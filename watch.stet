@@ -36,7 +36,7 @@ pub data Split<K: Ordered + Copy + Owned> { at: K, window: Int, set_apart: SetAp
 const trial_windows = 2
 
 // What a half of a split needs to know until that split has been judged.
-pub data Trial { other_half: Side, windows_left: Int = trial_windows }
+pub data Trial { other_half: Side, is_set_apart: Bool, windows_left: Int = trial_windows }
   where 1 <= windows_left <= trial_windows
 
 pub type Watch<K: Ordered + Copy + Owned> {
@@ -110,7 +110,9 @@ pub fn Watch.end_window(
     == (not old @is_partial
       and options.is_busy(old @open.weight, window.elapsed)
       and (old @has_failed
-        or (other_weight is some(other) and is_lopsided(old @open.weight, other))))
+        or (old @trial is some(trial)
+          and other_weight is some(other)
+          and trial.is_failed_by(old @open.weight, other, window.elapsed, options))))
 
   claim every history: History<K> {
     if window.elapsed > 0s
@@ -128,6 +130,10 @@ pub fn Watch.end_window(
 
   sample = replace(edit @open, Sample.new(options.sample_size))
   @last_weight = sample.weight
+  fails_trial = @trial is some(trial)
+    and other_weight is some(other)
+    and trial.is_failed_by(sample.weight, other, window.elapsed, options)
+
   @trial = @trial?.after_window()
   if not options.is_busy(sample.weight, window.elapsed) {
     @has_failed = false
@@ -138,7 +144,7 @@ pub fn Watch.end_window(
     return
   }
 
-  if other_weight is some(other) and is_lopsided(sample.weight, other) { @has_failed = true }
+  if fails_trial { @has_failed = true }
   needed = @busy_windows(options)
   @busy_streak.push(Traffic.of(sample.items))
   @busy_streak.remove_range(0, Int(max(@busy_streak.size - needed, 0)))
@@ -179,9 +185,17 @@ fn Trial.after_window(self) -> Trial? {
   if @windows_left > 1 { Trial { ..self, windows_left: @windows_left - 1 } } else { none }
 }
 
-// Whether the other half has less than a tenth of the two halves' weight.
-fn is_lopsided(weight: Int, other_weight: Int) -> Bool {
+// Whether the other half has less than a tenth of the two halves' weight. A set-apart is lopsided
+// on purpose, so its other half also has to be too light to have been set apart.
+fn Trial.is_failed_by(
+  self,
+  weight: Int,
+  other_weight: Int,
+  elapsed: Duration,
+  options: Options,
+) -> Bool {
   10 * i128(other_weight) < i128(weight) + other_weight
+    and not (@is_set_apart and options.is_enough_to_set_apart(other_weight, elapsed))
 }
 
 // The range has to stay busy all over again before it gets another proposal.
@@ -249,6 +263,7 @@ pub spec fn Watch.has_trial_of(
   @has_failed == has_failed(origin, range, ended, options)
     and if @trial is some(trial) {
       origin is some(half)
+        and half.is_set_apart == trial.is_set_apart
         and half.first_window >= 0
         and half.first_window + trial_windows
           == ended.size + trial.windows_left + if @is_partial { 1 } else { 0 }

@@ -1,7 +1,7 @@
 // Splits that leave nearly all of the load on one half.
 
 import hotranges { Options, Splitter }
-import ./helpers { only_proposal, run }
+import ./helpers { HotKey, only_proposal, run, sets_hot_key_apart, setting_apart }
 
 const defaults = Options { busy_load: 100, quiet_load: 10 }
 
@@ -128,4 +128,58 @@ test "the halves of a later split start at the usual count, and never wait more 
   expect splitter.range_of(999).status == :busy
   run(edit splitter, 1, 400, n => lowest + n % (1000 - lowest))
   expect splitter.range_of(999).status == :splittable
+}
+
+// The hot key has just been set apart from the keys below it.
+fn just_set_apart(traffic: HotKey) -> Splitter<Int> {
+  var splitter = Splitter<Int>.new(setting_apart)
+  expect sets_hot_key_apart(traffic.first_proposal(edit splitter, 8), 500, :below)
+  splitter.confirm(only_proposal(splitter))
+  splitter
+}
+
+test "a set-apart hasn't failed just because it's lopsided" {
+  traffic = HotKey { low: 0, high: 1000, weight: 1_000_000_000 }
+  var splitter = just_set_apart(traffic)
+  for window in 1..=3 {
+    traffic.run(edit splitter)
+    expect splitter.range_of(500).status
+      == if window < 3 { :busy } else { :unsplittable(:hot_key(500)) }
+  }
+}
+
+test "a set-apart fails if the other half has under a tenth, and under set_apart_load too" {
+  (other, busy, fails_it) = each((99, 4000, true), (100, 4000, false), (99, 891, false))
+  is_upper_busy = each(true, false)
+  var splitter = just_set_apart(HotKey { low: 400, high: 500 })
+  (lower, upper) = if is_upper_busy { (other, busy) } else { (busy, other) }
+  for _ in 0..3 { load_halves(edit splitter, lower, upper) }
+  expect (splitter.range_of(if is_upper_busy { 999 } else { 0 }).status == :busy) == fails_it
+}
+
+test "set_apart_load doesn't save an ordinary split from failing" {
+  var splitter = Splitter<Int>.new(setting_apart)
+  run(edit splitter, 3, 1000, n => n % 1000)
+  splitter.confirm(only_proposal(splitter))
+  for _ in 0..5 { load_halves(edit splitter, 100, 4000) }
+  expect splitter.range_of(999).status == :busy
+}
+
+test "the busy half of a failed set-apart counts double for the next one" {
+  var splitter = just_set_apart(HotKey { low: 400, high: 500 })
+  traffic = HotKey { low: 600, high: 800 }
+  for _ in 0..5 {
+    traffic.run(edit splitter)
+    expect splitter.range_of(500).status == :busy
+  }
+
+  expect sets_hot_key_apart(traffic.first_proposal(edit splitter, 9), 600, :above)
+}
+
+test "such a half's key has to pass all of the longer count" {
+  var splitter = just_set_apart(HotKey { low: 400, high: 500 })
+  for window in 0..60 {
+    HotKey { low: 600, high: if window % 6 == 0 { 699 } else { 700 } }.run(edit splitter)
+    expect splitter.proposals().is_empty()
+  }
 }
