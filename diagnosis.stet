@@ -2,7 +2,7 @@
 // split: that's settled by trying keys, which also rules out patterns that have no name here.
 
 import ./options { Options }
-import ./span { Span }
+import ./span { Side, Span }
 import ./split_point
 import ./traffic { Traffic }
 
@@ -49,6 +49,17 @@ fn is_tail<K: Ordered + Copy + Owned>(windows: [Traffic<K>], range: Span<K>) -> 
   moves.all(each => each == :up) or moves.all(each => each == :down)
 }
 
+// If the traffic moved on between the last two windows, returns the side that it left behind.
+pub fn side_behind<K: Ordered + Copy + Owned>(windows: [Traffic<K>], range: Span<K>) -> Side? {
+  require windows.size >= 2
+
+  match movement(windows[windows.size - 2], windows[windows.size - 1], range) {
+    :up => :below
+    :down => :above
+    :still => none
+  }
+}
+
 // Pairs each access of one window with each of the next, and sees how many more pairs step up than
 // down. Traffic that stays where it is cancels out, so a tail with half of the load leaves a
 // quarter of the pairs, wherever it is in the range. A queue's two ends leave half.
@@ -69,7 +80,7 @@ fn movement<K: Ordered + Copy + Owned>(
 }
 
 // A scan that comes from below enters the range at its start, so it doesn't move within the range.
-fn starts_within<K: Ordered + Copy + Owned>(traffic: Traffic<K>, range: Span<K>) -> List<K> {
+pub fn starts_within<K: Ordered + Copy + Owned>(traffic: Traffic<K>, range: Span<K>) -> List<K> {
   traffic.starts().filter(key => range.has(key))
 }
 

@@ -1,18 +1,27 @@
-// Looks for a key at which to set a hot key apart from the rest of its range.
+// Looks for a key at which to set a hot key or a tail apart from the rest of its range.
 //
 // Exact weights can only be kept for keys that are known in advance. So once the obstacle has been
 // reported, this picks two keys and probes them in the windows that follow.
 
-import ./diagnosis { Obstacle }
+import ./diagnosis { Obstacle, side_behind }
 import ./options { Options }
 import ./probe { Probe }
 import ./span { Side, Span }
+import ./tail { passed_key }
+import ./traffic { Traffic }
 
 // Why a set-apart was proposed, and which side of its boundary has the traffic to move away.
 pub data SetApart<K: Ordered + Copy + Owned> { obstacle: Obstacle<K>, side: Side }
 
-// What's to be set apart.
-type Target<K: Ordered + Copy + Owned> = hot_key(K)
+// What's to be set apart. A tail has the side that's behind it.
+type Target<K: Ordered + Copy + Owned> = hot_key(K) | tail(Side)
+
+fn Target.obstacle(self) -> Obstacle<K> {
+  match self {
+    :hot_key(key) => :hot_key(key)
+    :tail(_) => :advancing_tail
+  }
+}
 
 pub type Search<K: Ordered + Copy + Owned> {
   // There's none once a set-apart has been found, and just its probe is left.
@@ -52,10 +61,23 @@ pub fn Search.is_due_at(self, at: K, needed: Size) -> Bool {
 }
 
 // Picks the keys to probe in the next window, given the obstacle of the one that has just ended.
-pub fn Search.follow(edit self, obstacle: Obstacle<K>) {
-  target: Target<K>? = if obstacle is :hot_key(key) { some(:hot_key(key)) } else { none }
+pub fn Search.follow(edit self, obstacle: Obstacle<K>, windows: [Traffic<K>], range: Span<K>) {
+  require windows.size >= 3
+
+  target: Target<K>? = match obstacle {
+    :hot_key(key) => some(:hot_key(key))
+    :advancing_tail => side_behind(windows, range).map(side => Target<K>.tail(side))
+    :long_scans | :unsettled => none
+  }
+
   if target is none or target != @target { self = Search { target } }
-  if target is some(:hot_key(key)) { @probe_around(key) }
+  followed = target else return
+  match followed {
+    :hot_key(key) => @probe_around(key)
+    :tail(behind) => if passed_key(windows, range, behind) is some(key) {
+      @probe_behind(key, behind)
+    }
+  }
 }
 
 // A key that's passing is kept even if a nearer one turns up, or scattered traffic, whose nearest
@@ -66,11 +88,20 @@ fn Search.probe_around(edit self, hot: K) {
   if @next_key.take() is some(next) and @probes.size == 1 { @probes.push(Probe.new(next, :above)) }
 }
 
+// The first probe moves up to the tail whenever it fails. The second only does so if it lacks load,
+// since it may just have to wait for scans of the latest keys to move on.
+fn Search.probe_behind(edit self, passed: K, behind: Side) {
+  fresh = Probe.new(passed, behind)
+  @probes.grow_to(2, fresh)
+  if @probes[0].passes == 0 { @probes[0] = fresh }
+  if @probes[1].verdict == :too_light { @probes[1] = fresh }
+}
+
 // If a set-apart is due, returns it and its key, and from then on only probes that key.
 pub fn Search.settle(edit self, needed: Size, range: Span<K>) -> (K, SetApart<K>)? {
-  :hot_key(hot) = try @target
+  target = try @target
   probe = try @probes.first_where(each => each.passes >= needed and range.can_split_at(each.at))
-  found = (probe.at, SetApart { obstacle: :hot_key(hot), side: probe.side })
+  found = (probe.at, SetApart { obstacle: target.obstacle(), side: probe.side })
   self = Search { probes: [probe] }
   found
 }

@@ -1,0 +1,154 @@
+// Setting a tail apart from the traffic behind it.
+
+import hotranges { Options, Proposal, SetApart, Splitter }
+import random
+import ./helpers { confirm_all, only_proposal, setting_apart }
+
+const pace = 2700
+
+// In each window, a tail takes the next `pace` keys from 10,000 up, and some other keys are read.
+// With a direction of -1, every key is negated.
+data Tail { direction: Int, behind: Int = 300, ahead: Int = 0, weight: Int = 1 }
+
+fn head(window: Int) -> Int { 10_000 + pace * window }
+
+fn Tail.run(self, edit splitter: Splitter<Int>, window: Int) {
+  for key in 0..@behind { splitter.record(@direction * key) }
+  for key in head(window)..head(window + 1) { splitter.record(@direction * key, @weight) }
+  for key in 0..@ahead { splitter.record(@direction * (10_000_000 + key)) }
+  splitter.end_window(1s)
+}
+
+// Whether it's a set-apart at a key that the tail had passed when it was proposed.
+fn Tail.is_set_apart_by(self, proposal: Proposal<Int>) -> Bool {
+  expected = SetApart<Int> {
+    obstacle: :advancing_tail,
+    side: if @direction > 0 { :below } else { :above },
+  }
+
+  proposal.set_apart == expected and head(0) <= @direction * proposal.at < head(proposal.window - 1)
+}
+
+fn new_splitter() -> Splitter<Int> { Splitter.new(Options { ..setting_apart, seed: each(0..3) }) }
+
+test "a tail is parted from the keys behind it once, whichever way it runs" {
+  var splitter = new_splitter(), found = List<Proposal<Int>>()
+  tail = Tail { direction: each(1, -1) }
+  for window in 0..200 {
+    tail.run(edit splitter, window)
+    found += confirm_all(edit splitter).filter(each => each.set_apart is not none)
+  }
+
+  expect found.size == 1 and found[0].window <= 8 and tail.is_set_apart_by(found[0])
+  last = splitter.range_of(tail.direction * Int.max_value())
+  expect last.status == :unsplittable(:advancing_tail) and last.load == 2700.0
+}
+
+test "the load behind a tail is weighed exactly, and traffic ahead of it doesn't count" {
+  var splitter = new_splitter()
+  tail = Tail {
+    direction: each(1, -1),
+    behind: each(99, 100),
+    ahead: each(0, 500),
+    weight: each(1, 1_000_000_000),
+  }
+
+  for window in 0..8 { tail.run(edit splitter, window) }
+  expect splitter.proposals().size == if tail.behind == 100 { 1 } else { 0 }
+  expect splitter.proposals().all(each => tail.is_set_apart_by(each))
+}
+
+test "reads that start later, of keys that the tail has passed since, are set apart" {
+  var splitter = new_splitter()
+  tail = Tail { direction: each(1, -1), behind: 0 }
+  for window in 0..23 {
+    expect splitter.proposals().is_empty()
+    if window >= 20 { splitter.record(tail.direction * head(15), 100) }
+    tail.run(edit splitter, window)
+  }
+
+  expect tail.is_set_apart_by(only_proposal(splitter))
+}
+
+test "scans of a tail's latest keys, or of its first ones, only hold up a set-apart until they end" {
+  var splitter = new_splitter()
+  tail = Tail { direction: 1 }
+  do_scans_follow = each(true, false)
+  for window in 0..12 {
+    if do_scans_follow {
+      splitter.record_scan(head(window - 6), none, weight: 200)
+    } else {
+      splitter.record_scan(0, head(6), weight: 200)
+    }
+
+    tail.run(edit splitter, window)
+  }
+
+  expect tail.is_set_apart_by(only_proposal(splitter))
+}
+
+test "a tail that turns around starts its count again" {
+  var splitter = new_splitter()
+  tail = Tail { direction: 1, ahead: 300 }
+  for window in [20, 21, 22, 23, 24, 19, 18, 17, 16] {
+    tail.run(edit splitter, window)
+    expect splitter.proposals().is_empty()
+  }
+
+  for window in [15, 14, 13] { tail.run(edit splitter, window) }
+  expect only_proposal(splitter).set_apart?.side == :above
+}
+
+// The keys that a queue's two ends take in a window, and what each access weighs.
+data Queue {
+  backlog: Int,
+  direction: Int = 1,
+  pace: Int = 1500,
+  produce: Int = 1,
+  consume: Int = 1,
+}
+
+// Confirms every proposal, and returns the splits.
+fn Queue.splits(self, options: Options, windows: Int) -> List<Proposal<Int>> {
+  var splitter = Splitter<Int>.new(options), splits = List<Proposal<Int>>()
+  for window in 0..windows {
+    for key in @pace * window..@pace * (window + 1) {
+      splitter.record(@direction * key, @consume)
+      splitter.record(@direction * (key + @backlog), @produce)
+    }
+
+    splitter.end_window(1s)
+    splits += confirm_all(edit splitter).filter(each => each.action == :split)
+  }
+
+  splits
+}
+
+test "a queue that's three or four windows behind gets one ordinary split at most" {
+  expect Queue { backlog: 4500 }.splits(setting_apart, 200).map(each => each.set_apart is none)
+    == [true]
+  splits = Queue { backlog: 6000 }.splits(setting_apart, 200)
+  expect splits.size <= 1 and splits.all(each => each.set_apart is none)
+}
+
+test "no queue that's up to four windows behind is split any differently" (seed: Int) {
+  var rng = random.new(seed)
+  keys = [1, 2, 30, 200][rng.below(4)]
+  queue = Queue {
+    backlog: [4 * keys, rng.below(4 * keys)][rng.below(2)],
+    direction: [1, -1][rng.below(2)],
+    pace: keys,
+    produce: [1, 5, 1000][rng.below(3)],
+    consume: [1, 5, 1000][rng.below(3)],
+  }
+
+  unset = Options { busy_load: 1, quiet_load: 1, busy_windows: 3 + rng.below(4), seed }
+  expect queue.splits(Options { ..unset, set_apart_load: 1 }, 40) == queue.splits(unset, 40)
+}
+
+test "a reader that trails a tail by more than a count is parted from it" {
+  (busy_windows, lag) = each((3, 5), (4, 5), (10, 11))
+  queue = Queue { backlog: lag * 1500, direction: each(1, -1), produce: 20 }
+  splits = queue.splits(Options { ..setting_apart, busy_windows }, 2 * busy_windows + 2)
+  expect splits.map(each => each.set_apart?.obstacle == :advancing_tail) == [true]
+}
