@@ -45,29 +45,45 @@ fn hot_key<K: Ordered + Copy + Owned>(windows: [Traffic<K>]) -> K? {
 fn is_tail<K: Ordered + Copy + Owned>(windows: [Traffic<K>], range: Span<K>) -> Bool {
   require windows.size >= 2
 
-  moves = List.filled_by(windows.size - 1, at => movement(windows[at], windows[at + 1], range))
+  moves = List.filled_by(windows.size - 1, at => {
+    (rise, pairs) = steps(windows[at], windows[at + 1], range)
+    movement(rise, pairs / 4)
+  })
+
   moves.all(each => each == :up) or moves.all(each => each == :down)
 }
 
-// If the traffic moved on between the last two windows, returns the side that it left behind.
+// If the traffic is moving on, returns the side that it leaves behind. This takes the last three
+// windows together, and asks for less movement than naming a tail does: less by about twice the
+// samples' error, but at least half as much.
 pub fn side_behind<K: Ordered + Copy + Owned>(windows: [Traffic<K>], range: Span<K>) -> Side? {
-  require windows.size >= 2
+  require windows.size >= 3
 
-  match movement(windows[windows.size - 2], windows[windows.size - 1], range) {
+  last = windows.size - 1
+  (first_rise, first_pairs) = steps(windows[last - 2], windows[last - 1], range)
+  (second_rise, second_pairs) = steps(windows[last - 1], windows[last], range)
+  pairs = first_pairs + second_pairs
+  margin = pairs / max(windows[last].size.isqrt(), 8)
+  match movement(first_rise + second_rise, pairs / 4 - margin) {
     :up => :below
     :down => :above
     :still => none
   }
 }
 
-// Pairs each access of one window with each of the next, and sees how many more pairs step up than
-// down. Traffic that stays where it is cancels out, so a tail with half of the load leaves a
-// quarter of the pairs, wherever it is in the range. A queue's two ends leave half.
-fn movement<K: Ordered + Copy + Owned>(
+fn movement(rise: i128, threshold: i128) -> Movement {
+  if rise > threshold { :up } else if rise < -threshold { :down } else { :still }
+}
+
+// Pairs each access of one window with each of the next. Returns how many more pairs step up than
+// down, and how many there are. Traffic that stays where it is cancels out, so a tail with half of
+// the load leaves a quarter of the pairs, wherever it is in the range. A queue's two ends leave
+// half.
+fn steps<K: Ordered + Copy + Owned>(
   earlier: Traffic<K>,
   later: Traffic<K>,
   range: Span<K>,
-) -> Movement {
+) -> (i128, i128) {
   before = starts_within(earlier, range).sorted()
   rise = starts_within(later, range).sum(key => {
     below = before.partition_point(each => each < key)
@@ -75,8 +91,7 @@ fn movement<K: Ordered + Copy + Owned>(
     i128(below - above)
   })
 
-  quarter = i128(earlier.size) * later.size / 4
-  if rise > quarter { :up } else if rise < -quarter { :down } else { :still }
+  (rise, i128(earlier.size) * later.size)
 }
 
 // A scan that comes from below enters the range at its start, so it doesn't move within the range.

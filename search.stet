@@ -30,12 +30,15 @@ pub type Search<K: Ordered + Copy + Owned> {
   pub readonly probes: List<Probe<K>> = [],
   // The nearest key above the hot key at which an access of the open window starts.
   next_key: K? = none,
+  // The exact weight of the hot key in the open window.
+  hot_weight: Int = 0,
 }
 
 pub fn Search.new() -> Search<K> { Search {} }
 
 pub fn Search.record(edit self, key: K, weight: Size) {
   for edit probe in @probes { probe.record(key, weight) }
+  if @target is some(:hot_key(hot)) and hot == key { @hot_weight += weight }
   @note_start(key)
 }
 
@@ -60,14 +63,25 @@ pub fn Search.is_due_at(self, at: K, needed: Size) -> Bool {
   @probes.any(probe => probe.at == at and probe.passes >= needed)
 }
 
-// Picks the keys to probe in the next window, given the obstacle of the one that has just ended.
-pub fn Search.follow(edit self, obstacle: Obstacle<K>, windows: [Traffic<K>], range: Span<K>) {
+// Picks the keys to probe in the next window, given the obstacle and the total weight of the one
+// that has just ended.
+pub fn Search.follow(
+  edit self,
+  obstacle: Obstacle<K>,
+  weight: Int,
+  windows: [Traffic<K>],
+  range: Span<K>,
+) {
   require windows.size >= 3
 
   target: Target<K>? = match obstacle {
     :hot_key(key) => some(:hot_key(key))
     :advancing_tail => side_behind(windows, range).map(side => Target<K>.tail(side))
-    :long_scans | :unsettled => none
+    :long_scans | :unsettled => if @is_target_still_there(weight, windows, range) {
+      @target
+    } else {
+      none
+    }
   }
 
   if target is none or target != @target { self = Search { target } }
@@ -80,9 +94,22 @@ pub fn Search.follow(edit self, obstacle: Obstacle<K>, windows: [Traffic<K>], ra
   }
 }
 
+// Samples often miss an obstacle that has little more than half of the load. Starting again each
+// time would put off its set-apart for good.
+fn Search.is_target_still_there(self, weight: Int, windows: [Traffic<K>], range: Span<K>) -> Bool {
+  require windows.size >= 3
+
+  target = @target else return false
+  match target {
+    :hot_key(_) => 2 * i128(@hot_weight) > weight
+    :tail(behind) => side_behind(windows, range) == behind
+  }
+}
+
 // A key that's passing is kept even if a nearer one turns up, or scattered traffic, whose nearest
 // key is different in every window, would never finish a count.
 fn Search.probe_around(edit self, hot: K) {
+  @hot_weight = 0
   if @probes.is_empty() { @probes.push(Probe.new(hot, :below)) }
   if @probes.get(1) is some(above) and above.passes == 0 { @probes.truncate(1) }
   if @next_key.take() is some(next) and @probes.size == 1 { @probes.push(Probe.new(next, :above)) }
@@ -97,10 +124,17 @@ fn Search.probe_behind(edit self, passed: K, behind: Side) {
   if @probes[1].verdict == :too_light { @probes[1] = fresh }
 }
 
-// If a set-apart is due, returns it and its key, and from then on only probes that key.
-pub fn Search.settle(edit self, needed: Size, range: Span<K>) -> (K, SetApart<K>)? {
+// If a set-apart is due, returns it and its key, and from then on only probes that key. One whose
+// obstacle hasn't been named in this window waits for one more, which is as late as it may come.
+pub fn Search.settle(
+  edit self,
+  obstacle: Obstacle<K>,
+  needed: Size,
+  range: Span<K>,
+) -> (K, SetApart<K>)? {
   target = try @target
   probe = try @probes.first_where(each => each.passes >= needed and range.can_split_at(each.at))
+  if obstacle != target.obstacle() and probe.passes == needed { return none }
   found = (probe.at, SetApart { obstacle: target.obstacle(), side: probe.side })
   self = Search { probes: [probe] }
   found

@@ -166,8 +166,11 @@ pub fn Watch.end_window(
   }
 
   obstacle = diagnose(@busy_streak, range, options)
-  if options.set_apart_load is not none { @search.follow(obstacle, @busy_streak, range) }
-  if @search.settle(@busy_streak.size, range) is some((at, set_apart)) {
+  if options.set_apart_load is not none {
+    @search.follow(obstacle, sample.weight, @busy_streak, range)
+  }
+
+  if @search.settle(obstacle, @busy_streak.size, range) is some((at, set_apart)) {
     @split = Split { at, window: window.number, set_apart }
     @status = :splittable
   } else {

@@ -152,3 +152,12 @@ test "a reader that trails a tail by more than a count is parted from it" {
   splits = queue.splits(Options { ..setting_apart, busy_windows }, 2 * busy_windows + 2)
   expect splits.map(each => each.set_apart?.obstacle == :advancing_tail) == [true]
 }
+
+test "a tail that stops before its count is over isn't set apart" {
+  busy_windows = each(3, 6)
+  var splitter = Splitter<Int>.new(Options { ..setting_apart, busy_windows })
+  for window in 0..30 {
+    Tail { direction: 1 }.run(edit splitter, min(window, 2 * busy_windows - 2))
+    expect splitter.proposals().all(each => each.set_apart is none)
+  }
+}
