@@ -2,7 +2,7 @@
 // model can say exactly which proposals are allowed and which are due, except for a split that
 // rests on a window too heavy to be sampled whole.
 
-import hotranges { Obstacle, Options, Outdated, Proposal, Splitter, Status }
+import hotranges { Obstacle, Options, Outdated, Proposal, SetApart, Splitter, Status }
 import random { Rng }
 
 const key_count = 12
@@ -27,6 +27,7 @@ data ModelRange {
   // If a split made it, the other half, and the first two windows that measured that half.
   other_half: Keys? = none,
   other_past: List<Window> = [],
+  was_set_apart: Bool = false,
 }
 
 type Model { options: Options, ranges: List<ModelRange>, open_time: Duration = 0s }
@@ -81,6 +82,7 @@ fn Model.apply(edit self, proposal: Proposal<Int>) {
       keys,
       is_partial,
       other_half: parts.first_where(each => each != keys),
+      was_set_apart: proposal.set_apart is not none,
     })
   }
 
@@ -109,7 +111,8 @@ fn Model.has_failed(self, range: ModelRange) -> Bool {
   for index, other in range.other_past {
     total = other.accesses.size + range.past[index].accesses.size
     is_still_busy = range.past[index..].all(window => window.reaches(@options.busy_load))
-    if is_still_busy and 10 * other.accesses.size < total { return true }
+    is_excused = range.was_set_apart and other.reaches(@options.set_apart_load else never)
+    if is_still_busy and 10 * other.accesses.size < total and not is_excused { return true }
   }
 
   false
@@ -169,6 +172,22 @@ fn Model.is_split_due(self, range: ModelRange, at: Int) -> Bool {
   })
 }
 
+fn Model.may_set_apart(self, range: ModelRange, at: Int) -> Bool {
+  load = @options.set_apart_load else return false
+  @has_stayed_busy(range) and @recent(range).all(window => {
+    halves = [
+      window.accesses.filter(access => access.high <= at),
+      window.accesses.filter(access => access.low >= at),
+    ]
+
+    cut = window.accesses.count(access => access.low < at < access.high)
+    halves.all(accesses => {
+      Window { ..window, accesses }.reaches(load)
+        and 100 * cut <= @options.max_cut_percent * (accesses.size + cut)
+    })
+  })
+}
+
 fn Model.may_merge(self, left: ModelRange, right: ModelRange) -> Bool {
   count = @options.quiet_windows
   if left.past.size - left.merge_from < count or right.past.size < count { return false }
@@ -187,10 +206,16 @@ fn Model.may_merge(self, left: ModelRange, right: ModelRange) -> Bool {
 
 fn Model.allows(self, proposal: Proposal<Int>) -> Bool {
   match (proposal.action, @covered(keys_of(proposal))) {
-    (:split, [range]) => range.keys == keys_of(proposal) and @may_split(range, proposal.at)
+    (:split, [range]) => range.keys == keys_of(proposal)
+      and if proposal.set_apart is none {
+        @may_split(range, proposal.at)
+      } else {
+        @may_set_apart(range, proposal.at)
+      }
     (:merge, [left, right]) => {
       Keys { low: left.keys.low, high: right.keys.high } == keys_of(proposal)
         and left.keys.high == proposal.at
+        and proposal.set_apart is none
         and @may_merge(left, right)
     }
     else => false
@@ -256,14 +281,46 @@ fn expect_new_splits_due(before: [Proposal<Int>], splitter: Splitter<Int>, model
   for proposal in splitter.proposals() {
     if proposal.action == :merge or before.has(proposal) { continue }
     range = model.covered(keys_of(proposal))[0]
-    if model.knows_samples(range) { expect model.is_split_due(range, proposal.at) }
+    if proposal.set_apart is some(set_apart) {
+      expect_right_place(set_apart, proposal.at, range, model)
+    } else if model.knows_samples(range) {
+      expect model.is_split_due(range, proposal.at)
+    }
+  }
+}
+
+fn Window.nearest_above(self, key: Int) -> Int? {
+  @accesses.map(access => access.low).filter(low => low > key).min()
+}
+
+// Checks a set-apart that has just been proposed.
+fn expect_right_place(set_apart: SetApart<Int>, at: Int, range: ModelRange, model: Model) {
+  if model.knows_samples(range) {
+    expect not model.recent(range)[0].accesses.any(each => model.is_split_due(range, each.low))
+  }
+
+  expect_true_if_hot_key(set_apart.obstacle, range, model)
+  lately = range.past.last_items(model.busy_windows(range) + 2)
+  match (set_apart.obstacle, set_apart.side) {
+    (:hot_key(key), :below) => expect at == key
+    (:hot_key(key), :above) => {
+      expect lately.any(window => window.nearest_above(key) == at)
+      expect not model.may_set_apart(range, key)
+    }
+    (:advancing_tail, side) => {
+      latest = lately[lately.size - 1].accesses
+      expect 2 * latest.count(access => (access.low >= at) == (side == :below)) > latest.size
+    }
+    else => panic("only a hot key or a tail can be set apart")
   }
 }
 
 // Nothing that stood is withdrawn while the model is sure that it's still allowed.
 fn expect_none_dropped(before: [Proposal<Int>], splitter: Splitter<Int>, model: Model) {
   for proposal in before {
-    is_sure = proposal.action == :merge or model.knows_samples(model.covered(keys_of(proposal))[0])
+    is_sure = proposal.action == :merge
+      or proposal.set_apart is not none
+      or model.knows_samples(model.covered(keys_of(proposal))[0])
     if is_sure and model.allows(proposal) { expect splitter.stands(proposal) }
   }
 }
@@ -528,4 +585,132 @@ test "a split that fails doubles the wait of its busy half, and of no other rang
 
 test "the lasting loads often get as far as splitting such a half" {
   expect List.filled_by(40, seed => compare_lasting_loads(seed)).count(each => each) >= 10
+}
+
+// The traffic of a stretch of windows. A heavy key moves on by `step` keys in each, and the rest
+// stays where it is.
+data Stretch { heavy_key: Int, heavy_weight: Int, step: Int, others: List<(Keys, Int)> }
+
+fn any_stretch(edit rng: Rng) -> Stretch {
+  step = [0, 0, 1, -1][rng.below(4)]
+  Stretch {
+    heavy_key: if step == 0 { rng.below(key_count) } else if step > 0 { 2 } else { key_count - 3 },
+    heavy_weight: [0, 45, 45, 200][rng.below(4)],
+    step,
+    others: List.filled_by(rng.below(6), _ => {
+      low = [0, key_count - 1, rng.below(key_count)][rng.below(3)]
+      high = min(low + [1, 1, 2, 6][rng.below(4)], key_count)
+      (Keys { low, high }, [1, 2, 3, 3][rng.below(4)])
+    }),
+  }
+}
+
+fn Stretch.record(self, edit splitter: Splitter<Int>, edit model: Model) {
+  record_evenly(
+    edit splitter,
+    edit model,
+    Keys { low: @heavy_key, high: @heavy_key + 1 },
+    @heavy_weight,
+  )
+  for (keys, weight) in @others {
+    splitter.record_scan(keys.low, keys.high, weight)
+    model.record(keys, weight)
+  }
+}
+
+// The range has had no proposal, and has been called this hot key, for its count and two more
+// windows after the first. So no key next to it can have been passing steadily.
+fn expect_none_overdue(key: Int, range: ModelRange, model: Model) {
+  expect not model.may_set_apart(range, key)
+  nearest =
+    range.past.last_items(model.busy_windows(range) + 2).map(each => each.nearest_above(key))
+  if nearest[0] is some(at) and nearest.all(each => each == at) {
+    expect not model.may_set_apart(range, at)
+  }
+}
+
+// Hot keys and tails come and go, among traffic that's often right at `set_apart_load` or at the
+// limit on cuts. Returns the kinds of set-apart that were proposed.
+fn compare_set_aparts(seed: Int) -> Set<Text> {
+  var rng = random.new(seed)
+  options = Options {
+    busy_load: 20,
+    quiet_load: 10,
+    busy_windows: 3 + rng.below(2),
+    quiet_windows: 2,
+    max_cut_percent: [0, 25, 50, 100][rng.below(4)],
+    set_apart_load: 1 + rng.below(3),
+    sample_size: [64, 10_000][rng.below(2)],
+    seed,
+  }
+
+  var splitter = Splitter<Int>.new(options), kinds = Set<Text>()
+  var model = Model {
+    options,
+    ranges: [ModelRange { keys: Keys { low: -1, high: key_count + 1 } }],
+  }
+
+  var stretch = any_stretch(edit rng), hot_for = Map<Int, Int>()
+  for _ in 0..150 {
+    stretch.heavy_key += stretch.step
+    if rng.below(15) == 0 or not (0 <= stretch.heavy_key < key_count) {
+      stretch = any_stretch(edit rng)
+    }
+
+    // The other traffic often moves away just after a split, which may fail it.
+    if model.ranges.any(range => range.past.is_empty()) and rng.below(2) == 0 {
+      stretch.others = any_stretch(edit rng).others
+    }
+
+    unsurged = splitter.proposals()
+    stretch.record(edit splitter, edit model)
+    for proposal in unsurged {
+      if not model.allows(proposal) { model.withdraw(proposal) }
+    }
+
+    if rng.below(4) == 0 { settle_some(edit splitter, edit model, edit rng) }
+    before = splitter.proposals()
+    splitter.end_window(1s)
+    _ = model.end_window(1s)
+    expect splitter.proposals().all(proposal => model.allows(proposal))
+    expect_none_missing(splitter.proposals(), model)
+    expect_new_splits_due(before, splitter, model)
+    expect_none_dropped(before, splitter, model)
+    expect_same_ranges(splitter, model)
+
+    hot_before = replace(edit hot_for, Map())
+    for index, range in splitter.ranges() {
+      :unsplittable(:hot_key(key)) = range.status else continue
+      windows = (hot_before.get(key) else 0) + 1
+      hot_for[key] = windows
+      if windows > model.busy_windows(model.ranges[index]) + 2 {
+        expect_none_overdue(key, model.ranges[index], model)
+      }
+    }
+
+    for proposal in splitter.proposals() {
+      set_apart = proposal.set_apart else continue
+      kinds.add(
+        "{if set_apart.obstacle == :advancing_tail { "tail" } else { "key" }} {set_apart.side}"
+      )
+      if model.has_failed(model.covered(keys_of(proposal))[0]) { kinds.add("after a failure") }
+    }
+
+    settle_some(edit splitter, edit model, edit rng)
+  }
+
+  kinds
+}
+
+test "every set-apart is allowed and in its place, and stands for just as long as it passes" (
+  seed: Int,
+) {
+  _ = compare_set_aparts(seed)
+}
+
+test "those stretches reach every kind of set-apart" {
+  var kinds = Set<Text>()
+  for seed in 0..100 { kinds.add_all(compare_set_aparts(seed)) }
+  expect kinds.keys().sorted()
+    == ["after a failure", "key above", "key below", "tail above", "tail below"]
 }
