@@ -84,6 +84,9 @@ fn steps<K: Ordered + Copy + Owned>(
   later: Traffic<K>,
   range: Span<K>,
 ) -> (i128, i128) {
+  // So those of two steps can be added.
+  claim result.0.abs() <= 1 << 112
+
   before = starts_within(earlier, range).sorted()
   rise = starts_within(later, range).sum(key => {
     below = before.partition_point(each => each < key)

@@ -3,7 +3,7 @@
 
 import ./options { Options }
 import ./span { Span }
-import ./traffic { Access, is_left_of, is_right_of, is_well_formed, reaches }
+import ./traffic { Access, is_cut_by, is_left_of, is_right_of, is_well_formed, reaches }
 
 pub spec data Report<K: Ordered + Copy + Owned> { access: Access<K>, weight: Size }
   where is_well_formed(access)
@@ -26,6 +26,22 @@ pub spec fn PastWindow.is_below(self, load: Int, range: Span<K>) -> Bool {
 pub spec fn PastWindow.has_traffic_on_both_sides(self, at: K, range: Span<K>) -> Bool {
   (any report in @reports { report.loads(range) and is_left_of(report.access, at) })
     and any report in @reports { report.loads(range) and is_right_of(report.access, at) }
+}
+
+// Whether a set-apart at this key passes the window. Each side has `set_apart_load` wholly its own,
+// and the scans that are cut are within their share of what the lighter half would have served.
+pub spec fn PastWindow.passes(self, at: K, range: Span<K>, options: Options) -> Bool {
+  load = options.set_apart_load else return false
+  lighter = min(weight_left_of(@reports, at, range), weight_right_of(@reports, at, range))
+  cut = weight_cut_by(@reports, at, range)
+  lighter * 1_000_000 >= load * @elapsed.micros()
+    and 100 * cut <= options.max_cut_percent * (lighter + cut)
+}
+
+// Whether it passes each of the latest few windows.
+pub spec fn History.has_passed(self, count: Int, at: K, range: Span<K>, options: Options) -> Bool {
+  0 <= count <= @ended.size
+    and every index in @ended.size - count..@ended.size { @ended[index].passes(at, range, options) }
 }
 
 // Whether the parts of `whole` on each side of the key were both quiet in each of the latest few
@@ -82,6 +98,43 @@ pub spec fn weight_in<K: Ordered + Copy + Owned>(reports: [Report<K>], range: Sp
   reports.sum(report => if reaches(report.access, range) { report.weight } else { 0 })
 }
 
+// These three divide that total as a split at this key would.
+pub spec fn weight_left_of<K: Ordered + Copy + Owned>(
+  reports: [Report<K>],
+  at: K,
+  range: Span<K>,
+) -> Int {
+  reports.sum(report => if reaches(report.access, range) and is_left_of(report.access, at) {
+    report.weight
+  } else {
+    0
+  })
+}
+
+pub spec fn weight_right_of<K: Ordered + Copy + Owned>(
+  reports: [Report<K>],
+  at: K,
+  range: Span<K>,
+) -> Int {
+  reports.sum(report => if reaches(report.access, range) and is_right_of(report.access, at) {
+    report.weight
+  } else {
+    0
+  })
+}
+
+pub spec fn weight_cut_by<K: Ordered + Copy + Owned>(
+  reports: [Report<K>],
+  at: K,
+  range: Span<K>,
+) -> Int {
+  reports.sum(report => if reaches(report.access, range) and is_cut_by(report.access, at) {
+    report.weight
+  } else {
+    0
+  })
+}
+
 // Whether the sample holds only accesses that were reported, with some weight, to this range.
 pub spec fn is_drawn_from<K: Ordered + Copy + Owned>(
   sample: [Access<K>],
@@ -108,6 +161,55 @@ pub proof fn report_adds<K: Ordered + Copy + Owned>(reports: [Report<K>], report
   claim every access: Access<K> {
     if was_reported(access, reports) { was_reported(access, reports + [report]) }
   }
+}
+
+pub proof fn report_divides<K: Ordered + Copy + Owned>(reports: [Report<K>], report: Report<K>) {
+  claim every range: Span<K> {
+    every at: K {
+      added = if reaches(report.access, range) and is_left_of(report.access, at) {
+        report.weight
+      } else {
+        0
+      }
+
+      weight_left_of(reports + [report], at, range) == weight_left_of(reports, at, range) + added
+    }
+  }
+
+  claim every range: Span<K> {
+    every at: K {
+      added = if reaches(report.access, range) and is_right_of(report.access, at) {
+        report.weight
+      } else {
+        0
+      }
+
+      weight_right_of(reports + [report], at, range) == weight_right_of(reports, at, range) + added
+    }
+  }
+
+  claim every range: Span<K> {
+    every at: K {
+      added = if reaches(report.access, range) and is_cut_by(report.access, at) {
+        report.weight
+      } else {
+        0
+      }
+
+      weight_cut_by(reports + [report], at, range) == weight_cut_by(reports, at, range) + added
+    }
+  }
+}
+
+// A key only passes a window that has real traffic on each side of it.
+pub proof fn passing_takes_both_sides<K: Ordered + Copy + Owned>(
+  window: PastWindow<K>,
+  at: K,
+  range: Span<K>,
+  options: Options,
+) {
+  require window.elapsed > 0s, window.passes(at, range, options)
+  claim window.has_traffic_on_both_sides(at, range)
 }
 
 // Each part of a range weighs no more than the whole, and the whole no more than its two parts.

@@ -8,7 +8,10 @@ pub module
 
 import random
 import ./diagnosis
-import ./history { History, Report, parts_and_whole, report_adds, weight_in }
+import ./history {
+  History, Report, parts_and_whole, passing_takes_both_sides, report_adds, report_divides,
+  weight_in,
+}
 import ./neighbors { Neighbors, Pair, are_fit_to_merge }
 import ./options
 import ./origins { Origins, has_failed }
@@ -105,8 +108,13 @@ pub type Splitter<K: Ordered + Copy + Owned> {
     each.has_samples_of(@history, @partition.span(index), @options)
   }
 
+  claim every index, each in @watches {
+    each.search.is_true_of(@history, @partition.span(index), @options)
+  }
+
   // No window is judged that's shorter than `min_window`.
   claim every window in @history.ended { window.elapsed >= @options.min_window }
+  claim every window in @history.ended { window.elapsed > 0s }
 
   // A pair's streak counts no window in which it wasn't fit to merge.
   claim every index, pair in @neighbors.pairs {
@@ -206,6 +214,7 @@ pub fn Splitter.record(edit self, key: K, weight: Weight = 1) {
 
   @watches[@partition.index_of(key)].record(key, weight, edit @rng)
   proof report_adds(@history.open, Report { access: :point(key), weight })
+  proof report_divides(@history.open, Report { access: :point(key), weight })
   @history = proof_only(@history.after_report(:point(key), weight))
 }
 
@@ -251,10 +260,19 @@ pub fn Splitter.record_scan(edit self, start: K?, end: K?, weight: Weight = 1) f
       each.open.weight == (old @watches)[at].open.weight + added
     }
 
+    invariant every at, each in @watches {
+      if first <= at < index {
+        each.search.has_weighed(:scan(scan), weight, (old @watches)[at].search)
+      } else {
+        identical(each.search, (old @watches)[at].search)
+      }
+    }
+
     @watches[index].record_scan(scan, weight, edit @rng)
   }
 
   proof report_adds(@history.open, Report { access: scanned(start, end), weight })
+  proof report_divides(@history.open, Report { access: scanned(start, end), weight })
   @history = proof_only(@history.after_report(scanned(start, end), weight))
 }
 
@@ -312,6 +330,10 @@ fn Splitter.judge_window(edit self, elapsed: Duration) {
     invariant every at in 0..index { @watches[at].has_weights_of(@history, @partition.span(at)) }
     invariant every at in 0..index {
       @watches[at].has_samples_of(@history, @partition.span(at), @options)
+    }
+
+    invariant every at in 0..index {
+      @watches[at].search.is_true_of(@history, @partition.span(at), @options)
     }
 
     invariant every at in 0..index {
@@ -420,14 +442,22 @@ pub fn Splitter.stands(self, proposal: Proposal<K>) -> Bool {
     parts_and_whole(@history.open, proposal.span, proposal.at)
   }
 
-  // The range has stayed busy, and the key has divided each window's sample.
+  // The range has stayed busy, and the key of an ordinary split has divided each window's sample.
   claim if result and proposal.action == :split {
     @watches[right].last_weight is some(weight)
       and not @is_below_busy(weight)
       and @watches[right].busy_streak.size == needed
-      and every traffic in @watches[right].busy_streak {
-        traffic.is_divided_by(proposal.at, @options)
+      and if proposal.set_apart is none {
+        every traffic in @watches[right].busy_streak {
+          traffic.is_divided_by(proposal.at, @options)
+        }
       }
+  }
+
+  // The key of a set-apart has passed each of those windows, by the exact weights that were
+  // reported.
+  claim if result and proposal.set_apart is not none {
+    proposal.action == :split and @history.has_passed(needed, proposal.at, proposal.span, @options)
   }
 
   // Those samples are of the latest windows, and the range was busy in each.
@@ -448,8 +478,12 @@ pub fn Splitter.stands(self, proposal: Proposal<K>) -> Bool {
     prove every age in 0..needed {
       @history.ago(age).has_traffic_on_both_sides(proposal.at, proposal.span)
     } by {
-      traffic = @watches[right].busy_streak[needed - 1 - age]
-      divides_its_window(traffic, @history.ago(age), proposal.span, proposal.at, @options)
+      if proposal.set_apart is none {
+        traffic = @watches[right].busy_streak[needed - 1 - age]
+        divides_its_window(traffic, @history.ago(age), proposal.span, proposal.at, @options)
+      } else {
+        passing_takes_both_sides(@history.ago(age), proposal.at, proposal.span, @options)
+      }
     }
   }
 

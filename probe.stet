@@ -1,9 +1,10 @@
 // Weighs all of a range's traffic against one key, to see whether a set-apart there would pass. A
 // sample can't tell, since a key that's hot enough leaves no room in it for anything else.
 
+import ./history { History, weight_cut_by, weight_left_of, weight_right_of }
 import ./options { Options }
 import ./span { Side, Span }
-import ./traffic { Division }
+import ./traffic { Access, Division, is_cut_by, is_left_of, is_right_of }
 
 const no_traffic = Division { left: 0, right: 0, cut: 0 }
 
@@ -21,14 +22,19 @@ pub type Probe<K: Ordered + Copy + Owned> {
   // How many windows in a row it has passed, up to one more than it needs.
   pub readonly passes: Int = 0,
 }
+  claim @open.left >= 0 and @open.right >= 0 and @open.cut >= 0 and @passes >= 0
 
 pub fn Probe.new(take at: K, side: Side) -> Probe<K> { Probe { at, side } }
 
 pub fn Probe.record(edit self, key: K, weight: Size) {
+  claim @has_weighed(:point(key), weight, old self)
+
   if key < @at { @open.left += weight } else { @open.right += weight }
 }
 
 pub fn Probe.record_scan(edit self, scan: Span<K>, weight: Size) {
+  claim @has_weighed(:scan(scan), weight, old self)
+
   if scan.end is some(end) and end <= @at {
     @open.left += weight
   } else if scan.start is some(start) and start >= @at {
@@ -39,6 +45,15 @@ pub fn Probe.record_scan(edit self, scan: Span<K>, weight: Size) {
 }
 
 pub fn Probe.end_window(edit self, elapsed: Duration, needed: Size, options: Options) {
+  claim @at == old @at and @side == old @side and @open == no_traffic
+  claim every history: History<K> {
+    every range: Span<K> {
+      if (old self).is_true_of(history, range, options) {
+        @is_true_of(history.after_window(elapsed), range, options)
+      }
+    }
+  }
+
   verdict = judge(@open, elapsed, options)
   @passes = if verdict == :passed { min(@passes, needed) + 1 } else { 0 }
   @verdict = verdict
@@ -50,4 +65,22 @@ fn judge(weights: Division, elapsed: Duration, options: Options) -> Verdict {
   if not options.is_enough_to_set_apart(lighter, elapsed) { return :too_light }
   served = i128(lighter) + weights.cut
   if 100 * i128(weights.cut) <= options.max_cut_percent * served { :passed } else { :cuts_too_much }
+}
+
+// The access has been added to the weights, and nothing else has changed.
+pub spec fn Probe.has_weighed(self, access: Access<K>, weight: Int, before: Probe<K>) -> Bool {
+  identical(self, Probe { ..before, open: @open })
+    and @open.left == before.open.left + (if is_left_of(access, @at) { weight } else { 0 })
+    and @open.right
+      == before.open.right
+        + (if is_right_of(access, @at) and not is_left_of(access, @at) { weight } else { 0 })
+    and @open.cut == before.open.cut + (if is_cut_by(access, @at) { weight } else { 0 })
+}
+
+// Its weights and its count are those of what was reported to this range.
+pub spec fn Probe.is_true_of(self, history: History<K>, range: Span<K>, options: Options) -> Bool {
+  @open.left == weight_left_of(history.open, @at, range)
+    and @open.right == weight_right_of(history.open, @at, range)
+    and @open.cut == weight_cut_by(history.open, @at, range)
+    and history.has_passed(@passes, @at, range, options)
 }

@@ -4,11 +4,12 @@
 // reported, this picks two keys and probes them in the windows that follow.
 
 import ./diagnosis { Obstacle, side_behind }
+import ./history { History }
 import ./options { Options }
 import ./probe { Probe }
 import ./span { Side, Span }
 import ./tail { passed_key }
-import ./traffic { Traffic }
+import ./traffic { Access, Traffic }
 
 // Why a set-apart was proposed, and which side of its boundary has the traffic to move away.
 pub data SetApart<K: Ordered + Copy + Owned> { obstacle: Obstacle<K>, side: Side }
@@ -32,17 +33,27 @@ pub type Search<K: Ordered + Copy + Owned> {
   next_key: K? = none,
   // The exact weight of the hot key in the open window.
   hot_weight: Int = 0,
+  // Whether that came to more than half of the last window.
+  was_hot: Bool = false,
 }
+  claim @probes.size <= 2 and @hot_weight >= 0
 
 pub fn Search.new() -> Search<K> { Search {} }
 
+// Most ranges have no search, and asking this first spares their accesses a call.
+pub fn Search.is_active(self) -> Bool { not @probes.is_empty() }
+
 pub fn Search.record(edit self, key: K, weight: Size) {
+  claim @has_weighed(:point(key), weight, old self)
+
   for edit probe in @probes { probe.record(key, weight) }
   if @target is some(:hot_key(hot)) and hot == key { @hot_weight += weight }
   @note_start(key)
 }
 
 pub fn Search.record_scan(edit self, scan: Span<K>, weight: Size) {
+  claim @has_weighed(:scan(scan), weight, old self)
+
   for edit probe in @probes { probe.record_scan(scan, weight) }
   if scan.start is some(start) { @note_start(start) }
 }
@@ -54,8 +65,25 @@ fn Search.note_start(edit self, key: K) {
   }
 }
 
-// `needed` is the number of windows in a row that a key has to pass.
-pub fn Search.end_window(edit self, elapsed: Duration, needed: Size, options: Options) {
+// `weight` is the window's total, and `needed` is how many in a row a key has to pass.
+pub fn Search.end_window(
+  edit self,
+  weight: Int,
+  elapsed: Duration,
+  needed: Size,
+  options: Options,
+) {
+  claim @fits_in(0)
+  claim every history: History<K> {
+    every range: Span<K> {
+      if (old self).is_true_of(history, range, options) {
+        @is_true_of(history.after_window(elapsed), range, options)
+      }
+    }
+  }
+
+  @was_hot = 2 * i128(@hot_weight) > weight
+  @hot_weight = 0
   for edit probe in @probes { probe.end_window(elapsed, needed, options) }
 }
 
@@ -63,25 +91,15 @@ pub fn Search.is_due_at(self, at: K, needed: Size) -> Bool {
   @probes.any(probe => probe.at == at and probe.passes >= needed)
 }
 
-// Picks the keys to probe in the next window, given the obstacle and the total weight of the one
-// that has just ended.
-pub fn Search.follow(
-  edit self,
-  obstacle: Obstacle<K>,
-  weight: Int,
-  windows: [Traffic<K>],
-  range: Span<K>,
-) {
+// Picks the keys to probe in the next window, given the obstacle of the one that has just ended.
+pub fn Search.follow(edit self, obstacle: Obstacle<K>, windows: [Traffic<K>], range: Span<K>) {
   require windows.size >= 3
+  claim @only_starts_probes_since(old self)
 
   target: Target<K>? = match obstacle {
     :hot_key(key) => some(:hot_key(key))
     :advancing_tail => side_behind(windows, range).map(side => Target<K>.tail(side))
-    :long_scans | :unsettled => if @is_target_still_there(weight, windows, range) {
-      @target
-    } else {
-      none
-    }
+    :long_scans | :unsettled => if @is_target_still_there(windows, range) { @target } else { none }
   }
 
   if target is none or target != @target { self = Search { target } }
@@ -96,12 +114,12 @@ pub fn Search.follow(
 
 // Samples often miss an obstacle that has little more than half of the load. Starting again each
 // time would put off its set-apart for good.
-fn Search.is_target_still_there(self, weight: Int, windows: [Traffic<K>], range: Span<K>) -> Bool {
+fn Search.is_target_still_there(self, windows: [Traffic<K>], range: Span<K>) -> Bool {
   require windows.size >= 3
 
   target = @target else return false
   match target {
-    :hot_key(_) => 2 * i128(@hot_weight) > weight
+    :hot_key(_) => @was_hot
     :tail(behind) => side_behind(windows, range) == behind
   }
 }
@@ -109,7 +127,6 @@ fn Search.is_target_still_there(self, weight: Int, windows: [Traffic<K>], range:
 // A key that's passing is kept even if a nearer one turns up, or scattered traffic, whose nearest
 // key is different in every window, would never finish a count.
 fn Search.probe_around(edit self, hot: K) {
-  @hot_weight = 0
   if @probes.is_empty() { @probes.push(Probe.new(hot, :below)) }
   if @probes.get(1) is some(above) and above.passes == 0 { @probes.truncate(1) }
   if @next_key.take() is some(next) and @probes.size == 1 { @probes.push(Probe.new(next, :above)) }
@@ -132,10 +149,37 @@ pub fn Search.settle(
   needed: Size,
   range: Span<K>,
 ) -> (K, SetApart<K>)? {
+  claim @only_starts_probes_since(old self)
+  claim if result is some((at, _)) { range.can_split_at(at) and @is_due_at(at, needed) }
+
   target = try @target
   probe = try @probes.first_where(each => each.passes >= needed and range.can_split_at(each.at))
   if obstacle != target.obstacle() and probe.passes == needed { return none }
   found = (probe.at, SetApart { obstacle: target.obstacle(), side: probe.side })
   self = Search { probes: [probe] }
   found
+}
+
+// Every probe has gained this access.
+pub spec fn Search.has_weighed(self, access: Access<K>, weight: Int, before: Search<K>) -> Bool {
+  @probes.size == before.probes.size
+    and @hot_weight <= before.hot_weight + weight
+    and every index, probe in @probes { probe.has_weighed(access, weight, before.probes[index]) }
+}
+
+// None of its sums for the open window is more than this total.
+pub spec fn Search.fits_in(self, total: Int) -> Bool {
+  @hot_weight <= total
+    and every probe in @probes { probe.open.left + probe.open.right + probe.open.cut <= total }
+}
+
+pub spec fn Search.is_true_of(self, history: History<K>, range: Span<K>, options: Options) -> Bool {
+  every probe in @probes { probe.is_true_of(history, range, options) }
+}
+
+// Each probe is as it was, or else has counted nothing.
+spec fn Search.only_starts_probes_since(self, before: Search<K>) -> Bool {
+  @hot_weight <= before.hot_weight and every probe in @probes {
+    before.probes.has(probe) or probe == Probe.new(probe.at, probe.side)
+  }
 }

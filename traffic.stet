@@ -133,6 +133,10 @@ pub spec fn is_right_of<K: Ordered + Copy + Owned>(access: Access<K>, at: K) -> 
   }
 }
 
+pub spec fn is_cut_by<K: Ordered + Copy + Owned>(access: Access<K>, at: K) -> Bool {
+  not is_left_of(access, at) and not is_right_of(access, at)
+}
+
 // Whether the three lists of keys give the same counts as the accesses do, for a split at this key.
 spec fn holds_counts<K: Ordered + Copy + Owned>(
   accesses: [Access<K>],

@@ -59,6 +59,7 @@ pub type Watch<K: Ordered + Copy + Owned> {
 }
   claim (@status is :splittable) == (@split is not none)
   claim @allows_streak(@busy_streak.size)
+  claim @search.fits_in(@open.weight)
 
   // A key is only called hot while it takes more than half of the last window's sample.
   claim if @status is :unsplittable(:hot_key(key)) {
@@ -78,14 +79,14 @@ pub fn Watch.record(edit self, key: K, weight: Weight, edit rng: Rng) {
   claim @has_sampled(:point(key), weight, old self)
 
   @open.add(weight, edit rng, () => :point(key))
-  @search.record(key, weight)
+  if @search.is_active() { @search.record(key, weight) }
 }
 
 pub fn Watch.record_scan(edit self, scan: Span<K>, weight: Weight, edit rng: Rng) {
   claim @has_sampled(:scan(scan), weight, old self)
 
   @open.add(weight, edit rng, () => :scan(scan))
-  @search.record_scan(scan, weight)
+  if @search.is_active() { @search.record_scan(scan, weight) }
 }
 
 // While the range is on trial, `other_weight` is the other half's total for the same window.
@@ -123,11 +124,19 @@ pub fn Watch.end_window(
     }
   }
 
+  claim every history: History<K> {
+    if (old self).search.is_true_of(history, range, options) {
+      @search.is_true_of(history.after_window(window.elapsed), range, options)
+    }
+  }
+
   if @is_partial {
     self = Watch.new(options, is_partial: false, trial: @trial)
     return
   }
 
+  // There's only a search while the streak is full, so its size is the count that a key needs.
+  @search.end_window(@open.weight, window.elapsed, @busy_streak.size, options)
   sample = replace(edit @open, Sample.new(options.sample_size))
   @last_weight = sample.weight
   fails_trial = @trial is some(trial)
@@ -154,8 +163,6 @@ pub fn Watch.end_window(
     return
   }
 
-  @search.end_window(window.elapsed, @busy_streak.size, options)
-
   // A split that still works is kept, so that sampling noise doesn't outdate it in every window.
   if @split is some(split) and @still_works(split, options) { return }
   if split_point.choose(@busy_streak, range, options) is some(at) {
@@ -166,9 +173,7 @@ pub fn Watch.end_window(
   }
 
   obstacle = diagnose(@busy_streak, range, options)
-  if options.set_apart_load is not none {
-    @search.follow(obstacle, sample.weight, @busy_streak, range)
-  }
+  if options.set_apart_load is not none { @search.follow(obstacle, @busy_streak, range) }
 
   if @search.settle(obstacle, @busy_streak.size, range) is some((at, set_apart)) {
     @split = Split { at, window: window.number, set_apart }
@@ -214,6 +219,7 @@ spec fn Watch.has_sampled(self, access: Access<K>, weight: Int, before: Watch<K>
   identical(self, Watch { ..before, open: @open, search: @search })
     and @open.weight == before.open.weight + weight
     and @open.max_size == before.open.max_size
+    and @search.has_weighed(access, weight, before.search)
     and every item in @open.items {
       before.open.items.has(item) or (weight > 0 and item == access)
     }
@@ -235,7 +241,11 @@ pub spec fn Watch.supports_its_split(self, elapsed: Duration, options: Options) 
   @last_weight is some(weight)
     and options.is_busy(weight, elapsed)
     and @busy_streak.size == @busy_windows(options)
-    and every traffic in @busy_streak { traffic.is_divided_by(split.at, options) }
+    and if split.set_apart is none {
+      every traffic in @busy_streak { traffic.is_divided_by(split.at, options) }
+    } else {
+      @search.is_due_at(split.at, @busy_streak.size)
+    }
 }
 
 // It holds a limited number of samples, each of a limited size.
