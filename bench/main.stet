@@ -38,6 +38,31 @@ fn time_calls<K: Ordered + Copy + Owned>(range_count: Int, key: fn(Int) -> K) {
   report("record_scan of everything, by range", scanning, scans * splitter.ranges().size)
 }
 
+// Every range has a hot key with nine accesses in ten, so all are searching for a set-apart.
+fn time_set_aparts<K: Ordered + Copy + Owned>(range_count: Int, key: fn(Int) -> K) {
+  key_count = 1_000_000
+  width = key_count / range_count
+  boundaries = List.filled_by(range_count - 1, at => key((at + 1) * width))
+  var splitter = Splitter<K>.new(Options { ..options, set_apart_load: 1 }, boundaries)
+  var rng = random.new(1)
+  for window in 1..=2 * options.busy_windows {
+    keys = List.filled_by(key_count, _ => {
+      at = rng.below(key_count)
+      key(if rng.chance(0.9) { at / width * width + width / 2 } else { at })
+    })
+
+    start = Clock.monotonic()
+    for at in 0..accesses { splitter.record(keys[at % key_count]) }
+    report("record with hot keys, window {window}", start, accesses)
+
+    ending = Clock.monotonic()
+    splitter.end_window(100ms)
+    report("end_window with hot keys, by range", ending, range_count)
+  }
+
+  confirm_all(edit splitter, "confirm a set-apart")
+}
+
 fn confirm_all<K: Ordered + Copy + Owned>(edit splitter: Splitter<K>, label: Str) {
   start = Clock.monotonic()
   proposals = splitter.proposals()
@@ -49,7 +74,9 @@ fn main() {
   for range_count in [10, 1000, 50_000] {
     Console.print("{range_count} ranges of Int")
     time_calls(range_count, n => n)
+    time_set_aparts(range_count, n => n)
     Console.print("{range_count} ranges of Text")
     time_calls(range_count, n => "user/{n.zero_pad(10)}")
+    time_set_aparts(range_count, n => "user/{n.zero_pad(10)}")
   }
 }

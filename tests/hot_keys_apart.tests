@@ -153,3 +153,30 @@ test "a window that min_window keeps open is weighed whole" {
 
   expect splitter.proposals().size == if is_enough { 1 } else { 0 }
 }
+
+test "a key with 60% of the load is parted from twelve times the busy load, in any order" {
+  for seed in 0..100 {
+    var splitter = Splitter<Int>.new(Options { ..setting_apart, seed }), rng = random.new(seed)
+    var splits = List<Proposal<Int>>()
+    for _ in 0..20 {
+      run(edit splitter, 1, 3000, _ => if rng.chance(0.6) { 500 } else { rng.below(1000) })
+      splits += confirm_all(edit splitter)
+    }
+
+    expect splits[0].window <= 8
+    expect splitter.range_of(500).status == :unsplittable(:hot_key(500))
+    expect splitter.range_of(500).span.start is some(start) and start >= 400
+    expect splitter.range_of(500).span.end is some(end) and end <= 600
+  }
+}
+
+test "a hot key of text is parted from the next key that's used" {
+  var splitter = Splitter<Text>.new(setting_apart)
+  for _ in 0..8 {
+    splitter.record("banner", 4000)
+    for user in 0..100 { splitter.record("user/{user}") }
+    splitter.end_window(1s)
+  }
+
+  expect splitter.proposals().map(proposal => proposal.at) == ["user/0"]
+}

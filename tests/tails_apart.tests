@@ -161,3 +161,35 @@ test "a tail that stops before its count is over isn't set apart" {
     expect splitter.proposals().all(each => each.set_apart is none)
   }
 }
+
+test "appends are parted from reads of any of the older rows" {
+  for seed in 0..100 {
+    var splitter = Splitter<Int>.new(Options { ..setting_apart, seed }), rng = random.new(seed)
+    var rows = 100_000
+    for _ in 0..8 {
+      for _ in 0..1000 {
+        if rng.chance(0.8) {
+          rows += 1
+          splitter.record(rows)
+        } else {
+          splitter.record(rng.below(rows))
+        }
+      }
+
+      splitter.end_window(1s)
+    }
+
+    proposal = only_proposal(splitter)
+    expect proposal.at > 100_000 and proposal.set_apart?.side == :below
+  }
+}
+
+test "one key, or a tail with nothing else, is never split by the laxest options" {
+  laxest = Options { ..setting_apart, set_apart_load: 1, max_cut_percent: 100, sample_size: 64 }
+  var splitter = Splitter<Int>.new(laxest)
+  tail = Tail { direction: each(1, 0, -1), behind: 0 }
+  for window in 0..50 {
+    tail.run(edit splitter, window)
+    expect splitter.proposals().is_empty()
+  }
+}
