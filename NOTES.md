@@ -1,7 +1,9 @@
 # Notes
 
 ## Open questions
-None.
+- A set-apart is for a range that would be reported as a hot key or a tail, and is also due by a
+  deadline. Which wins if a sample misses a narrow obstacle just then? For now the deadline does: it's
+  proposed one window late, with the obstacle that was reported before, provided that's still there.
 
 ## Rules that must always hold
 1. Every key is in exactly one range.

@@ -2,8 +2,9 @@
 
 Watches the load on ranges of ordered keys, and proposes splitting the busy ones and merging the
 quiet ones. You report accesses and scans, and it picks split points that really divide them. Where
-a split would be useless, as with one hot key or an advancing tail, it says so instead. It never
-moves a boundary until you confirm, and it doesn't read the clock or use any other port.
+a split would be useless, as with one hot key or an advancing tail, it says so instead, and if you
+ask, it sets that key or tail apart from the other traffic. It never moves a boundary until you
+confirm, and it doesn't read the clock or use any other port.
 
 Add it with `stet add DIR local/hotranges`, where DIR is this folder.
 
@@ -55,6 +56,7 @@ Splitter is a plain value, so tasks that share one need to keep it in a shared t
 | `min_window` | 100 ms | A window stays open until it has lasted this long. Zero or more. |
 | `min_relief_percent` | 25 | The share of the load that a split has to take off the busier side, from 1 to 45. |
 | `max_cut_percent` | 25 | The share of the load that may be scans which the split cuts. |
+| `set_apart_load` | none | If it's set, a hot key or a tail is set apart from other traffic of at least this weight per second. At least 1. |
 | `sample_size` | 128 | The most accesses that are kept from one window of one range. At least 64. |
 | `seed` | 0 | Seeds the sampling. The same calls always give the same proposals. |
 
@@ -65,7 +67,7 @@ on all of its traffic and all of that time. An earlier call succeeds, and leaves
 streaks and proposals as they were. So a timer that catches up with a burst of calls does no harm, as
 long as you pass the time that has really gone by.
 
-**A split** has to meet both percentages in each of the last `busy_windows` windows, judging by their
+**An ordinary split** has to meet both percentages in each of the last `busy_windows` windows, judging by their
 samples. The traffic mustn't be about to leave it behind, either. If a side's share has fallen from
 each of those windows to the next, it has to be able to fall as far again and still be
 `min_relief_percent`, or 25% if that's less. Of the keys in the oldest sample that pass, it picks the
@@ -105,10 +107,72 @@ traffic has since settled. With the defaults, a steady queue that's up to four w
 once at most, and then called a tail. One that's further behind is split every few windows, which
 leaves its busiest range with an average of 75% of the load at four and a half windows, and 59% at ten.
 
+## Setting a hot key or a tail apart
+
+The other keys of a range suffer along with its hot key or its tail, and may be too small a share of
+the load for an ordinary split. With `set_apart_load`, such a range can get a **set-apart**, which is a
+split that lets you move that traffic away.
+
+```stet
+fn isolate_hot_key() {
+  var splitter = Splitter<Int>.new(Options { busy_load: 100, quiet_load: 10, set_apart_load: 100 })
+  for _ in 0..20 {
+    splitter.record(500, weight: 4000)
+    for key in 0..1000 { splitter.record(key) }
+    splitter.end_window(1s)
+    for proposal in splitter.proposals() {
+      splitter.confirm(proposal)
+      if proposal.set_apart is some(why) {
+        Console.print("{why.obstacle}: move the keys {why.side} {proposal.at}")
+      }
+    }
+  }
+}
+```
+
+This prints `hot_key(500): move the keys below 500`, and then `hot_key(500): move the keys above 501`.
+A proposal's `set_apart` gives the `obstacle`, and the `side` of the boundary that has the traffic to
+move away, `:below` or `:above`. The boundary's own key is above it. Neither changes while the proposal
+stands, and for any other proposal `set_apart` is none.
+
+**When.** `min_relief_percent` doesn't apply. Instead, a key passes a busy window if, by the exact
+weights that you reported:
+
+- the traffic wholly on each side of it comes to at least `set_apart_load`, and
+- the scans that it cuts are at most `max_cut_percent` of what the lighter half would have served,
+  counting those scans.
+
+It has to pass each of the last `busy_windows` windows, or twice as many in the busy half of a failed
+split. With steady traffic, the proposal comes at most two windows more than that count after the
+obstacle is first reported, and until then the status is as it would be without the option. Samples
+often miss an obstacle that has little more than half of the load. The count then goes on, as long as
+the key really has more than half, or the tail is within the samples' error of being named.
+
+**Where.** For a hot key, the split is at that key, which parts it from the keys below. Or it's at the
+nearest higher key that you accessed, or began a scan at, in a recent window, which parts it from those
+above. If both are due, the first wins, and the other can follow as a later split. For a tail, rising
+or falling, it's at a key that the tail has already passed, which parts it from the keys behind it.
+
+**With the other rules.** If no split stands and an ordinary one is due, that one is proposed. A
+set-apart makes its range `:splittable`, and is confirmed, declined and merged away like any split. It
+stands while its key keeps passing, even if the obstacle has changed. A window that it doesn't pass
+outdates it, and after that or a decline its count starts again. It's lopsided on purpose, so it has
+only failed if the half with less than a tenth also has less than `set_apart_load`.
+
+**Limits.**
+
+- Traffic ahead of a tail isn't parted from it.
+- Readers that trail a tail may cross the new boundary soon after. A queue that's up to four windows
+  behind, with no other traffic, gets no set-apart, and nor do readers that trail by no more than the
+  count.
+- A key has to be picked before its windows can be weighed. So the proposal may come late if scans keep
+  cutting a tail's last few windows of keys, or if the traffic above a hot key is a few accesses that
+  land somewhere new in each window. It doesn't come while that traffic is moving down toward the key.
+
 ## The far ends of the options
 
-A split is judged by samples, and has to pass in every window. A full sample holds from half of
-`sample_size` up to all of it. So a small sample, or a percentage that leaves no room for its error,
+An ordinary split is judged by samples, and has to pass in every window. A full sample holds from half
+of `sample_size` up to all of it. So a small sample, or a percentage that leaves no room for its error,
 makes for mistakes. These counts are out of 200 seeds, at six times `busy_load`. "At once" is in the
 first window that could propose a split, and "in ten" is in that one or the next nine. The hot key
 and the tail each take 90% of their load.
@@ -153,6 +217,10 @@ text keys that comes to about 23 KB for a busy range. A half whose split failed 
 and takes about twice as long to judge. Large weights fill even a quiet range's sample, which takes up
 to about 25 µs for each range in each window.
 
+With `set_apart_load`, a range that has a hot key or a tail also keeps exact totals for up to two keys.
+Its `record` then takes up to about twice as long, and copies each key that's the window's nearest yet
+above the hot one.
+
 ## What's proved
 
 These are proved for `Int` and `Text` keys, with any options and any calls. Loads here are those of
@@ -173,18 +241,21 @@ the proposals that you confirmed (origins.stet).
   36,000 years).
 - A merge only stands if, in each of the last `quiet_windows` windows, both ranges were quiet and the
   merged range wouldn't have been busy. Nor has it had a busy window's worth of traffic since.
-- A split only stands if its range was busy in each of the last `busy_windows` windows, and its key
-  meets both percentages in a sample of each. That sample holds only accesses that were reported to
-  that range in that window. It has at least half of `sample_size`, or else one for each unit of
-  weight.
+- A split only stands if its range was busy in each of the last `busy_windows` windows. The key of an
+  ordinary one meets both percentages in a sample of each. That sample holds only accesses that were
+  reported to that range in that window. It has at least half of `sample_size`, or else one for each
+  unit of weight.
+- A set-apart only stands if `set_apart_load` is set and, in each of those windows, each side really
+  had that load wholly its own, and the cut scans were within their limit.
 - However the samples fell, each of those windows had a real access wholly on each side of the key. So
-  there's no split of traffic that's all on one key, or that's all past that of the window before.
-- For the busy half of a split that failed, and while it stays busy, the last two points hold of twice
-  `busy_windows` windows. Declining a proposal doesn't change that.
+  there's no split, of either kind, of traffic that's all on one key, or that's all past that of the
+  window before.
+- For the busy half of a split that failed, and while it stays busy, the last three points hold of
+  twice `busy_windows` windows. Declining a proposal doesn't change that.
 - A range is `:splittable` just when a split of it stands. A key that's called hot takes more than
   half of a sample of its range's last window.
 - A range never holds more than `busy_windows + 1` samples, or `2 * busy_windows + 1` if it's such a
-  half, or more than `sample_size` accesses in one.
+  half, or more than `sample_size` accesses in one. It weighs its traffic against two keys at most.
 - `new`, `record_scan` and `end_window` fail just when the table of calls says, and a call that fails
   changes nothing.
 - No call panics, except as listed below, or when memory runs out.
@@ -195,16 +266,18 @@ that keeps every access:
 
 - A proposal is made whenever one is due, and stands for as long as it's supported. The model only
   knows when a split is due if its windows were light enough to be sampled whole.
-- A split isn't proposed at a key that the traffic is about to leave behind.
+- An ordinary split isn't proposed at a key that the traffic is about to leave behind.
+- A set-apart comes in time, is at the right key, gives the right obstacle and side, and yields to an
+  ordinary split that's due. A queue that's up to four windows behind gets none.
 - The longer wait after a failed split stops a queue with a short backlog from being split again, and
   doesn't stop one with a long backlog.
 - A new range, or one whose proposal was declined, waits for the full number of windows.
 - The other statuses are right, and a range has a load once it has been watched for a whole window.
 - Samples are fair, and the key that's chosen is close to the best. A sample is an estimate, so at the
   default size, traffic that's within about ten points of either percentage may be judged either way.
-- Hot keys and tails among other traffic, and long scans, are left unsplit. Each obstacle is given the
-  right name, though a hot key or a tail with less than about 70% of the load is sometimes called
-  `:unsettled`.
+- Hot keys and tails among other traffic, and long scans, get no ordinary split. Each obstacle is
+  given the right name, though a hot key or a tail with less than about 70% of the load is sometimes
+  called `:unsettled`.
 - Other types of key work, in a few examples.
 
 These are checked at run time, and panic: an option or a weight that's out of range, a NaN passed to

@@ -1,5 +1,5 @@
 #!/bin/sh
-# Releases a program that imports the package, with README.md's example and with float keys.
+# Releases a program that imports the package, with README.md's examples and with float keys.
 #
 # The claims don't hold of a NaN, so they can't be proved for floats. A `must` line, or a
 # `proved require` on a `pub fn` of any module, makes each importer prove them for its own keys.
@@ -18,6 +18,7 @@ cat >>src/main.stet <<'END'
 
 fn main() {
   example()
+  isolate_hot_key()
   var splitter = Splitter<(Text, F64)>.new(Options { busy_load: 100, quiet_load: 10 })
   for _ in 0..3 {
     splitter.record(("a", 0.5), weight: 500)
@@ -34,4 +35,9 @@ END
 
 stet release
 out/main >printed
-printf 'split at 502\n2 ranges, the last from 0.5\n' | diff - printed
+diff - printed <<'END'
+split at 502
+hot_key(500): move the keys below 500
+hot_key(500): move the keys above 501
+2 ranges, the last from 0.5
+END
