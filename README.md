@@ -83,7 +83,7 @@ range's status is `:unsplittable(obstacle)`:
 
 The other statuses are `:unmeasured`, `:quiet`, `:normal`, `:busy` and `:splittable`.
 
-**A split has failed** if, in either of the first two windows that measure its halves, one half is busy
+**An ordinary split has failed** if, in either of the first two windows that measure its halves, one half is busy
 and the other has less than a tenth of their two loads added together. For that busy half alone,
 `busy_windows` then counts double: in choosing and keeping a split, in its status, and in the samples
 that it keeps. Its busy windows so far count. That lasts until it's split or has a window that isn't
@@ -162,9 +162,8 @@ only failed if the half with less than a tenth also has less than `set_apart_loa
 **Limits.**
 
 - Traffic ahead of a tail isn't parted from it.
-- Readers that trail a tail may cross the new boundary soon after. A queue that's up to four windows
-  behind, with no other traffic, gets no set-apart, and nor do readers that trail by no more than the
-  count.
+- Readers that trail a tail may cross the new boundary soon after. With no other traffic, a queue gets
+  no set-apart if it's up to four windows behind, or up to its count if that's more.
 - A key has to be picked before its windows can be weighed. So the proposal may come late if scans keep
   cutting a tail's last few windows of keys, or if the traffic above a hot key is a few accesses that
   land somewhere new in each window. It doesn't come while that traffic is moving down toward the key.
