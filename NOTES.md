@@ -1,9 +1,9 @@
 # Notes
 
 ## Open questions
-- A set-apart is for a range that would be reported as a hot key or a tail, and is also due by a
-  deadline. Which wins if a sample misses a narrow obstacle just then? For now the deadline does: it's
-  proposed one window late, with the obstacle that was reported before, provided that's still there.
+- What if more splits are due than `max_ranges` has room for? Proposing them all would break rule 8 or
+  rule 13. For now a split that stands takes up room, so a range can be `:at_limit` while I'm still
+  under the limit. What's left goes to the busiest ranges first, and on a tie to the lowest keys.
 
 ## Rules that must always hold
 1. Every key is in exactly one range.
@@ -23,6 +23,8 @@
 11. A set-apart only stands if, in every window of its count, each side really had `set_apart_load`
     wholly its own, and the cut scans were within their limit.
 12. Traffic that's all on one key, or only ever moves on, is never split.
+13. No split ever takes me above `max_ranges` ranges.
+14. The limit only holds a split back when there's no room for it, counting the splits that stand.
 
 ## Other rules
 - A range that a split or a merge makes has no history, and has to earn its own proposals.
@@ -39,8 +41,13 @@
   the defaults, traffic that's up to four windows deep is seldom split, and from six it usually is.
 - A hot key or a tail that takes most of a range's traffic is only split from the rest if that brings
   `min_relief_percent`, or as a set-apart. Otherwise it's reported, even if the rest is heavy.
+- If a sample misses a narrow obstacle just when its set-apart is due, the deadline wins. It's proposed
+  one window late, with the obstacle that was reported before, provided that's still there.
 - A set-apart's count only starts once its obstacle has been reported. Every count in the range starts
   again if the obstacle changes or goes, or a split of the range is outdated or declined.
+- A split that `max_ranges` holds back isn't a proposal, so it's never outdated. While an ordinary one
+  is held back, a set-apart's count goes on if it has started, but none starts.
+- A split that's outdated gives up its room, even if its range has another that's due at once.
 - The nearest key above a hot key is that of the window before its count. It's kept while it passes,
   even if a nearer one turns up. An access with a weight of 0 can be that key.
 - Neighbors are paired for merging from the lowest keys up, and a merge that stands keeps its ranges.
