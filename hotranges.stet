@@ -12,6 +12,7 @@ import ./history {
   History, Report, parts_and_whole, passing_takes_both_sides, report_adds, report_divides,
   weight_in,
 }
+import ./limit
 import ./neighbors { Neighbors, Pair, are_fit_to_merge }
 import ./options
 import ./origins { Origins, has_failed }
@@ -24,6 +25,7 @@ import ./watch { Trial, Watch, Window, divides_its_window, is_busy_sample }
 
 pub type Options = options.Options
 pub type BusyWindowCount = options.BusyWindowCount
+pub type MaxRanges = options.MaxRanges
 pub type MinWindow = options.MinWindow
 pub type Percent = options.Percent
 pub type ReliefPercent = options.ReliefPercent
@@ -350,6 +352,8 @@ fn Splitter.judge_window(edit self, elapsed: Duration) {
     @watches[index].end_window(window, @partition.span(index), other_weights[index], @options)
   }
 
+  limit.propose_splits(edit @watches, @options.max_ranges)
+
   prove @watches.size == @neighbors.pairs.size + 1
   were_fit = List.filled_by(@neighbors.pairs.size, index => {
     are_fit_to_merge(
@@ -595,7 +599,7 @@ fn Splitter.range_at(self, index: Int) -> Range<K> {
 fn Splitter.split_proposal(self, index: Int) -> Proposal<K>? {
   proved require 0 <= index < @watches.size
 
-  split = try @watches[index].split
+  split = try @watches[index].proposed_split()
   Proposal {
     action: :split,
     at: split.at,

@@ -18,6 +18,9 @@ pub type MinWindow = Duration where it >= 0s
 // With a load of 0, a key could be set apart from nothing at all.
 pub type SetApartLoad = Int where it >= 1
 
+// There's always at least one range.
+pub type MaxRanges = Int where it >= 1
+
 pub data Options {
   // A range is busy when its load, in weight per second, is at least this.
   busy_load: Int,
@@ -35,6 +38,8 @@ pub data Options {
   max_cut_percent: Percent = 25,
   // If this is set, a hot key or a tail is parted from other traffic that has at least this load.
   set_apart_load: SetApartLoad? = none,
+  // If this is set, no split is proposed that could lead to more ranges than this.
+  max_ranges: MaxRanges? = none,
   // The most accesses that are kept from one window of one range.
   sample_size: SampleSize = 128,
   // The same seed and the same calls give the same proposals.

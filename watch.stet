@@ -23,13 +23,15 @@ pub type Status<K: Ordered + Copy + Owned> =
   | busy
   // It has stayed busy, and a split is proposed.
   | splittable
+  // A split is due, but `max_ranges` leaves no room for it.
+  | at_limit
   // It has stayed busy, but a split would be useless.
   | unsplittable(Obstacle<K>)
 
 // A window that's just ending. They're numbered from 1.
 pub data Window { number: Int, elapsed: Duration }
 
-// A split that was first proposed at the end of this window.
+// A split that was chosen at the end of this window.
 pub data Split<K: Ordered + Copy + Owned> { at: K, window: Int, set_apart: SetApart<K>? = none }
 
 // A split is judged by the first few windows that measure its halves.
@@ -50,6 +52,7 @@ pub type Watch<K: Ordered + Copy + Owned> {
   // The latest windows, as long as they've all been busy, oldest first.
   pub readonly busy_streak: List<Traffic<K>> = [],
   pub readonly status: Status<K> = :unmeasured,
+  // The split that's proposed, or the one that the limit holds back. The status says which.
   pub readonly split: Split<K>? = none,
   pub readonly trial: Trial? = none,
   // The split that made this range left it nearly all of the load, and it's been busy ever since.
@@ -57,7 +60,7 @@ pub type Watch<K: Ordered + Copy + Owned> {
   // It's empty unless the range has a set-apart, or an obstacle that could lead to one.
   pub readonly search: Search<K> = Search.new(),
 }
-  claim (@status is :splittable) == (@split is not none)
+  claim (@status is :splittable | :at_limit) == (@split is not none)
   claim @allows_streak(@busy_streak.size)
   claim @search.fits_in(@open.weight)
 
@@ -75,6 +78,10 @@ pub fn Watch.busy_windows(self, options: Options) -> i128 {
   if @has_failed { 2 * i128(options.busy_windows) } else { options.busy_windows }
 }
 
+pub fn Watch.proposed_split(self) -> Split<K>? {
+  if @status is :splittable { @split } else { none }
+}
+
 pub fn Watch.record(edit self, key: K, weight: Weight, edit rng: Rng) {
   claim @has_sampled(:point(key), weight, old self)
 
@@ -89,7 +96,8 @@ pub fn Watch.record_scan(edit self, scan: Span<K>, weight: Weight, edit rng: Rng
   if @search.is_active() { @search.record_scan(scan, weight) }
 }
 
-// While the range is on trial, `other_weight` is the other half's total for the same window.
+// While the range is on trial, `other_weight` is the other half's total for the same window. A new
+// split leaves the range `:at_limit`, until `propose_split` gives it room.
 pub fn Watch.end_window(
   edit self,
   window: Window,
@@ -164,11 +172,11 @@ pub fn Watch.end_window(
   }
 
   // A split that still works is kept, so that sampling noise doesn't outdate it in every window.
-  if @split is some(split) and @still_works(split, options) { return }
+  if @proposed_split() is some(split) and @still_works(split, options) { return }
   if split_point.choose(@busy_streak, range, options) is some(at) {
     @split = Split { at, window: window.number }
     @search = Search.new()
-    @status = :splittable
+    @status = :at_limit
     return
   }
 
@@ -177,11 +185,17 @@ pub fn Watch.end_window(
 
   if @search.settle(obstacle, @busy_streak.size, range) is some((at, set_apart)) {
     @split = Split { at, window: window.number, set_apart }
-    @status = :splittable
+    @status = :at_limit
   } else {
     @split = none
     @status = :unsplittable(obstacle)
   }
+}
+
+pub fn Watch.propose_split(edit self) {
+  require @status is :at_limit
+
+  @status = :splittable
 }
 
 fn Watch.still_works(self, split: Split<K>, options: Options) -> Bool {

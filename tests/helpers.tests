@@ -1,4 +1,4 @@
-import hotranges { Options, Proposal, SetApart, Side, Splitter }
+import hotranges { Options, Proposal, SetApart, Side, Splitter, Status }
 
 pub const options = Options { busy_load: 100, quiet_load: 10, quiet_windows: 4 }
 
@@ -54,4 +54,8 @@ pub fn confirm_all(edit splitter: Splitter<Int>) -> List<Proposal<Int>> {
   proposals = splitter.proposals()
   for proposal in proposals { splitter.confirm(proposal) }
   proposals
+}
+
+pub fn statuses(splitter: Splitter<Int>) -> List<Status<Int>> {
+  splitter.ranges().map(range => range.status)
 }

@@ -24,6 +24,7 @@ fn options_with(name: Str, value: Int) -> Options {
     "min_relief_percent" => Options { ..options, min_relief_percent: value }
     "max_cut_percent" => Options { ..options, max_cut_percent: value }
     "set_apart_load" => Options { ..options, set_apart_load: value }
+    "max_ranges" => Options { ..options, max_ranges: value }
     "sample_size" => Options { ..options, sample_size: value }
     else => panic("there's no option {name}")
   }
@@ -42,6 +43,7 @@ test "each option is accepted at its limit, and panics just past it" {
     ("max_cut_percent", 0, -1),
     ("max_cut_percent", 100, 101),
     ("set_apart_load", 1, 0),
+    ("max_ranges", 1, 0),
     ("sample_size", 64, 63),
   )
 
