@@ -3,7 +3,7 @@
 // Exact weights can only be kept for keys that are known in advance. So once the obstacle has been
 // reported, this picks two keys and probes them in the windows that follow.
 
-import ./diagnosis { Obstacle, side_behind }
+import ./diagnosis { Obstacle, diagnose, side_behind }
 import ./history { History }
 import ./options { Options }
 import ./probe { Probe }
@@ -25,7 +25,7 @@ fn Target.obstacle(self) -> Obstacle<K> {
 }
 
 pub type Search<K: Ordered + Copy + Owned> {
-  // There's none once a set-apart has been found, and just its probe is left.
+  // There's none once a set-apart has been proposed, and just its probe is left.
   target: Target<K>? = none,
   // If more than one is due, the first wins.
   pub readonly probes: List<Probe<K>> = [],
@@ -112,6 +112,16 @@ pub fn Search.follow(edit self, obstacle: Obstacle<K>, windows: [Traffic<K>], ra
   }
 }
 
+// Like `follow`, for a window whose obstacle isn't reported. So it doesn't take up a new target.
+pub fn Search.keep_following(edit self, windows: [Traffic<K>], range: Span<K>, options: Options) {
+  require windows.size >= 3
+  claim @only_starts_probes_since(old self)
+
+  target = @target
+  if target is not none { @follow(diagnose(windows, range, options), windows, range) }
+  if target is none or @target != target { self = Search.new() }
+}
+
 // Samples often miss an obstacle that has little more than half of the load. Starting again each
 // time would put off its set-apart for good.
 fn Search.is_target_still_there(self, windows: [Traffic<K>], range: Span<K>) -> Bool {
@@ -141,23 +151,24 @@ fn Search.probe_behind(edit self, passed: K, behind: Side) {
   if @probes[1].verdict == :too_light { @probes[1] = fresh }
 }
 
-// If a set-apart is due, returns it and its key, and from then on only probes that key. One whose
-// obstacle hasn't been named in this window waits for one more, which is as late as it may come.
-pub fn Search.settle(
-  edit self,
-  obstacle: Obstacle<K>,
-  needed: Size,
-  range: Span<K>,
-) -> (K, SetApart<K>)? {
-  claim @only_starts_probes_since(old self)
+// If a set-apart is due, returns it and its key. One whose obstacle hasn't been named in this
+// window waits for one more, which is as late as it may come.
+pub fn Search.due(self, obstacle: Obstacle<K>, needed: Size, range: Span<K>) -> (K, SetApart<K>)? {
   claim if result is some((at, _)) { range.can_split_at(at) and @is_due_at(at, needed) }
 
   target = try @target
   probe = try @probes.first_where(each => each.passes >= needed and range.can_split_at(each.at))
   if obstacle != target.obstacle() and probe.passes == needed { return none }
-  found = (probe.at, SetApart { obstacle: target.obstacle(), side: probe.side })
+  (probe.at, SetApart { obstacle: target.obstacle(), side: probe.side })
+}
+
+// The set-apart at this key has been proposed, so from now on only that key is probed.
+pub fn Search.settle(edit self, at: K, needed: Size) {
+  require @is_due_at(at, needed)
+  claim @only_starts_probes_since(old self) and @is_due_at(at, needed)
+
+  probe = @probes.first_where(each => each.at == at and each.passes >= needed) else never
   self = Search { probes: [probe] }
-  found
 }
 
 // Every probe has gained this access.

@@ -175,15 +175,17 @@ pub fn Watch.end_window(
   if @proposed_split() is some(split) and @still_works(split, options) { return }
   if split_point.choose(@busy_streak, range, options) is some(at) {
     @split = Split { at, window: window.number }
-    @search = Search.new()
     @status = :at_limit
+
+    // If this split is held back, a set-apart may be the one that's due by the time there's room.
+    @search.keep_following(@busy_streak, range, options)
     return
   }
 
   obstacle = diagnose(@busy_streak, range, options)
   if options.set_apart_load is not none { @search.follow(obstacle, @busy_streak, range) }
 
-  if @search.settle(obstacle, @busy_streak.size, range) is some((at, set_apart)) {
+  if @search.due(obstacle, @busy_streak.size, range) is some((at, set_apart)) {
     @split = Split { at, window: window.number, set_apart }
     @status = :at_limit
   } else {
@@ -196,6 +198,11 @@ pub fn Watch.propose_split(edit self) {
   require @status is :at_limit
 
   @status = :splittable
+  if @split is some(split) and split.set_apart is not none {
+    @search.settle(split.at, @busy_streak.size)
+  } else {
+    @search = Search.new()
+  }
 }
 
 fn Watch.still_works(self, split: Split<K>, options: Options) -> Bool {

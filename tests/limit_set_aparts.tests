@@ -1,0 +1,121 @@
+// Set-aparts that `max_ranges` holds back.
+
+import hotranges { Options, SetApart, Splitter }
+import ./helpers { HotKey, confirm_all, only_proposal, sets_hot_key_apart, setting_apart, statuses }
+
+const both_sides = HotKey { low: 0, high: 1000 }
+
+// The hot key has two thirds of this load, so an ordinary split would bring relief.
+const divisible = HotKey { low: 0, high: 500, weight: 1000 }
+
+test "a hot key with no split due is still reported at the limit" {
+  (set_apart_load, traffic) =
+    each<(Int?, HotKey)>((none, both_sides), (100, HotKey { low: 401, high: 500 }))
+
+  var splitter = Splitter<Int>.new(Options { ..setting_apart, set_apart_load, max_ranges: 1 })
+  expect traffic.first_proposal(edit splitter, 30) is none
+  expect statuses(splitter) == [:unsplittable(:hot_key(500))]
+}
+
+test "a set-apart takes the last of the room, and both halves stay at the limit" {
+  var splitter = Splitter<Int>.new(Options { ..setting_apart, max_ranges: 2, seed: each(0..10) })
+  expect sets_hot_key_apart(both_sides.first_proposal(edit splitter, 8), 500, :below)
+  _ = confirm_all(edit splitter)
+  for window in 1..=30 {
+    both_sides.run(edit splitter)
+    expect splitter.proposals().is_empty()
+    if window >= 8 { expect statuses(splitter) == [:at_limit, :at_limit] }
+  }
+}
+
+// The lowest range has no room until the other two are merged, which they can be from window 10.
+fn full_splitter() -> Splitter<Int> {
+  options = Options { ..setting_apart, max_ranges: 3, sample_size: each(128, 10_000) }
+  Splitter.new(options, [100_000, 200_000])
+}
+
+fn make_room(edit splitter: Splitter<Int>) {
+  merge = only_proposal(splitter)
+  expect merge.action == :merge
+  splitter.confirm(merge)
+}
+
+test "a hot key's set-apart is proposed in the window after a merge makes room" {
+  var splitter = full_splitter()
+  for _ in 0..each(10..15) { both_sides.run(edit splitter) }
+  make_room(edit splitter)
+  expect sets_hot_key_apart(both_sides.first_proposal(edit splitter, 1), 500, :below)
+}
+
+fn run_tail(edit splitter: Splitter<Int>, window: Int) {
+  for key in 0..200 { splitter.record(key) }
+  for n in 0..100 { splitter.record(1000 + 100 * window + n, weight: 40) }
+  splitter.end_window(1s)
+}
+
+test "so is a tail's" {
+  var splitter = full_splitter()
+  windows = each(10, 11, 12, 50)
+  for window in 0..windows { run_tail(edit splitter, window) }
+  expect splitter.range_of(0).status == :at_limit
+  make_room(edit splitter)
+
+  run_tail(edit splitter, windows)
+  split = only_proposal(splitter)
+  expect split.set_apart == SetApart<Int> { obstacle: :advancing_tail, side: :below }
+  expect 200 <= split.at < 1000 + 100 * windows
+}
+
+test "if the key that was held back stops passing, the other one's count still holds" {
+  var splitter = full_splitter()
+  for _ in 0..10 { both_sides.run(edit splitter) }
+  make_room(edit splitter)
+  only_above = HotKey { low: 501, high: 1000 }
+  expect sets_hot_key_apart(only_above.first_proposal(edit splitter, 1), 501, :above)
+}
+
+test "a set-apart that's held back stops being due in a window that it doesn't pass" {
+  var splitter = full_splitter()
+  for _ in 0..10 { both_sides.run(edit splitter) }
+  make_room(edit splitter)
+  expect HotKey { low: 0, high: 0 }.first_proposal(edit splitter, 1) is none
+  expect splitter.range_of(0).status == :unsplittable(:hot_key(500))
+}
+
+test "an ordinary split that has become due comes before a set-apart that was held back" {
+  var splitter = full_splitter()
+  for _ in 0..10 { both_sides.run(edit splitter) }
+  for _ in 0..3 { HotKey { ..both_sides, weight: 1 }.run(edit splitter) }
+  make_room(edit splitter)
+  split = HotKey { ..both_sides, weight: 1 }.first_proposal(edit splitter, 1) else never
+  expect split.action == :split and split.set_apart is none
+}
+
+// Runs each kind of traffic for ten windows, makes room, and runs a window of `both_sides`.
+// Returns whether that led to a set-apart.
+fn is_set_apart_after(stretches: [HotKey]) -> Bool {
+  options = Options { ..setting_apart, max_ranges: 3, sample_size: 10_000 }
+  var splitter = Splitter<Int>.new(options, [100_000, 200_000])
+  for traffic in stretches {
+    for _ in 0..10 { traffic.run(edit splitter) }
+    expect splitter.range_of(0).status == :at_limit
+  }
+
+  make_room(edit splitter)
+  if both_sides.first_proposal(edit splitter, 1) is some(split) {
+    expect sets_hot_key_apart(split, 500, :below)
+    return true
+  }
+
+  expect splitter.range_of(0).status == :unsplittable(:hot_key(500))
+  false
+}
+
+test "while an ordinary split is held back, a set-apart's count goes on" {
+  expect is_set_apart_after([both_sides, divisible])
+}
+
+test "but it doesn't start then, and it ends if its obstacle goes" {
+  expect not is_set_apart_after([divisible])
+  expect not is_set_apart_after([both_sides, HotKey { ..both_sides, weight: 1 }, divisible])
+}
