@@ -28,6 +28,9 @@ data ModelRange {
   other_half: Keys? = none,
   other_past: List<Window> = [],
   was_set_apart: Bool = false,
+  // How many windows in a row, before the last, left it at the limit.
+  held_for: Int = 0,
+  is_held: Bool = false,
 }
 
 type Model { options: Options, ranges: List<ModelRange>, open_time: Duration = 0s }
@@ -226,8 +229,15 @@ fn overlaps(proposal: Proposal<Int>, range: ModelRange) -> Bool {
   keys_of(proposal).low < range.keys.high and range.keys.low < keys_of(proposal).high
 }
 
+// How many more splits would fit if all of these were confirmed, and no merge.
+fn Model.room(self, proposals: [Proposal<Int>]) -> Int {
+  most = @options.max_ranges else return Int.max_value()
+  most - @ranges.size - proposals.count(each => each.action == :split)
+}
+
 fn expect_same_ranges(splitter: Splitter<Int>, model: Model) {
   proposals = splitter.proposals()
+  expect model.room(proposals) >= 0 or proposals.all(each => each.action == :merge)
   expect splitter.ranges().size == model.ranges.size
   for index, range in splitter.ranges() {
     expected = model.ranges[index]
@@ -241,6 +251,8 @@ fn expect_same_ranges(splitter: Splitter<Int>, model: Model) {
       expect range.status == model.status_by_load(expected)
     } else if proposals.any(each => overlaps(each, expected)) {
       expect range.status == :splittable
+    } else if expected.is_held {
+      expect range.status == :at_limit
     } else {
       :unsplittable(obstacle) = range.status else panic("a busy range has no split and no obstacle")
       expect_true_if_hot_key(obstacle, expected, model)
@@ -262,9 +274,33 @@ fn expect_true_if_hot_key(obstacle: Obstacle<Int>, range: ModelRange, model: Mod
   expect hits > if model.knows_samples(range) { accesses.size / 2 } else { 0 }
 }
 
+// Notes which ranges the window that has just ended left at the limit. Each has to have a split
+// that's allowed and no room for it, and no new proposal may have gone ahead of it.
+fn check_held(before: [Proposal<Int>], splitter: Splitter<Int>, edit model: Model) {
+  proposals = splitter.proposals()
+  for index, shown in splitter.ranges() {
+    range = model.ranges[index]
+    model.ranges[index].held_for = if range.is_held { range.held_for + 1 } else { 0 }
+    model.ranges[index].is_held = shown.status == :at_limit
+    if shown.status != :at_limit { continue }
+
+    expect model.room(proposals) <= 0
+    expect List
+      .filled_by(key_count + 1, key => key)
+      .any(key => model.may_split(range, key) or model.may_set_apart(range, key))
+    for proposal in proposals {
+      if proposal.action == :merge or before.has(proposal) { continue }
+      expect model.covered(keys_of(proposal))[0].rank() > range.rank()
+    }
+  }
+}
+
+// The higher of two ranges gets room first.
+fn ModelRange.rank(self) -> (Int, Int) { (@past[@past.size - 1].accesses.size, -@keys.low) }
+
 fn expect_none_missing(proposals: [Proposal<Int>], model: Model) {
   for index, range in model.ranges {
-    if proposals.any(each => overlaps(each, range)) { continue }
+    if range.is_held or proposals.any(each => overlaps(each, range)) { continue }
 
     if model.has_stayed_busy(range) and model.knows_samples(range) {
       expect not model.recent(range)[0].accesses.any(each => model.is_split_due(range, each.low))
@@ -300,7 +336,7 @@ fn expect_right_place(set_apart: SetApart<Int>, at: Int, range: ModelRange, mode
   }
 
   expect_true_if_hot_key(set_apart.obstacle, range, model)
-  lately = range.past.last_items(model.busy_windows(range) + 2)
+  lately = range.past.last_items(model.busy_windows(range) + 2 + range.held_for)
   match (set_apart.obstacle, set_apart.side) {
     (:hot_key(key), :below) => expect at == key
     (:hot_key(key), :above) => {
@@ -394,6 +430,7 @@ fn compare(options: Options, edit rng: Rng) -> Set<Text> {
         (ranges, proposals) = (splitter.ranges(), splitter.proposals())
         splitter.end_window(elapsed)
         if model.end_window(elapsed) {
+          check_held(proposals, splitter, edit model)
           expect_none_missing(splitter.proposals(), model)
         } else {
           expect splitter.ranges() == ranges and splitter.proposals() == proposals
@@ -515,13 +552,14 @@ fn record_evenly(edit splitter: Splitter<Int>, edit model: Model, keys: Keys, we
 // The random calls above seldom keep a half busy for long. Here, each range keeps its load for a
 // few windows at a time, and the loads are often right at a tenth of their total or at `busy_load`.
 // Returns whether a split was ever proposed for a half whose own split had failed.
-fn compare_lasting_loads(seed: Int) -> Bool {
+fn compare_lasting_loads(seed: Int, max_ranges: Int? = none) -> Bool {
   var rng = random.new(seed)
   options = Options {
     busy_load: 9,
     quiet_load: 2,
     busy_windows: 3 + rng.below(2),
     quiet_windows: 2,
+    max_ranges,
     sample_size: 10_000,
   }
 
@@ -547,7 +585,11 @@ fn compare_lasting_loads(seed: Int) -> Bool {
     before = splitter.proposals()
     elapsed = if rng.below(8) == 0 { 1us } else { 1s }
     splitter.end_window(elapsed)
-    if model.end_window(elapsed) { expect_none_missing(splitter.proposals(), model) }
+    if model.end_window(elapsed) {
+      check_held(before, splitter, edit model)
+      expect_none_missing(splitter.proposals(), model)
+    }
+
     expect splitter.proposals().all(proposal => model.allows(proposal))
     expect_new_splits_due(before, splitter, model)
     expect_none_dropped(before, splitter, model)
@@ -631,15 +673,17 @@ fn expect_none_overdue(key: Int, range: ModelRange, model: Model) {
 
 // Hot keys and tails come and go, among traffic that's often right at `set_apart_load` or at the
 // limit on cuts. Returns the kinds of set-apart that were proposed.
-fn compare_set_aparts(seed: Int) -> Set<Text> {
+fn compare_set_aparts(seed: Int, max_ranges: Int? = none) -> Set<Text> {
   var rng = random.new(seed)
   options = Options {
     busy_load: 20,
     quiet_load: 10,
     busy_windows: 3 + rng.below(2),
-    quiet_windows: 2,
+    // A merge has to be slower than a set-apart, or it would seldom make room for one that's held.
+    quiet_windows: if max_ranges is none { 2 } else { 8 },
     max_cut_percent: [0, 25, 50, 100][rng.below(4)],
     set_apart_load: 1 + rng.below(3),
+    max_ranges,
     sample_size: [64, 10_000][rng.below(2)],
     seed,
   }
@@ -672,6 +716,7 @@ fn compare_set_aparts(seed: Int) -> Set<Text> {
     before = splitter.proposals()
     splitter.end_window(1s)
     _ = model.end_window(1s)
+    check_held(before, splitter, edit model)
     expect splitter.proposals().all(proposal => model.allows(proposal))
     expect_none_missing(splitter.proposals(), model)
     expect_new_splits_due(before, splitter, model)
@@ -694,6 +739,7 @@ fn compare_set_aparts(seed: Int) -> Set<Text> {
         "{if set_apart.obstacle == :advancing_tail { "tail" } else { "key" }} {set_apart.side}"
       )
       if model.has_failed(model.covered(keys_of(proposal))[0]) { kinds.add("after a failure") }
+      if model.covered(keys_of(proposal))[0].held_for > 0 { kinds.add("after being held back") }
     }
 
     settle_some(edit splitter, edit model, edit rng)
@@ -713,4 +759,27 @@ test "those stretches reach every kind of set-apart" {
   for seed in 0..100 { kinds.add_all(compare_set_aparts(seed)) }
   expect kinds.keys().sorted()
     == ["after a failure", "key above", "key below", "tail above", "tail below"]
+}
+
+// The random calls start with four ranges, so the smallest of these is under that.
+type SmallLimit = Int where 1 <= it <= 7
+
+test "with a limit, splits stay within it, and are only held back for lack of room" (
+  seed: Int,
+  max_ranges: SmallLimit,
+) {
+  var rng = random.new(seed)
+  options = Options { ..any_options(edit rng), max_ranges }
+  _ = compare(options, edit rng)
+  _ = compare_lasting_loads(seed, max_ranges)
+}
+
+test "the same goes for set-aparts" (seed: Int, max_ranges: SmallLimit) {
+  _ = compare_set_aparts(seed, max_ranges)
+}
+
+test "those stretches reach a set-apart that's proposed after being held back" {
+  expect List
+    .filled_by(150, seed => seed)
+    .any(seed => compare_set_aparts(seed, 3).has("after being held back"))
 }
