@@ -4,6 +4,9 @@
 - What if more splits are due than `max_ranges` has room for? Proposing them all would break rule 8 or
   rule 13. For now a split that stands takes up room, so a range can be `:at_limit` while I'm still
   under the limit. What's left goes to the busiest ranges first, and on a tie to the lowest keys.
+- A tail that jumps back during its set-apart's count, just as the other traffic changes, can be set
+  apart at a key that's now ahead of it, with the wrong `side`. That's mended for a range that's
+  `:at_limit`. May it be for all? That would change a rare answer with `max_ranges` unset.
 
 ## Rules that must always hold
 1. Every key is in exactly one range.
@@ -47,6 +50,8 @@
   again if the obstacle changes or goes, or a split of the range is outdated or declined.
 - A split that `max_ranges` holds back isn't a proposal, so it's never outdated. While an ordinary one
   is held back, a set-apart's count goes on if it has started, but none starts.
+- While a range is `:at_limit`, its tail's count starts again if three quarters of a window's sample is
+  back behind the key.
 - A split that's outdated gives up its room, even if its range has another that's due at once.
 - The nearest key above a hot key is that of the window before its count. It's kept while it passes,
   even if a nearer one turns up. An access with a weight of 0 can be that key.

@@ -122,6 +122,16 @@ pub fn Search.keep_following(edit self, windows: [Traffic<K>], range: Span<K>, o
   if target is none or @target != target { self = Search.new() }
 }
 
+// Whether a tail has jumped back behind a key that it had passed. A narrow tail leaves up to half
+// of the load behind it anyway, so this asks for three quarters.
+pub fn Search.has_tail_gone_back(self, latest: Traffic<K>) -> Bool {
+  @target is some(:tail(behind)) and @probes.any(probe => {
+    division = latest.divide(probe.at)
+    count = if behind == :below { division.left } else { division.right }
+    4 * i128(count) >= 3 * latest.size
+  })
+}
+
 // Samples often miss an obstacle that has little more than half of the load. Starting again each
 // time would put off its set-apart for good.
 fn Search.is_target_still_there(self, windows: [Traffic<K>], range: Span<K>) -> Bool {

@@ -171,6 +171,11 @@ pub fn Watch.end_window(
     return
   }
 
+  // A set-apart may wait for room for any length of time, and its tail may not keep moving on.
+  if @status is :at_limit and @search.has_tail_gone_back(@busy_streak[@busy_streak.size - 1]) {
+    @search = Search.new()
+  }
+
   // A split that still works is kept, so that sampling noise doesn't outdate it in every window.
   if @proposed_split() is some(split) and @still_works(split, options) { return }
   if split_point.choose(@busy_streak, range, options) is some(at) {

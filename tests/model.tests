@@ -778,6 +778,10 @@ test "the same goes for set-aparts" (seed: Int, max_ranges: SmallLimit) {
   _ = compare_set_aparts(seed, max_ranges)
 }
 
+test "in one of them, a tail jumps back just as there's room for its set-apart" {
+  _ = compare_set_aparts(34409, 3)
+}
+
 test "those stretches reach a set-apart that's proposed after being held back" {
   expect List
     .filled_by(150, seed => seed)
