@@ -12,7 +12,7 @@ import ./history {
   History, Report, parts_and_whole, passing_takes_both_sides, report_adds, report_divides,
   weight_in,
 }
-import ./limit
+import ./limit { has_room_for_its_splits, only_holds_back_when_full, propose_splits }
 import ./neighbors { Neighbors, Pair, are_fit_to_merge }
 import ./options
 import ./origins { Origins, has_failed }
@@ -164,6 +164,18 @@ pub type Splitter<K: Ordered + Copy + Owned> {
     }
   }
 
+  // The number of ranges never rises above the limit, and there's room for every split that stands.
+  claim every pub method {
+    if @options.max_ranges is some(most) and @boundaries().size > (old self).boundaries().size {
+      @boundaries().size + 1 <= most
+    }
+  }
+
+  claim has_room_for_its_splits(@watches, @options.max_ranges)
+  claim if @options.max_ranges is none {
+    every each in @watches { each.status is not :at_limit }
+  }
+
   // A merge has been earned, and the last window still supports it.
   claim every index, pair in @neighbors.pairs {
     if pair.proposed_in is some(window) {
@@ -289,6 +301,7 @@ pub fn Splitter.end_window(edit self, elapsed: Duration) fails NoTimePassed {
   claim if fails { identical(self, old self) }
   claim if succeeds and total >= @options.min_window {
     @history == (old @history).after_window(total)
+      and only_holds_back_when_full(@watches, @options.max_ranges)
   }
 
   claim if succeeds and total < @options.min_window {
@@ -313,6 +326,7 @@ fn Splitter.judge_window(edit self, elapsed: Duration) {
   claim before too_many_windows() { (old @history).ended.size == Int.max_value() }
   claim @history == (old @history).after_window(elapsed)
   claim @revives_nothing_since(old self)
+  claim only_holds_back_when_full(@watches, @options.max_ranges)
 
   @withdraw_surged_merges()
   other_weights = List.filled_by(@watches.size, index => @other_half_weight(index))
@@ -343,16 +357,22 @@ fn Splitter.judge_window(edit self, elapsed: Duration) {
       @watches[at].has_trial_of(@origins.half(range), @history.ended, range, @options)
     }
 
-    invariant every at, each in @watches {
-      if each.split is some(split) {
-        each.split == (old @watches)[at].split or split.window == window.number
+    invariant every at in 0..index {
+      if @watches[at].split is some(split) {
+        if @watches[at].status is :splittable {
+          split == (old @watches)[at].proposed_split()
+        } else {
+          split.window == window.number
+        }
       }
     }
+
+    invariant has_room_for_its_splits(@watches, @options.max_ranges)
 
     @watches[index].end_window(window, @partition.span(index), other_weights[index], @options)
   }
 
-  limit.propose_splits(edit @watches, @options.max_ranges)
+  propose_splits(edit @watches, @options.max_ranges)
 
   prove @watches.size == @neighbors.pairs.size + 1
   were_fit = List.filled_by(@neighbors.pairs.size, index => {
@@ -652,6 +672,7 @@ fn Splitter.withdraw_surged_merges(edit self) {
 fn Splitter.split(edit self, index: Int, at: K, is_set_apart: Bool) {
   proved require 0 <= index < @watches.size, @partition.span(index).can_split_at(at)
   proved require not @watches[index].is_partial, @watches[index].trial is none
+  proved require @watches[index].status is :splittable
   claim every proposal: Proposal<K> {
     if (old self).stands(proposal) and proposal.action == :split {
       @stands(proposal) or (old @partition).index_of(proposal.at) == index

@@ -10,6 +10,14 @@ pub fn propose_splits<K: Ordered + Copy + Owned>(
   edit watches: [Box<Watch<K>>],
   max_ranges: MaxRanges?,
 ) {
+  claim watches.size == old watches.size
+  claim every index, each in watches { each.has_at_most_proposed_since((old watches)[index]) }
+  claim if has_room_for_its_splits(old watches, max_ranges) {
+    has_room_for_its_splits(watches, max_ranges)
+  }
+
+  claim only_holds_back_when_full(watches, max_ranges)
+
   most = max_ranges else {
     for edit each in watches {
       if each.status is :at_limit { each.propose_split() }
@@ -19,7 +27,14 @@ pub fn propose_splits<K: Ordered + Copy + Owned>(
   }
 
   var room = most - watches.size - watches.count(each => each.status is :splittable)
-  for index in busiest_first(watches) {
+  order = busiest_first(watches)
+  for done, index in order {
+    invariant watches.size == old watches.size
+    invariant every at, each in watches { each.has_at_most_proposed_since((old watches)[at]) }
+    invariant room == most - watches.size - standing_splits(watches)
+    invariant room >= 0 or standing_splits(watches) == standing_splits(old watches)
+    invariant room <= 0 or every at in 0..done { watches[order[at]].status is not :at_limit }
+
     if room > 0 and watches[index].status is :at_limit {
       watches[index].propose_split()
       room -= 1
@@ -29,7 +44,35 @@ pub fn propose_splits<K: Ordered + Copy + Owned>(
 
 // Returns the ranges' indexes. Those with the same load stay in the order of their keys.
 fn busiest_first<K: Ordered + Copy + Owned>(watches: [Box<Watch<K>>]) -> List<Int> {
+  claim every index in result { 0 <= index < watches.size }
+  claim every index in 0..watches.size { result.has(index) }
+
   var indexes = List.filled_by(watches.size, index => index)
-  indexes.sort_by_int(index => -(watches[index].last_weight else 0))
+  indexes.sort_with((a, b) => (watches[a].last_weight else 0) > (watches[b].last_weight else 0))
   indexes
+}
+
+// Confirming every split that stands wouldn't go over the limit.
+pub spec fn has_room_for_its_splits<K: Ordered + Copy + Owned>(
+  watches: [Box<Watch<K>>],
+  max_ranges: MaxRanges?,
+) -> Bool {
+  most = max_ranges else return true
+  standing_splits(watches) == 0 or watches.size + standing_splits(watches) <= most
+}
+
+// If a range is at the limit, there is one, and confirming every split that stands would reach it.
+pub spec fn only_holds_back_when_full<K: Ordered + Copy + Owned>(
+  watches: [Box<Watch<K>>],
+  max_ranges: MaxRanges?,
+) -> Bool {
+  every each in watches {
+    if each.status is :at_limit {
+      max_ranges is some(most) and watches.size + standing_splits(watches) >= most
+    }
+  }
+}
+
+pub spec fn standing_splits<K: Ordered + Copy + Owned>(watches: [Box<Watch<K>>]) -> Int {
+  watches.count(each => each.status is :splittable)
 }

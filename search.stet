@@ -174,11 +174,12 @@ pub fn Search.due(self, obstacle: Obstacle<K>, needed: Size, range: Span<K>) -> 
 
 // The set-apart at this key has been proposed, so from now on only that key is probed.
 pub fn Search.settle(edit self, at: K, needed: Size) {
-  require @is_due_at(at, needed)
-  claim @only_starts_probes_since(old self) and @is_due_at(at, needed)
+  claim @hot_weight == 0 and every probe in @probes { (old @probes).has(probe) }
+  claim @is_due_at(at, needed) == (old self).is_due_at(at, needed)
 
-  probe = @probes.first_where(each => each.at == at and each.passes >= needed) else never
-  self = Search { probes: [probe] }
+  var probes = @probes.filter(each => each.at == at and each.passes >= needed)
+  probes.truncate(1)
+  self = Search { probes }
 }
 
 // Every probe has gained this access.

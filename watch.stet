@@ -109,6 +109,9 @@ pub fn Watch.end_window(
     range.can_split_at(split.at) and split.window == window.number
   }
 
+  // It proposes nothing new, and what it holds back is from this window.
+  claim if @status is :splittable { old @status is :splittable and @split == old @split }
+  claim if @status is :at_limit { @split is some(split) and split.window == window.number }
   claim if (old self).is_small(options) { @is_small(options) }
   claim @supports_its_split(window.elapsed, options)
   claim @last_weight == if old @is_partial { none } else { some(old @open.weight) }
@@ -177,7 +180,7 @@ pub fn Watch.end_window(
   }
 
   // A split that still works is kept, so that sampling noise doesn't outdate it in every window.
-  if @proposed_split() is some(split) and @still_works(split, options) { return }
+  if @status is :splittable and @split is some(split) and @still_works(split, options) { return }
   if split_point.choose(@busy_streak, range, options) is some(at) {
     @split = Split { at, window: window.number }
     @status = :at_limit
@@ -201,6 +204,7 @@ pub fn Watch.end_window(
 
 pub fn Watch.propose_split(edit self) {
   require @status is :at_limit
+  claim @status is :splittable and @has_at_most_proposed_since(old self)
 
   @status = :splittable
   if @split is some(split) and split.set_apart is not none {
@@ -248,6 +252,18 @@ spec fn Watch.has_sampled(self, access: Access<K>, weight: Int, before: Watch<K>
     and @search.has_weighed(access, weight, before.search)
     and every item in @open.items {
       before.open.items.has(item) or (weight > 0 and item == access)
+    }
+}
+
+// Nothing has changed, except that a split which was held back may have been proposed.
+pub spec fn Watch.has_at_most_proposed_since(self, before: Watch<K>) -> Bool {
+  identical(self, Watch { ..before, status: @status, search: @search })
+    and (@status == before.status or (before.status is :at_limit and @status is :splittable))
+    and every probe in @search.probes { before.search.probes.has(probe) }
+    and if @split is some(split) and split.set_apart is not none {
+      if before.search.is_due_at(split.at, @busy_streak.size) {
+        @search.is_due_at(split.at, @busy_streak.size)
+      }
     }
 }
 
