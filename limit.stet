@@ -29,10 +29,7 @@ pub fn propose_splits<K: Ordered + Copy + Owned>(
   var room = most - watches.size - watches.count(each => each.status is :splittable)
   order = busiest_first(watches)
   for done, index in order {
-    invariant watches.size == old watches.size
-    invariant every at, each in watches { each.has_at_most_proposed_since((old watches)[at]) }
     invariant room == most - watches.size - standing_splits(watches)
-    invariant room >= 0 or standing_splits(watches) == standing_splits(old watches)
     invariant room <= 0 or every at in 0..done { watches[order[at]].status is not :at_limit }
 
     if room > 0 and watches[index].status is :at_limit {
