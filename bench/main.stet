@@ -63,6 +63,23 @@ fn time_set_aparts<K: Ordered + Copy + Owned>(range_count: Int, key: fn(Int) -> 
   confirm_all(edit splitter, "confirm a set-apart")
 }
 
+// Every range has a split due, and there's only room for one.
+fn time_limit<K: Ordered + Copy + Owned>(range_count: Int, key: fn(Int) -> K) {
+  key_count = 1_000_000
+  boundaries = List.filled_by(range_count - 1, at => key((at + 1) * key_count / range_count))
+  var splitter = Splitter<K>.new(Options { ..options, max_ranges: range_count + 1 }, boundaries)
+  var rng = random.new(1)
+  keys = List.filled_by(key_count, _ => key(rng.below(key_count)))
+  for window in 1..=options.busy_windows + 1 {
+    for at in 0..accesses { splitter.record(keys[at % key_count]) }
+    ending = Clock.monotonic()
+    splitter.end_window(100ms)
+    report("end_window {window} with a limit, by range", ending, range_count)
+  }
+
+  confirm_all(edit splitter, "confirm the split that has room")
+}
+
 fn confirm_all<K: Ordered + Copy + Owned>(edit splitter: Splitter<K>, label: Str) {
   start = Clock.monotonic()
   proposals = splitter.proposals()
@@ -75,8 +92,10 @@ fn main() {
     Console.print("{range_count} ranges of Int")
     time_calls(range_count, n => n)
     time_set_aparts(range_count, n => n)
+    time_limit(range_count, n => n)
     Console.print("{range_count} ranges of Text")
     time_calls(range_count, n => "user/{n.zero_pad(10)}")
     time_set_aparts(range_count, n => "user/{n.zero_pad(10)}")
+    time_limit(range_count, n => "user/{n.zero_pad(10)}")
   }
 }
