@@ -57,6 +57,7 @@ Splitter is a plain value, so tasks that share one need to keep it in a shared t
 | `min_relief_percent` | 25 | The share of the load that a split has to take off the busier side, from 1 to 45. |
 | `max_cut_percent` | 25 | The share of the load that may be scans which the split cuts. |
 | `set_apart_load` | none | If it's set, a hot key or a tail is set apart from other traffic of at least this weight per second. At least 1. |
+| `max_ranges` | none | If it's set, no split is proposed that could take you above this many ranges. At least 1. |
 | `sample_size` | 128 | The most accesses that are kept from one window of one range. At least 64. |
 | `seed` | 0 | Seeds the sampling. The same calls always give the same proposals. |
 
@@ -81,7 +82,8 @@ range's status is `:unsplittable(obstacle)`:
 | `:long_scans` | Scans run across every key that could balance the load. |
 | `:unsettled` | Anything else, such as a hot spot that jumps around. |
 
-The other statuses are `:unmeasured`, `:quiet`, `:normal`, `:busy` and `:splittable`.
+The other statuses are `:unmeasured`, `:quiet`, `:normal`, `:busy`, `:splittable`, and `:at_limit`
+for a range whose split is held back by `max_ranges`.
 
 **An ordinary split has failed** if, in either of the first two windows that measure its halves, one half is busy
 and the other has less than a tenth of their two loads added together. For that busy half alone,
@@ -168,6 +170,40 @@ only failed if the half with less than a tenth also has less than `set_apart_loa
   cutting a tail's last few windows of keys, or if the traffic above a hot key is a few accesses that
   land somewhere new in each window. It doesn't come while that traffic is moving down toward the key.
 
+## Limiting the number of ranges
+
+If each range costs you a shard, give `max_ranges`. A range whose split is due, but has no room, gets
+the status `:at_limit`, which tells you that another shard would help.
+
+```stet
+fn stay_within_shards() {
+  var splitter = Splitter<Int>.new(Options { busy_load: 100, quiet_load: 10, max_ranges: 4 })
+  for _ in 0..30 {
+    for key in 0..1000 { splitter.record(key) }
+    splitter.end_window(1s)
+    for proposal in splitter.proposals() { splitter.confirm(proposal) }
+  }
+
+  held = splitter.ranges().count(range => range.status == :at_limit)
+  Console.print("{splitter.ranges().size} ranges, {held} held back")
+}
+```
+
+This prints `4 ranges, 4 held back`.
+
+- **Room.** While you have `max_ranges` ranges or more, no split is proposed, whether ordinary or a
+  set-apart. Below that, each split that stands takes up room for one range, so you can still confirm
+  them all. It keeps that room until it's confirmed, declined or outdated. If more are due than fit, the
+  ranges with the highest loads in the last window go first, and on a tie the lowest keys.
+- **The status** is decided afresh at the end of each window. A range with no split due has its usual
+  status, including its obstacle.
+- **Windows at the limit count** toward a split. So once you've confirmed a merge or declined a split,
+  the room goes to a split at the end of the next window, if one is still due then.
+- **Merges** are the same as without the option. None is proposed just to make room, and one makes no
+  room until you confirm it.
+- **You may start with more** ranges than the limit. They're all kept, and merges bring their number
+  down as they go quiet.
+
 ## The far ends of the options
 
 An ordinary split is judged by samples, and has to pass in every window. A full sample holds from half
@@ -220,6 +256,9 @@ With `set_apart_load`, a range that has a hot key or a tail also keeps exact tot
 Its `record` then takes up to about twice as long, and copies each key that's the window's nearest yet
 above the hot one.
 
+A range that's `:at_limit` has its split chosen again in each window, which takes about as long as the
+table shows for `end_window`.
+
 ## What's proved
 
 These are proved for `Int` and `Text` keys, with any options and any calls. Loads here are those of
@@ -253,6 +292,10 @@ the proposals that you confirmed (origins.stet).
   twice `busy_windows` windows. Declining a proposal doesn't change that.
 - A range is `:splittable` just when a split of it stands. A key that's called hot takes more than
   half of a sample of its range's last window.
+- No call raises the number of ranges to more than `max_ranges`, and there's always room for all of the
+  splits that stand.
+- A window only leaves a range `:at_limit` if your ranges and the splits that stand come to `max_ranges`
+  or more. Without the option, no range ever has that status.
 - A range never holds more than `busy_windows + 1` samples, or `2 * busy_windows + 1` if it's such a
   half, or more than `sample_size` accesses in one. It weighs its traffic against two keys at most.
 - `new`, `record_scan` and `end_window` fail just when the table of calls says, and a call that fails
@@ -263,8 +306,10 @@ The proofs stop there. They'd all hold of a splitter that never proposed anythin
 how often an access appears in a sample. So these are only tested, by examples and against a model
 that keeps every access:
 
-- A proposal is made whenever one is due, and stands for as long as it's supported. The model only
-  knows when a split is due if its windows were light enough to be sampled whole.
+- A proposal is made whenever one is due and has room, and stands for as long as it's supported. The
+  model only knows when a split is due if its windows were light enough to be sampled whole.
+- A range is `:at_limit` just when its split is due and held back. Its windows still count, and the
+  busiest ranges get room first.
 - An ordinary split isn't proposed at a key that the traffic is about to leave behind.
 - A set-apart comes in time, is at the right key, gives the right obstacle and side, and yields to an
   ordinary split that's due. A queue that's up to four windows behind gets none.

@@ -19,6 +19,7 @@ cat >>src/main.stet <<'END'
 fn main() {
   example()
   isolate_hot_key()
+  stay_within_shards()
   var splitter = Splitter<(Text, F64)>.new(Options { busy_load: 100, quiet_load: 10 })
   for _ in 0..3 {
     splitter.record(("a", 0.5), weight: 500)
@@ -39,5 +40,6 @@ diff - printed <<'END'
 split at 502
 hot_key(500): move the keys below 500
 hot_key(500): move the keys above 501
+4 ranges, 4 held back
 2 ranges, the last from 0.5
 END
