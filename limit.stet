@@ -58,7 +58,7 @@ pub spec fn has_room_for_its_splits<K: Ordered + Copy + Owned>(
   standing_splits(watches) == 0 or watches.size + standing_splits(watches) <= most
 }
 
-// If a range is at the limit, there is one, and confirming every split that stands would reach it.
+// A range is only held back if a limit is set, and the splits that stand leave no room under it.
 pub spec fn only_holds_back_when_full<K: Ordered + Copy + Owned>(
   watches: [Box<Watch<K>>],
   max_ranges: MaxRanges?,
