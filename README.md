@@ -261,9 +261,8 @@ table shows for `end_window`.
 
 ## What's proved
 
-These are proved for `Int` and `Text` keys, with any options and any calls. Loads here are those of
-the accesses and scans that you reported, which the proofs keep in full (history.stet), along with
-the proposals that you confirmed (origins.stet).
+These are proved for `Int` and `Text` keys, with any options and any calls. Loads here are exact: they
+count every access and scan that you reported, and not just a sample.
 
 - Every key is in exactly one range.
 - Only `confirm` changes the boundaries, and it adds or removes just the one that was proposed.
@@ -278,7 +277,8 @@ the proposals that you confirmed (origins.stet).
   the window is then judged on all of its traffic and time (up to the longest `Duration`, which is
   36,000 years).
 - A merge only stands if, in each of the last `quiet_windows` windows, both ranges were quiet and the
-  merged range wouldn't have been busy. Nor has it had a busy window's worth of traffic since.
+  merged range wouldn't have been busy. Nor has it had enough traffic since to be busy in a window as
+  long as the last.
 - A split only stands if its range was busy in each of the last `busy_windows` windows. The key of an
   ordinary one meets both percentages in a sample of each. That sample holds only accesses that were
   reported to that range in that window. It has at least half of `sample_size`, or else one for each
@@ -286,25 +286,27 @@ the proposals that you confirmed (origins.stet).
 - A set-apart only stands if `set_apart_load` is set and, in each of those windows, each side really
   had that load wholly its own, and the cut scans were within their limit.
 - However the samples fell, each of those windows had a real access wholly on each side of the key. So
-  there's no split, of either kind, of traffic that's all on one key, or that's all past that of the
-  window before.
-- For the busy half of a split that failed, and while it stays busy, the last three points hold of
+  there's no split, of either kind, of traffic that's all on one key, or that moves on to wholly higher
+  or lower keys in every window.
+- For the busy half of a split that failed, and while it stays busy, the three points above cover
   twice `busy_windows` windows. Declining a proposal doesn't change that.
-- A range is `:splittable` just when a split of it stands. A key that's called hot takes more than
-  half of a sample of its range's last window.
+- A range is `:splittable` just when a split of it stands. If its status names a hot key, that key takes
+  more than half of a sample of its last window.
 - No call raises the number of ranges to more than `max_ranges`, and there's always room for all of the
   splits that stand.
-- A window only leaves a range `:at_limit` if your ranges and the splits that stand come to `max_ranges`
-  or more. Without the option, no range ever has that status.
+- When a window ends, the limit only holds a split back if your ranges and the splits that stand come
+  to `max_ranges` or more. Without the option, it holds none back. That the status `:at_limit` shows
+  just those ranges is only tested.
 - A range never holds more than `busy_windows + 1` samples, or `2 * busy_windows + 1` if it's such a
   half, or more than `sample_size` accesses in one. It weighs its traffic against two keys at most.
 - `new`, `record_scan` and `end_window` fail just when the table of calls says, and a call that fails
   changes nothing.
 - No call panics, except as listed below, or when memory runs out.
 
-The proofs stop there. They'd all hold of a splitter that never proposed anything, and they don't say
-how often an access appears in a sample. So these are only tested, by examples and against a model
-that keeps every access:
+The proofs stop there. They'd all hold of a splitter that never proposed anything. Nor do they say that
+a sample is fair, so an ordinary split's percentages and a hot key's share are proved of the samples,
+and not of your real traffic. These are only tested, by examples and against a model that keeps every
+access:
 
 - A proposal is made whenever one is due and has room, and stands for as long as it's supported. The
   model only knows when a split is due if its windows were light enough to be sampled whole.
@@ -312,9 +314,11 @@ that keeps every access:
   busiest ranges get room first.
 - An ordinary split isn't proposed at a key that the traffic is about to leave behind.
 - A set-apart comes in time, is at the right key, gives the right obstacle and side, and yields to an
-  ordinary split that's due. A queue that's up to four windows behind gets none.
+  ordinary split that's due. A queue that's up to four windows behind gets none. The key and the side
+  can be wrong just after a tail has jumped back (REVIEWS.md).
 - The longer wait after a failed split stops a queue with a short backlog from being split again, and
-  doesn't stop one with a long backlog.
+  doesn't stop one with a long backlog. At about four windows behind, it may not stop one whose writes
+  weigh more than its reads (REVIEWS.md).
 - A new range, or one whose proposal was declined, waits for the full number of windows.
 - The other statuses are right, and a range has a load once it has been watched for a whole window.
 - Samples are fair, and the key that's chosen is close to the best. A sample is an estimate, so at the
