@@ -1,9 +1,6 @@
 # Notes
 
 ## Open questions
-- What if more splits are due than `max_ranges` has room for? Proposing them all would break rule 8 or
-  rule 13. For now a split that stands takes up room, so a range can be `:at_limit` while I'm still
-  under the limit. What's left goes to the busiest ranges first, and on a tie to the lowest keys.
 - A tail that jumps back during its set-apart's count, just as the other traffic changes, can be set
   apart at a key that's now ahead of it, with the wrong `side`. That's mended for a range that's
   `:at_limit`. May it be for all? That would change a rare answer with `max_ranges` unset.
@@ -28,6 +25,8 @@
 12. Traffic that's all on one key, or only ever moves on, is never split.
 13. No split ever takes me above `max_ranges` ranges.
 14. The limit only holds a split back when there's no room for it, counting the splits that stand.
+15. A split that stands keeps its room, so a range can be `:at_limit` while I'm still under the limit.
+    If more splits are due than fit, the busiest ranges go first, and on a tie the lowest keys.
 
 ## Other rules
 - A range that a split or a merge makes has no history, and has to earn its own proposals.
