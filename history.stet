@@ -2,7 +2,7 @@
 // so a claim can ask it about any span of keys, including one that a merge would make.
 
 import ./options { Options }
-import ./span { Span }
+import ./span { Side, Span }
 import ./traffic { Access, is_cut_by, is_left_of, is_right_of, is_well_formed, reaches }
 
 pub spec data Report<K: Ordered + Copy + Owned> { access: Access<K>, weight: Size }
@@ -36,6 +36,13 @@ pub spec fn PastWindow.passes(self, at: K, range: Span<K>, options: Options) -> 
   cut = weight_cut_by(@reports, at, range)
   lighter * 1_000_000 >= load * @elapsed.micros()
     and 100 * cut <= options.max_cut_percent * (lighter + cut)
+}
+
+// Whether less of the range's weight was wholly on this side of the key than wholly on the other.
+pub spec fn PastWindow.is_lighter_on(self, side: Side, at: K, range: Span<K>) -> Bool {
+  left = weight_left_of(@reports, at, range)
+  right = weight_right_of(@reports, at, range)
+  if side == :below { left < right } else { right < left }
 }
 
 // Whether it passes each of the latest few windows.

@@ -484,6 +484,13 @@ pub fn Splitter.stands(self, proposal: Proposal<K>) -> Bool {
     proposal.action == :split and @history.has_passed(needed, proposal.at, proposal.span, @options)
   }
 
+  // A tail has most of the load. So in the window that proposed its set-apart, it wasn't on the
+  // side that's to be moved.
+  claim if result and proposal.set_apart is some(why) and why.obstacle == :advancing_tail {
+    @history.ended.get(proposal.window - 1) is some(window)
+      and window.is_lighter_on(why.side, proposal.at, proposal.span)
+  }
+
   // Those samples are of the latest windows, and the range was busy in each.
   claim if result and proposal.action == :split {
     first = @history.ended.size - needed

@@ -1,6 +1,7 @@
 // Tails that start over or stop while their set-apart is being counted, or is held back.
 
-import hotranges { Options, Proposal, SetApart, Splitter }
+import hotranges { Options, SetApart, Splitter }
+import random { Rng }
 import ./helpers { only_proposal, setting_apart }
 
 // The traffic that stays where it is: so many keys from 0 up, and so many from 9,000,000 up. With a
@@ -61,5 +62,76 @@ test "so is one that starts over just as there's room for its set-apart" {
         if proposal.set_apart is not none { expect scene.direction * proposal.at < head }
       }
     }
+  }
+}
+
+// The keys that a tail takes in one window, and the weight of each.
+data Step { head: Int, count: Int, weight: Int }
+
+// Twenty windows of a rising tail, which has most of the load of any scene below.
+fn any_steps(edit rng: Rng) -> List<Step> {
+  weight = [3, 5, 20, 1_000_000][rng.below(4)]
+  List.filled_by(20, at => Step { head: 1_000_000 + 100 * at, count: 45 + rng.below(20), weight })
+}
+
+// A tail's set-apart, with the index of the step that led to it, and its key for a rising tail.
+data Found { step: Int, at: Int }
+
+// Runs the steps in any scene and with any options, and leaves the splits unanswered. If `is_full`,
+// there's no room for one until the step at index 10.
+fn set_aparts_of(steps: [Step], is_full: Bool, edit rng: Rng) -> List<Found> {
+  scene = Scene {
+    direction: [1, -1][rng.below(2)],
+    behind: 10 + rng.below(20),
+    ahead: [0, 10, 60, 60][rng.below(4)],
+  }
+
+  options = Options {
+    busy_load: 10,
+    quiet_load: 10,
+    busy_windows: 3 + rng.below(2),
+    min_relief_percent: [25, 45][rng.below(2)],
+    set_apart_load: 10,
+    sample_size: [128, 1000][rng.below(2)],
+    seed: rng.below(1000),
+  }
+
+  var splitter = if is_full { full_splitter(options) } else { Splitter<Int>.new(options) }
+  var found = List<Found>()
+  for index, step in steps {
+    if is_full and index == 10 { make_room(edit splitter) }
+    for key in step.head..step.head + step.count {
+      splitter.record(scene.direction * key, step.weight)
+    }
+
+    scene.run(edit splitter, step.head, 0)
+    for proposal in splitter.proposals() {
+      if proposal.window == index + 1 and proposal.set_apart?.obstacle == :advancing_tail {
+        expect proposal.set_apart == scene.set_apart()
+        found.push(Found { step: index, at: scene.direction * proposal.at })
+      }
+    }
+  }
+
+  found
+}
+
+// The index of a step that's close to the one that would bring the set-apart.
+fn any_late_step(is_full: Bool, edit rng: Rng) -> Int {
+  if is_full { [8, 9, 10, 10][rng.below(4)] } else { 3 + rng.below(5) }
+}
+
+test "wherever and whenever a tail starts over, its set-apart is at a key that's behind it" (
+  seed: Int,
+) {
+  var rng = random.new(seed), steps = any_steps(edit rng)
+  is_full = each(false, true)
+  (jump, weight) = ([990_000, 1000, 250][rng.below(3)], each(2, 3, 20))
+  for index in any_late_step(is_full, edit rng)..steps.size {
+    steps[index] = Step { ..steps[index], head: steps[index].head - jump, weight }
+  }
+
+  for found in set_aparts_of(steps, is_full, edit rng) {
+    expect found.at < steps[found.step].head + steps[found.step].count
   }
 }
