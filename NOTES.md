@@ -1,9 +1,7 @@
 # Notes
 
 ## Open questions
-- A tail that jumps back during its set-apart's count, just as the other traffic changes, can be set
-  apart at a key that's now ahead of it, with the wrong `side`. That's mended for a range that's
-  `:at_limit`. May it be for all? That would change a rare answer with `max_ranges` unset.
+None.
 
 ## Rules that must always hold
 1. Every key is in exactly one range.
@@ -27,6 +25,7 @@
 14. The limit only holds a split back when there's no room for it, counting the splits that stand.
 15. A split that stands keeps its room, so a range can be `:at_limit` while I'm still under the limit.
     If more splits are due than fit, the busiest ranges go first, and on a tie the lowest keys.
+16. A tail's set-apart is never proposed with that tail on the side that I'm told to move.
 
 ## Other rules
 - A range that a split or a merge makes has no history, and has to earn its own proposals.
@@ -49,8 +48,8 @@
   again if the obstacle changes or goes, or a split of the range is outdated or declined.
 - A split that `max_ranges` holds back isn't a proposal, so it's never outdated. While an ordinary one
   is held back, a set-apart's count goes on if it has started, but none starts.
-- While a range is `:at_limit`, its tail's count starts again if three quarters of a window's sample is
-  back behind the key.
+- A tail's count starts again if the side to move isn't the lighter one when the count is complete, or
+  in a window that leaves a side under `set_apart_load`.
 - A split that's outdated gives up its room, even if its range has another that's due at once.
 - The nearest key above a hot key is that of the window before its count. It's kept while it passes,
   even if a nearer one turns up. An access with a weight of 0 can be that key.

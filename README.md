@@ -154,6 +154,7 @@ the key really has more than half, or the tail is within the samples' error of b
 nearest higher key that you accessed, or began a scan at, in a recent window, which parts it from those
 above. If both are due, the first wins, and the other can follow as a later split. For a tail, rising
 or falling, it's at a key that the tail has already passed, which parts it from the keys behind it.
+If the tail starts over behind that key, so does its count.
 
 **With the other rules.** If no split stands and an ordinary one is due, that one is proposed. A
 set-apart makes its range `:splittable`, and is confirmed, declined and merged away like any split. It
@@ -290,6 +291,8 @@ count every access and scan that you reported, and not just a sample.
   or lower keys in every window.
 - For the busy half of a split that failed, and while it stays busy, the three points above cover
   twice `busy_windows` windows. Declining a proposal doesn't change that.
+- In the window that proposes a tail's set-apart, the side to move had less load wholly its own than
+  the side that stays.
 - A range is `:splittable` just when a split of it stands. If its status names a hot key, that key takes
   more than half of a sample of its last window.
 - No call raises the number of ranges to more than `max_ranges`, and there's always room for all of the
@@ -314,8 +317,7 @@ access:
   busiest ranges get room first.
 - An ordinary split isn't proposed at a key that the traffic is about to leave behind.
 - A set-apart comes in time, is at the right key, gives the right obstacle and side, and yields to an
-  ordinary split that's due. A queue that's up to four windows behind gets none. The key and the side
-  can be wrong just after a tail has jumped back (REVIEWS.md).
+  ordinary split that's due. A queue that's up to four windows behind gets none.
 - The longer wait after a failed split stops a queue with a short backlog from being split again, and
   doesn't stop one with a long backlog. At about four windows behind, it may not stop one whose writes
   weigh more than its reads (REVIEWS.md).

@@ -164,6 +164,13 @@ pub type Splitter<K: Ordered + Copy + Owned> {
     }
   }
 
+  claim every index, each in @watches {
+    if each.split is some(split) {
+      @history.ended.get(split.window - 1) is some(window)
+        and each.leaves_its_tail_in_place(window, @partition.span(index))
+    }
+  }
+
   // The number of ranges never rises above the limit, and there's room for every split that stands.
   claim every pub method {
     if @options.max_ranges is some(most) and @boundaries().size > (old self).boundaries().size {
@@ -363,6 +370,7 @@ fn Splitter.judge_window(edit self, elapsed: Duration) {
           split == (old @watches)[at].proposed_split()
         } else {
           split.window == window.number
+            and @watches[at].leaves_its_tail_in_place(@history.ago(0), @partition.span(at))
         }
       }
     }

@@ -17,6 +17,8 @@ pub type Probe<K: Ordered + Copy + Owned> {
   pub readonly side: Side,
   // The exact weights of the open window.
   pub readonly open: Division = no_traffic,
+  // Those of the last window, if the key was watched then.
+  pub readonly last: Division = no_traffic,
   // How the key did in the last window, if it was watched then.
   pub readonly verdict: Verdict? = none,
   // How many windows in a row it has passed, up to one more than it needs.
@@ -57,7 +59,12 @@ pub fn Probe.end_window(edit self, elapsed: Duration, needed: Size, options: Opt
   verdict = judge(@open, elapsed, options)
   @passes = if verdict == :passed { min(@passes, needed) + 1 } else { 0 }
   @verdict = verdict
-  @open = no_traffic
+  @last = replace(edit @open, no_traffic)
+}
+
+// Whether the side to move had less of the last window's traffic than the side that stays.
+pub fn Probe.moves_the_lighter_side(self) -> Bool {
+  if @side == :below { @last.left < @last.right } else { @last.right < @last.left }
 }
 
 fn judge(weights: Division, elapsed: Duration, options: Options) -> Verdict {
@@ -83,4 +90,7 @@ pub spec fn Probe.is_true_of(self, history: History<K>, range: Span<K>, options:
     and @open.right == weight_right_of(history.open, @at, range)
     and @open.cut == weight_cut_by(history.open, @at, range)
     and history.has_passed(@passes, @at, range, options)
+    and if @moves_the_lighter_side() {
+      history.ended.last() is some(window) and window.is_lighter_on(@side, @at, range)
+    }
 }

@@ -96,6 +96,7 @@ pub fn Search.follow(edit self, obstacle: Obstacle<K>, windows: [Traffic<K>], ra
   require windows.size >= 3
   claim @only_starts_probes_since(old self)
 
+  if @has_tail_gone_back(windows.size) { self = Search.new() }
   target: Target<K>? = match obstacle {
     :hot_key(key) => some(:hot_key(key))
     :advancing_tail => side_behind(windows, range).map(side => Target<K>.tail(side))
@@ -122,13 +123,11 @@ pub fn Search.keep_following(edit self, windows: [Traffic<K>], range: Span<K>, o
   if target is none or @target != target { self = Search.new() }
 }
 
-// Whether a tail has jumped back behind a key that it had passed. A narrow tail leaves up to half
-// of the load behind it anyway, so this asks for three quarters.
-pub fn Search.has_tail_gone_back(self, latest: Traffic<K>) -> Bool {
-  @target is some(:tail(behind)) and @probes.any(probe => {
-    division = latest.divide(probe.at)
-    count = if behind == :below { division.left } else { division.right }
-    4 * i128(count) >= 3 * latest.size
+// Whether a tail has jumped back behind a key that it had passed, which leaves most of the load on
+// the side to move. So may a queue's consumer, but only while the key is passing and not yet due.
+fn Search.has_tail_gone_back(self, needed: Size) -> Bool {
+  @target is some(:tail(_)) and @probes.any(probe => {
+    (probe.verdict == :too_light or probe.passes >= needed) and not probe.moves_the_lighter_side()
   })
 }
 
@@ -165,10 +164,16 @@ fn Search.probe_behind(edit self, passed: K, behind: Side) {
 // window waits for one more, which is as late as it may come.
 pub fn Search.due(self, obstacle: Obstacle<K>, needed: Size, range: Span<K>) -> (K, SetApart<K>)? {
   claim if result is some((at, _)) { range.can_split_at(at) and @is_due_at(at, needed) }
+  claim if result is some((at, why)) and why.obstacle == :advancing_tail {
+    any probe in @probes {
+      probe.at == at and probe.side == why.side and probe.moves_the_lighter_side()
+    }
+  }
 
   target = try @target
   probe = try @probes.first_where(each => each.passes >= needed and range.can_split_at(each.at))
   if obstacle != target.obstacle() and probe.passes == needed { return none }
+  if target is :tail(_) and not probe.moves_the_lighter_side() { return none }
   (probe.at, SetApart { obstacle: target.obstacle(), side: probe.side })
 }
 

@@ -141,6 +141,12 @@ pub fn Watch.end_window(
     }
   }
 
+  claim every history: History<K> {
+    if (old self).search.is_true_of(history, range, options) and @status is :at_limit {
+      @leaves_its_tail_in_place(history.after_window(window.elapsed).ago(0), range)
+    }
+  }
+
   if @is_partial {
     self = Watch.new(options, is_partial: false, trial: @trial)
     return
@@ -172,11 +178,6 @@ pub fn Watch.end_window(
     @split = none
     @status = :busy
     return
-  }
-
-  // A set-apart may wait for room for any length of time, and its tail may not keep moving on.
-  if @status is :at_limit and @search.has_tail_gone_back(@busy_streak[@busy_streak.size - 1]) {
-    @search = Search.new()
   }
 
   // A split that still works is kept, so that sampling noise doesn't outdate it in every window.
@@ -288,6 +289,13 @@ pub spec fn Watch.supports_its_split(self, elapsed: Duration, options: Options) 
     } else {
       @search.is_due_at(split.at, @busy_streak.size)
     }
+}
+
+// If its split sets a tail apart, the side to move was the lighter one in this window.
+pub spec fn Watch.leaves_its_tail_in_place(self, window: PastWindow<K>, range: Span<K>) -> Bool {
+  if @split is some(split) and split.set_apart is some(why) and why.obstacle == :advancing_tail {
+    window.is_lighter_on(why.side, split.at, range)
+  }
 }
 
 // It holds a limited number of samples, each of a limited size.

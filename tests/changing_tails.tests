@@ -58,9 +58,8 @@ test "so is one that starts over just as there's room for its set-apart" {
     for window in 0..20 {
       head = 10_000 + 1400 * window
       scene.run(edit splitter, head, 1400)
-      for proposal in splitter.proposals() {
-        if proposal.set_apart is not none { expect scene.direction * proposal.at < head }
-      }
+      expect splitter.proposals()
+        .all(each => each.set_apart is none or scene.direction * each.at < head)
     }
   }
 }

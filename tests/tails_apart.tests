@@ -193,3 +193,19 @@ test "one key, or a tail with nothing else, is never split by the laxest options
     expect splitter.proposals().is_empty()
   }
 }
+
+test "a queue is parted from the keys behind it, though its consumer is among them at first" {
+  var splitter = new_splitter()
+  (direction, lag) = (each(1, -1), each(1, 2))
+  for window in 0..6 {
+    for key in head(window)..head(window + 1) {
+      splitter.record(direction * key)
+      splitter.record(direction * (key + lag * pace))
+    }
+
+    for key in 0..300 { splitter.record(direction * key) }
+    splitter.end_window(1s)
+  }
+
+  expect only_proposal(splitter).set_apart?.obstacle == :advancing_tail
+}
