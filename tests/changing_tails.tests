@@ -134,3 +134,38 @@ test "wherever and whenever a tail starts over, its set-apart is at a key that's
     expect found.at < steps[found.step].head + steps[found.step].count
   }
 }
+
+test "a tail that has stopped isn't set apart, and what's left gets an ordinary split" {
+  scene = Scene { direction: each(1, -1), behind: 100, ahead: 600 }
+  for seed in 0..100 {
+    var splitter = Splitter<Int>.new(Options { ..setting_apart, seed })
+    for window in 0..20 {
+      scene.run(edit splitter, 10_000 + 2700 * window, if window < 5 { 2700 } else { 0 })
+      expect splitter.proposals().all(each => each.set_apart is none)
+      if window >= 7 { expect only_proposal(splitter).action == :split }
+    }
+  }
+}
+
+test "nor does it take the room that a merge has just made" {
+  scene = Scene { direction: each(1, -1), behind: 300, ahead: 300 }
+  for seed in 0..100 {
+    var splitter = full_splitter(Options { ..setting_apart, seed })
+    for window in 0..10 { scene.run(edit splitter, 10_000 + 2700 * window, 2700) }
+    make_room(edit splitter)
+    for _ in 0..3 { scene.run(edit splitter, 0, 0) }
+    expect only_proposal(splitter).set_apart is none
+  }
+}
+
+test "a tail that goes on is set apart after window 6, and that stands whatever it does next" {
+  scene = Scene { direction: each(1, -1), behind: 100, ahead: 600 }
+  for seed in 0..100 {
+    var splitter = Splitter<Int>.new(Options { ..setting_apart, seed })
+    for window in 0..6 { scene.run(edit splitter, 10_000 + 2700 * window, 2700) }
+    proposal = only_proposal(splitter)
+    expect proposal.window == 6 and proposal.set_apart == scene.set_apart()
+    for count in [0, 2700, 0] { scene.run(edit splitter, 1000, count) }
+    expect splitter.stands(proposal)
+  }
+}
