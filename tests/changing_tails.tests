@@ -169,3 +169,23 @@ test "a tail that goes on is set apart after window 6, and that stands whatever 
     expect splitter.stands(proposal)
   }
 }
+
+// The ways in which a tail can stop. One that fades has one last window that's a third as heavy.
+type Ending = goes | fades | stays_in_place | leaves_a_trickle_behind
+
+test "however and whenever a tail stops, no set-apart is proposed for it afterward" (seed: Int) {
+  var rng = random.new(seed), steps = any_steps(edit rng)
+  is_full = each(false, true)
+  ending = each(Ending.all)
+  stop = any_late_step(is_full, edit rng)
+  if ending == :fades { steps[stop - 1].count /= 3 }
+  for index in stop..steps.size {
+    steps[index] = match ending {
+      :goes | :fades => Step { ..steps[index], count: 0 }
+      :stays_in_place => steps[stop - 1]
+      :leaves_a_trickle_behind => Step { head: 10_000 + 10 * index, count: 10, weight: 1 }
+    }
+  }
+
+  expect set_aparts_of(steps, is_full, edit rng).all(found => found.step < stop)
+}
