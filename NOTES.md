@@ -25,7 +25,8 @@ None.
 14. The limit only holds a split back when there's no room for it, counting the splits that stand.
 15. A split that stands keeps its room, so a range can be `:at_limit` while I'm still under the limit.
     If more splits are due than fit, the busiest ranges go first, and on a tie the lowest keys.
-16. A tail's set-apart is never proposed with that tail on the side that I'm told to move.
+16. A tail's set-apart is only proposed while the tail is there, and never with that tail on the side
+    that I'm told to move.
 
 ## Other rules
 - A range that a split or a merge makes has no history, and has to earn its own proposals.
@@ -43,7 +44,8 @@ None.
 - A hot key or a tail that takes most of a range's traffic is only split from the rest if that brings
   `min_relief_percent`, or as a set-apart. Otherwise it's reported, even if the rest is heavy.
 - If a sample misses a narrow obstacle just when its set-apart is due, the deadline wins. It's proposed
-  one window late, with the obstacle that was reported before, provided that's still there.
+  one window late, or two for a tail, with the obstacle that was reported before, provided that's still
+  there.
 - A set-apart's count only starts once its obstacle has been reported. Every count in the range starts
   again if the obstacle changes or goes, or a split of the range is outdated or declined.
 - A split that `max_ranges` holds back isn't a proposal, so it's never outdated. While an ordinary one

@@ -156,6 +156,12 @@ above. If both are due, the first wins, and the other can follow as a later spli
 or falling, it's at a key that the tail has already passed, which parts it from the keys behind it.
 If the tail starts over behind that key, so does its count.
 
+**A tail has to be there** in the window that proposes its set-apart. By the exact weights, the side that
+stays has to have more load than the side to move, and more than half as much as in each of the two
+windows before. Only the samples can say whether that load is still moving, so the rule for them is
+that this window has moved on by more than a third as much as the one before did. Otherwise the
+proposal waits, and the count goes on.
+
 **With the other rules.** If no split stands and an ordinary one is due, that one is proposed. A
 set-apart makes its range `:splittable`, and is confirmed, declined and merged away like any split. It
 stands while its key keeps passing, even if the obstacle has changed. A window that it doesn't pass
@@ -165,6 +171,9 @@ only failed if the half with less than a tenth also has less than `set_apart_loa
 **Limits.**
 
 - Traffic ahead of a tail isn't parted from it.
+- A tail is judged by a whole window, so one that stops or starts over late in a window may still be set
+  apart at its end. So may one that goes just as the traffic ahead of it grows to take its place. And
+  a sample's error can make a narrow tail seem to move for a window after it has come to rest.
 - Readers that trail a tail may cross the new boundary soon after. With no other traffic, a queue gets
   no set-apart if it's up to four windows behind, or up to its count if that's more.
 - A key has to be picked before its windows can be weighed. So the proposal may come late if scans keep

@@ -71,6 +71,31 @@ pub fn side_behind<K: Ordered + Copy + Owned>(windows: [Traffic<K>], range: Span
   }
 }
 
+// Whether the last window has moved away from this side by more than a third as much as the one
+// before did. `side_behind` can't tell, since one long step is enough for it.
+pub fn is_still_moving<K: Ordered + Copy + Owned>(
+  windows: [Traffic<K>],
+  range: Span<K>,
+  behind: Side,
+) -> Bool {
+  require windows.size >= 3
+
+  last = windows.size - 1
+  3.0 * step_away(behind, windows[last - 1], windows[last], range)
+    > step_away(behind, windows[last - 2], windows[last - 1], range)
+}
+
+// How far the traffic has moved away from this side, from -1 to 1.
+fn step_away<K: Ordered + Copy + Owned>(
+  behind: Side,
+  earlier: Traffic<K>,
+  later: Traffic<K>,
+  range: Span<K>,
+) -> F64 {
+  (rise, pairs) = steps(earlier, later, range)
+  F64(if behind == :below { rise } else { -rise }) / F64(pairs)
+}
+
 fn movement(rise: i128, threshold: i128) -> Movement {
   if rise > threshold { :up } else if rise < -threshold { :down } else { :still }
 }

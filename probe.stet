@@ -8,6 +8,11 @@ import ./traffic { Access, Division, is_cut_by, is_left_of, is_right_of }
 
 const no_traffic = Division { left: 0, right: 0, cut: 0 }
 
+// A tail may stop partway through a window, so its load is compared with more than the one before.
+const compared_windows = 3
+
+data Load { weight: Int, elapsed: Duration }
+
 pub type Verdict = passed | too_light | cuts_too_much
 
 // It has to start between two windows, so that it misses none of their traffic.
@@ -19,6 +24,8 @@ pub type Probe<K: Ordered + Copy + Owned> {
   pub readonly open: Division = no_traffic,
   // Those of the last window, if the key was watched then.
   pub readonly last: Division = no_traffic,
+  // The load wholly on the side that stays, in each of the last few windows, oldest first.
+  staying_loads: List<Load> = [],
   // How the key did in the last window, if it was watched then.
   pub readonly verdict: Verdict? = none,
   // How many windows in a row it has passed, up to one more than it needs.
@@ -60,11 +67,22 @@ pub fn Probe.end_window(edit self, elapsed: Duration, needed: Size, options: Opt
   @passes = if verdict == :passed { min(@passes, needed) + 1 } else { 0 }
   @verdict = verdict
   @last = replace(edit @open, no_traffic)
+  weight = if @side == :below { @last.right } else { @last.left }
+  @staying_loads.push(Load { weight, elapsed })
+  if @staying_loads.size > compared_windows { @staying_loads.remove(0) }
 }
 
 // Whether the side to move had less of the last window's traffic than the side that stays.
 pub fn Probe.moves_the_lighter_side(self) -> Bool {
   if @side == :below { @last.left < @last.right } else { @last.right < @last.left }
+}
+
+// Whether the side that stays has lately lost half of its load or more, as it does if a tail goes.
+pub fn Probe.has_staying_load_halved(self) -> Bool {
+  now = @staying_loads.last() else return false
+  @staying_loads.any(before => {
+    2 * i128(now.weight) * before.elapsed.micros() <= i128(before.weight) * now.elapsed.micros()
+  })
 }
 
 fn judge(weights: Division, elapsed: Duration, options: Options) -> Verdict {

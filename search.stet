@@ -3,7 +3,7 @@
 // Exact weights can only be kept for keys that are known in advance. So once the obstacle has been
 // reported, this picks two keys and probes them in the windows that follow.
 
-import ./diagnosis { Obstacle, diagnose, side_behind }
+import ./diagnosis { Obstacle, diagnose, is_still_moving, side_behind }
 import ./history { History }
 import ./options { Options }
 import ./probe { Probe }
@@ -161,20 +161,41 @@ fn Search.probe_behind(edit self, passed: K, behind: Side) {
 }
 
 // If a set-apart is due, returns it and its key. One whose obstacle hasn't been named in this
-// window waits for one more, which is as late as it may come.
-pub fn Search.due(self, obstacle: Obstacle<K>, needed: Size, range: Span<K>) -> (K, SetApart<K>)? {
-  claim if result is some((at, _)) { range.can_split_at(at) and @is_due_at(at, needed) }
+// window waits for one more. A tail's also waits, with its count, for a window that shows the tail.
+pub fn Search.due(
+  self,
+  obstacle: Obstacle<K>,
+  windows: [Traffic<K>],
+  range: Span<K>,
+) -> (K, SetApart<K>)? {
+  require windows.size >= 3
+  claim if result is some((at, _)) { range.can_split_at(at) and @is_due_at(at, windows.size) }
   claim if result is some((at, why)) and why.obstacle == :advancing_tail {
     any probe in @probes {
       probe.at == at and probe.side == why.side and probe.moves_the_lighter_side()
     }
   }
 
+  needed = windows.size
   target = try @target
   probe = try @probes.first_where(each => each.passes >= needed and range.can_split_at(each.at))
   if obstacle != target.obstacle() and probe.passes == needed { return none }
-  if target is :tail(_) and not probe.moves_the_lighter_side() { return none }
+  if target is :tail(_) and not is_tail_beyond(probe, windows, range) { return none }
   (probe.at, SetApart { obstacle: target.obstacle(), side: probe.side })
+}
+
+// Whether the last window had a tail on the side that stays. The samples can't tell alone: when a
+// tail goes, the traffic ahead of it takes over its share, which looks like a step onward.
+fn is_tail_beyond<K: Ordered + Copy + Owned>(
+  probe: Probe<K>,
+  windows: [Traffic<K>],
+  range: Span<K>,
+) -> Bool {
+  require windows.size >= 3
+
+  probe.moves_the_lighter_side()
+    and not probe.has_staying_load_halved()
+    and is_still_moving(windows, range, probe.side)
 }
 
 // The set-apart at this key has been proposed, so from now on only that key is probed.

@@ -194,7 +194,7 @@ pub fn Watch.end_window(
   obstacle = diagnose(@busy_streak, range, options)
   if options.set_apart_load is not none { @search.follow(obstacle, @busy_streak, range) }
 
-  if @search.due(obstacle, @busy_streak.size, range) is some((at, set_apart)) {
+  if @search.due(obstacle, @busy_streak, range) is some((at, set_apart)) {
     @split = Split { at, window: window.number, set_apart }
     @status = :at_limit
   } else {

@@ -189,3 +189,14 @@ test "however and whenever a tail stops, no set-apart is proposed for it afterwa
 
   expect set_aparts_of(steps, is_full, edit rng).all(found => found.step < stop)
 }
+
+test "a tail that only slows down keeps its deadline" {
+  scene = Scene { direction: each(1, -1), behind: 100, ahead: each(0, 100) }
+  var splitter = Splitter<Int>.new(setting_apart)
+  (slows_in, slower) = (each(3, 4, 5), each(2000, 1000))
+  for window in 0..8 {
+    scene.run(edit splitter, 10_000 + 2700 * window, if window < slows_in { 2700 } else { slower })
+  }
+
+  expect only_proposal(splitter).set_apart == scene.set_apart()
+}
