@@ -1,6 +1,7 @@
 // Setting a tail apart when scans cut the keys that it has passed.
 
 import hotranges { Options, Proposal, SetApart, Side, Splitter }
+import random { Rng }
 import ./helpers { only_proposal, setting_apart }
 
 // A scan among the keys of a rising tail.
@@ -67,4 +68,56 @@ test "nor does a scan of the tail's first keys, along with one of its latest" {
     at = rising_key(proposal, direction)
     expect 300 <= at <= 10_000 or 20_000 <= at <= head(proposal.window - 3)
   }
+}
+
+// Its limits are multiples of 100, up to 15,000.
+fn any_scan(edit rng: Rng) -> Scan {
+  start = 9000 + 100 * rng.below(40)
+  Scan {
+    start: if rng.below(8) == 0 { none } else { start },
+    end: if rng.below(2) == 0 { none } else { start + 100 * (1 + rng.below(20)) },
+    weight: [1, 30, 60, 200][rng.below(4)],
+  }
+}
+
+// Whether this key meets the rule in README.md, once the tail is beyond it.
+fn passes(at: Int, traffic: [Scan]) -> Bool {
+  behind = traffic.filter(scan => (scan.end else at + 1) <= at).sum(scan => scan.weight)
+  beyond = traffic.filter(scan => (scan.start else at - 1) >= at).sum(scan => scan.weight)
+  cut = traffic.sum(scan => scan.weight) - behind - beyond
+  behind >= 100 and 4 * cut <= behind + cut
+}
+
+test "whatever scans stay where they are, a tail is set apart just if some key meets the rule" (
+  seed: Int,
+) {
+  var rng = random.new(seed), splitter = Splitter<Int>.new(Options { ..setting_apart, seed })
+  direction = [1, -1][rng.below(2)]
+
+  // The heavier tail leaves no room in a sample for any scan.
+  weight = [1000, 1_000_000_000][rng.below(2)]
+  follower_weight = [0, 200][rng.below(2)]
+  old_key = [0, 0, 10_500][rng.below(3)]
+  traffic = List.filled_by(1 + rng.below(6), _ => any_scan(edit rng))
+    + [Scan { start: old_key, end: old_key + 1, weight: [100, 300][rng.below(2)] }]
+
+  starts_in = [0, 35][rng.below(2)]
+  for window in 0..80 {
+    first = 10_000 + 100 * window
+    for n in 0..10 { splitter.record(direction * (first + 10 * n), weight) }
+    if window >= starts_in {
+      for scan in traffic { scan.record(edit splitter, direction) }
+      follower = Scan { start: first - 500, end: first + 100, weight: follower_weight }
+      follower.record(edit splitter, direction)
+    }
+
+    splitter.end_window(1s)
+    if splitter.proposals().first() is some(proposal) {
+      at = rising_key(proposal, direction)
+      expect at <= first and passes(at, traffic)
+      return
+    }
+  }
+
+  for at in 0..=15_000 by 100 { expect not passes(at, traffic) }
 }
