@@ -176,9 +176,14 @@ only failed if the half with less than a tenth also has less than `set_apart_loa
   a sample's error can make a narrow tail seem to move for a window after it has come to rest.
 - Readers that trail a tail may cross the new boundary soon after. With no other traffic, a queue gets
   no set-apart if it's up to four windows behind, or up to its count if that's more.
-- A key has to be picked before its windows can be weighed. So the proposal may come late if scans keep
-  cutting a tail's last few windows of keys, or if the traffic above a hot key is a few accesses that
-  land somewhere new in each window. It doesn't come while that traffic is moving down toward the key.
+- A key has to be picked before its windows can be weighed. So the proposal may come late if the traffic
+  above a hot key is a few accesses that land somewhere new in each window. It doesn't come while that
+  traffic is moving down toward the key.
+- It also comes late if scans keep cutting a tail's last few windows of keys. After eight windows of
+  that, the key steps back past one scan's edge in each window, until it passes. That takes as long as
+  there are different edges in the way, so a hundred reports that each start at their own key can take
+  a hundred windows. Scans only stop it for good if no key behind the tail keeps passing, or if they
+  leave the tail too little of the load to be named.
 
 ## Limiting the number of ranges
 

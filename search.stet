@@ -14,6 +14,9 @@ import ./traffic { Access, Traffic }
 // Why a set-apart was proposed, and which side of its boundary has the traffic to move away.
 pub data SetApart<K: Ordered + Copy + Owned> { obstacle: Obstacle<K>, side: Side }
 
+// A key behind a tail waits this many windows for the scans that cut it to move on.
+const max_scan_wait = 8
+
 // What's to be set apart. A tail has the side that's behind it.
 type Target<K: Ordered + Copy + Owned> = hot_key(K) | tail(Side)
 
@@ -35,6 +38,10 @@ pub type Search<K: Ordered + Copy + Owned> {
   hot_weight: Int = 0,
   // Whether that came to more than half of the last window.
   was_hot: Bool = false,
+  // How many windows a tail's second probe has waited for scans to move on.
+  scan_wait: Int = 0,
+  // The nearest key behind that probe at which one of the open window's scans stops being cut.
+  scan_edge: K? = none,
 }
   claim @probes.size <= 2 and @hot_weight >= 0
 
@@ -56,6 +63,15 @@ pub fn Search.record_scan(edit self, scan: Span<K>, weight: Size) {
 
   for edit probe in @probes { probe.record_scan(scan, weight) }
   if scan.start is some(start) { @note_start(start) }
+  if @scan_wait == max_scan_wait and weight > 0 { @note_edge(scan) }
+}
+
+fn Search.note_edge(edit self, scan: Span<K>) {
+  probe = @probes.get(1) else return
+  if not scan.can_split_at(probe.at) { return }
+  edge = (if probe.side == :below { scan.start } else { scan.end }) else return
+  if @scan_edge is some(nearest) and not probe.side.is_further(nearest, than: edge) { return }
+  @scan_edge = edge
 }
 
 fn Search.note_start(edit self, key: K) {
@@ -152,12 +168,20 @@ fn Search.probe_around(edit self, hot: K) {
 }
 
 // The first probe moves up to the tail whenever it fails. The second only does so if it lacks load,
-// since it may just have to wait for scans of the latest keys to move on.
+// since it may just have to wait for scans of the latest keys to move on. If they don't, it steps
+// back to the nearest edge of one. That skips no key that would have passed, since those in between
+// cut all of the same scans, and have no more load behind them.
 fn Search.probe_behind(edit self, passed: K, behind: Side) {
   fresh = Probe.new(passed, behind)
+  edge = @scan_edge.take()
   @probes.grow_to(2, fresh)
   if @probes[0].passes == 0 { @probes[0] = fresh }
-  if @probes[1].verdict == :too_light { @probes[1] = fresh }
+  match @probes[1].verdict {
+    some(:too_light) => @probes[1] = fresh
+    some(:cuts_too_much) if @scan_wait < max_scan_wait => @scan_wait += 1
+    some(:cuts_too_much) => @probes[1] = Probe.new(edge else passed, behind)
+    some(:passed) | none => {}
+  }
 }
 
 // If a set-apart is due, returns it and its key. One whose obstacle hasn't been named in this

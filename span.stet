@@ -9,6 +9,11 @@ pub table Side | offset: Int {
   above        | 1
 }
 
+// Whether the key is further to this side than the other.
+pub fn Side.is_further<K: Ordered>(self, key: K, than: K) -> Bool {
+  if self == :below { key < than } else { key > than }
+}
+
 pub fn Span.has(self, key: K) -> Bool {
   claim result
     == ((if @start is some(start) { start <= key }) and (if @end is some(end) { key < end }))
