@@ -1,6 +1,7 @@
 // Tails whose key only moves every few windows.
 
 import hotranges { Options, Splitter }
+import random
 import ./helpers { only_proposal, setting_apart }
 
 // Runs a window with this many light keys from 0 up, and a heavy one. With a direction of -1, every
@@ -37,4 +38,42 @@ test "with no other traffic, it's never split" {
     run(edit splitter, direction, 0, 10_000 + window / pace)
     expect splitter.proposals().is_empty()
   }
+}
+
+// A window is this many ticks of the clock that the heavy key follows.
+const ticks = 10
+
+test "whatever its pace, a key with most of the load is set apart, unless it's alone" (seed: Int) {
+  var rng = random.new(seed)
+  options = Options {
+    ..setting_apart,
+    busy_windows: [3, 3, 4, 6, 10][rng.below(5)],
+    sample_size: [128, 1000][rng.below(2)],
+    seed,
+  }
+
+  // The key may move partway through a window, and needn't rest for a whole number of them.
+  period = [ticks * (1 + rng.below(25)), 5 + rng.below(8 * ticks)][rng.below(2)]
+  phase = [0, rng.below(period)][rng.below(2)]
+  (direction, stride) = ([1, -1][rng.below(2)], [1, 60][rng.below(2)])
+  (behind, ahead, weight) = each((0, 0, 100), (100, 0, 90), (100, 0, 100_000_000), (100, 100, 45))
+
+  var splitter = Splitter<Int>.new(options)
+  for window in 0..4 * period / ticks + 3 * options.busy_windows + 10 {
+    keys = List.filled_by(ticks, tick => 10_000 + (ticks * window + tick + phase) / period * stride)
+    for key in keys {
+      splitter.record(direction * key, weight)
+      splitter.record(0, behind / ticks)
+      splitter.record(direction * 9_000_000, ahead / ticks)
+    }
+
+    splitter.end_window(1s)
+    proposal = splitter.proposals().first() else continue
+    side = proposal.set_apart?.side else panic("it's an ordinary split")
+    moved = keys.count(key => (direction * key < proposal.at) == (side == :below))
+    expect behind > 0 and 2 * moved < ticks
+    return
+  }
+
+  expect behind == 0
 }
