@@ -72,6 +72,8 @@ pub fn Probe.end_window(edit self, elapsed: Duration, needed: Size, options: Opt
   if @staying_loads.size > compared_windows { @staying_loads.remove(0) }
 }
 
+pub fn Probe.is_due_at(self, at: K, needed: Size) -> Bool { @at == at and @passes >= needed }
+
 // Whether the side to move had less of the last window's traffic than the side that stays.
 pub fn Probe.moves_the_lighter_side(self) -> Bool {
   if @side == :below { @last.left < @last.right } else { @last.right < @last.left }
@@ -91,6 +93,10 @@ fn judge(weights: Division, elapsed: Duration, options: Options) -> Verdict {
   served = i128(lighter) + weights.cut
   if 100 * i128(weights.cut) <= options.max_cut_percent * served { :passed } else { :cuts_too_much }
 }
+
+pub spec fn Probe.is_new(self) -> Bool { self == Probe.new(@at, @side) }
+
+pub spec fn Probe.open_weight(self) -> Int { @open.left + @open.right + @open.cut }
 
 // The access has been added to the weights, and nothing else has changed.
 pub spec fn Probe.has_weighed(self, access: Access<K>, weight: Int, before: Probe<K>) -> Bool {

@@ -260,7 +260,7 @@ spec fn Watch.has_sampled(self, access: Access<K>, weight: Int, before: Watch<K>
 pub spec fn Watch.has_at_most_proposed_since(self, before: Watch<K>) -> Bool {
   identical(self, Watch { ..before, status: @status, search: @search })
     and (@status == before.status or (before.status is :at_limit and @status is :splittable))
-    and every probe in @search.probes { before.search.probes.has(probe) }
+    and @search.keeps_probes_of(before.search)
     and if @split is some(split) and split.set_apart is not none {
       if before.search.is_due_at(split.at, @busy_streak.size) {
         @search.is_due_at(split.at, @busy_streak.size)
