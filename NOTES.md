@@ -20,7 +20,7 @@ None.
     its traffic for twice `busy_windows` windows in a row.
 11. A set-apart only stands if, in every window of its count, each side really had `set_apart_load`
     wholly its own, and the cut scans were within their limit.
-12. Traffic that's all on one key, or only ever moves on, is never split.
+12. Traffic that's all on one key, or only ever moves on, is never split, however slowly it moves.
 13. No split ever takes me above `max_ranges` ranges.
 14. The limit only holds a split back when there's no room for it, counting the splits that stand.
 15. A split that stands keeps its room, so a range can be `:at_limit` while I'm still under the limit.
@@ -46,8 +46,10 @@ None.
 - If a sample misses a narrow obstacle just when its set-apart is due, the deadline wins. It's proposed
   one window late, or two for a tail, with the obstacle that was reported before, provided that's still
   there.
-- A set-apart's count only starts once its obstacle has been reported. Every count in the range starts
-  again if the obstacle changes or goes, or a split of the range is outdated or declined.
+- A set-apart's count only starts once its obstacle has been reported, or a slow tail has moved twice. It
+  starts again if that obstacle changes or goes, or a split of the range is outdated or declined.
+- A slow tail has gone if no key has most of the sample in three windows in a row. If `max_ranges` holds
+  its set-apart back, it's only `:at_limit` in the windows that it moves in.
 - A split that `max_ranges` holds back isn't a proposal, so it's never outdated. While an ordinary one
   is held back, a set-apart's count goes on if it has started, but none starts.
 - A tail's count starts again if the side to move isn't the lighter one when the count is complete, or

@@ -154,13 +154,19 @@ the key really has more than half, or the tail is within the samples' error of b
 nearest higher key that you accessed, or began a scan at, in a recent window, which parts it from those
 above. If both are due, the first wins, and the other can follow as a later split. For a tail, rising
 or falling, it's at a key that the tail has already passed, which parts it from the keys behind it.
-If the tail starts over behind that key, so does its count.
+That may be the edge of a scan. If the tail starts over behind that key, so does its count.
+
+**A slow tail** is a key that takes most of the load, and only moves on every few windows, as minutes do
+in shorter ones. Its status swings between `:hot_key` and `:unsettled`, or stays `:unsettled` if the
+count is long. Once it has moved the same way twice in a row, its count starts as a tail's would, and
+its set-apart comes with the first move after more windows than that count have passed. That names
+`:advancing_tail`. If the key rests for long enough, it's set apart as a hot key first.
 
 **A tail has to be there** in the window that proposes its set-apart. By the exact weights, the side that
 stays has to have more load than the side to move, and more than half as much as in each of the two
 windows before. Only the samples can say whether that load is still moving, so the rule for them is
-that this window has moved on by more than a third as much as the one before did. Otherwise the
-proposal waits, and the count goes on.
+that this window has moved on by more than a third as much as the one before did, or for a slow
+tail, that its key has changed. Otherwise the proposal waits, and the count goes on.
 
 **With the other rules.** If no split stands and an ordinary one is due, that one is proposed. A
 set-apart makes its range `:splittable`, and is confirmed, declined and merged away like any split. It
@@ -174,6 +180,7 @@ only failed if the half with less than a tenth also has less than `set_apart_loa
 - A tail is judged by a whole window, so one that stops or starts over late in a window may still be set
   apart at its end. So may one that goes just as the traffic ahead of it grows to take its place. And
   a sample's error can make a narrow tail seem to move for a window after it has come to rest.
+- A hot key that happens to jump the same way three times in a row can be taken for a slow tail.
 - Readers that trail a tail may cross the new boundary soon after. With no other traffic, a queue gets
   no set-apart if it's up to four windows behind, or up to its count if that's more.
 - A key has to be picked before its windows can be weighed. So the proposal may come late if the traffic
@@ -267,8 +274,8 @@ text keys that comes to about 23 KB for a busy range. A half whose split failed 
 and takes about twice as long to judge. Large weights fill even a quiet range's sample, which takes up
 to about 25 µs for each range in each window.
 
-With `set_apart_load`, a range that has a hot key or a tail also keeps exact totals for up to two keys.
-Its `record` then takes up to about twice as long, and copies each key that's the window's nearest yet
+With `set_apart_load`, a range that has a hot key or a tail also keeps exact totals for up to two keys,
+or four if it has a slow tail. Its `record` then takes up to about twice as long, and copies each key that's the window's nearest yet
 above the hot one.
 
 A range that's `:at_limit` has its split chosen again in each window, which takes about as long as the
@@ -315,7 +322,7 @@ count every access and scan that you reported, and not just a sample.
   to `max_ranges` or more. Without the option, it holds none back. That the status `:at_limit` shows
   just those ranges is only tested.
 - A range never holds more than `busy_windows + 1` samples, or `2 * busy_windows + 1` if it's such a
-  half, or more than `sample_size` accesses in one. It weighs its traffic against two keys at most.
+  half, or more than `sample_size` accesses in one. It weighs its traffic against four keys at most.
 - `new`, `record_scan` and `end_window` fail just when the table of calls says, and a call that fails
   changes nothing.
 - No call panics, except as listed below, or when memory runs out.

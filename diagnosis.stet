@@ -35,9 +35,7 @@ pub fn diagnose<K: Ordered + Copy + Owned>(
 // The key has to take most of the latest window, so that one that has cooled down isn't named, and
 // most of all the samples together, so that a hot spot that jumps around isn't.
 fn hot_key<K: Ordered + Copy + Owned>(windows: [Traffic<K>]) -> K? {
-  latest = try windows.last()
-  key = try latest.points.max_by(point => latest.hits(point))
-  if 2 * latest.hits(key) <= latest.size { return none }
+  key = try (try windows.last()).heavy_key()
   hits = windows.sum(traffic => i128(traffic.hits(key)))
   if 2 * hits > windows.sum(traffic => i128(traffic.size)) { key } else { none }
 }
@@ -71,8 +69,8 @@ pub fn side_behind<K: Ordered + Copy + Owned>(windows: [Traffic<K>], range: Span
   }
 }
 
-// Whether the last window has moved away from this side by more than a third as much as the one
-// before did. `side_behind` can't tell, since one long step is enough for it.
+// Whether the traffic is leaving this side behind, and the last window has moved by more than a
+// third as much as the one before did. One long step would be enough for `side_behind` alone.
 pub fn is_still_moving<K: Ordered + Copy + Owned>(
   windows: [Traffic<K>],
   range: Span<K>,
@@ -81,8 +79,9 @@ pub fn is_still_moving<K: Ordered + Copy + Owned>(
   require windows.size >= 3
 
   last = windows.size - 1
-  3.0 * step_away(behind, windows[last - 1], windows[last], range)
-    > step_away(behind, windows[last - 2], windows[last - 1], range)
+  side_behind(windows, range) == behind
+    and 3.0 * step_away(behind, windows[last - 1], windows[last], range)
+      > step_away(behind, windows[last - 2], windows[last - 1], range)
 }
 
 // How far the traffic has moved away from this side, from -1 to 1.

@@ -1,12 +1,14 @@
 // Looks for a key at which to set a hot key or a tail apart from the rest of its range.
 //
 // Exact weights can only be kept for keys that are known in advance. So once the obstacle has been
-// reported, this picks two keys and probes them in the windows that follow.
+// reported, this picks two keys and probes them in the windows that follow. A key that rests
+// between moves may be a slow tail or may have stopped for good, so it's searched for as both.
 
 import ./diagnosis { Obstacle, diagnose, is_still_moving, side_behind }
 import ./history { History }
 import ./options { Options }
 import ./probe { Probe }
+import ./slow_tail { SlowTail }
 import ./span { Side, Span }
 import ./tail { passed_key }
 import ./traffic { Access, Traffic }
@@ -37,8 +39,12 @@ data Tail<K: Ordered + Copy + Owned> {
   scan_edge: K? = none,
 }
 
-// Once a set-apart has been proposed, neither part has a target, and just its probe is left.
-pub type Search<K: Ordered + Copy + Owned> { hot: HotKey<K> = HotKey {}, tail: Tail<K> = Tail {} }
+// Once a set-apart has been proposed, there's no hot key or tail, and just its probe is left.
+pub type Search<K: Ordered + Copy + Owned> {
+  hot: HotKey<K> = HotKey {},
+  tail: Tail<K> = Tail {},
+  slow_tail: SlowTail<K> = SlowTail.new(),
+}
   claim @hot.probes.size <= 2 and @tail.probes.size <= 2 and @hot.weight >= 0
 
 pub fn Search.new() -> Search<K> { Search {} }
@@ -116,7 +122,8 @@ pub fn Search.follow(edit self, obstacle: Obstacle<K>, windows: [Traffic<K>], ra
   claim @only_starts_probes_since(old self)
 
   @hot.follow(obstacle)
-  @tail.follow(obstacle, windows, range)
+  @slow_tail.follow(windows)
+  @tail.follow(obstacle, @slow_tail, windows, range)
 }
 
 // Like `follow`, for a window whose obstacle isn't reported. So it doesn't take up a new target.
@@ -154,10 +161,21 @@ fn HotKey.probe_around(edit self, hot: K) {
   if @next_key.take() is some(next) and @probes.size == 1 { @probes.push(Probe.new(next, :above)) }
 }
 
-fn Tail.follow(edit self, obstacle: Obstacle<K>, windows: [Traffic<K>], range: Span<K>) {
+fn Tail.follow(
+  edit self,
+  obstacle: Obstacle<K>,
+  slow_tail: SlowTail<K>,
+  windows: [Traffic<K>],
+  range: Span<K>,
+) {
   require windows.size >= 3
 
   if @has_gone_back(windows.size) { self = Tail {} }
+  if obstacle != :advancing_tail and slow_tail.passed() is some((key, behind)) {
+    if behind != @behind { self = Tail { behind } }
+    return @probe_behind(key, behind)
+  }
+
   behind: Side? = match obstacle {
     :hot_key(_) => none
     :advancing_tail => side_behind(windows, range)
@@ -219,7 +237,7 @@ pub fn Search.due(
   }
 
   probe = try first_due(@tail.probes, obstacle == :advancing_tail, windows.size, range)
-  if not is_tail_beyond(probe, windows, range) { return none }
+  if not @is_tail_beyond(probe, windows, range) { return none }
   (probe.at, SetApart { obstacle: :advancing_tail, side: probe.side })
 }
 
@@ -236,16 +254,15 @@ fn first_due<K: Ordered + Copy + Owned>(
 
 // Whether the last window had a tail on the side that stays. The samples can't tell alone: when a
 // tail goes, the traffic ahead of it takes over its share, which looks like a step onward.
-fn is_tail_beyond<K: Ordered + Copy + Owned>(
-  probe: Probe<K>,
-  windows: [Traffic<K>],
-  range: Span<K>,
-) -> Bool {
+fn Search.is_tail_beyond(self, probe: Probe<K>, windows: [Traffic<K>], range: Span<K>) -> Bool {
   require windows.size >= 3
 
-  probe.moves_the_lighter_side()
-    and not probe.has_staying_load_halved()
-    and is_still_moving(windows, range, probe.side)
+  if not probe.moves_the_lighter_side() or probe.has_staying_load_halved() { return false }
+  match @slow_tail.last_step {
+    :moved if @slow_tail.passed() is not none => true
+    :rested => false
+    :moved | :unseen => is_still_moving(windows, range, probe.side)
+  }
 }
 
 // The set-apart at this key has been proposed, so from now on only that key is probed.

@@ -88,6 +88,12 @@ pub fn Traffic.hits(self, key: K) -> Size {
   count_up_to(@points, key) - count_below(@points, key)
 }
 
+// Returns the key that takes more than half of the sample, which can only be the median point.
+pub fn Traffic.heavy_key(self) -> K? {
+  key = try @points.get(@points.size / 2)
+  if 2 * @hits(key) > @size { key } else { none }
+}
+
 // Returns the first key of each access that has one, in no particular order.
 pub fn Traffic.starts(self) -> List<K> { @points + @scan_starts }
 

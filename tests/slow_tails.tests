@@ -1,6 +1,6 @@
 // Tails whose key only moves every few windows.
 
-import hotranges { Options, Splitter }
+import hotranges { Options, Proposal, Splitter }
 import random
 import ./helpers { only_proposal, setting_apart }
 
@@ -76,4 +76,56 @@ test "whatever its pace, a key with most of the load is set apart, unless it's a
   }
 
   expect behind == 0
+}
+
+// Runs a window for each of these heavy keys, and returns the first proposal.
+fn first_proposal(heavy_keys: [Int], direction: Int) -> Proposal<Int>? {
+  var splitter = Splitter<Int>.new(Options { ..setting_apart, seed: each(0..3) })
+  for key in heavy_keys {
+    run(edit splitter, direction, 300, 10_000 + key)
+    if not splitter.proposals().is_empty() { return only_proposal(splitter) }
+  }
+
+  none
+}
+
+test "a slow tail that comes to rest is set apart as a hot key, and no later than any other" {
+  proposal = first_proposal([0, 0, 0, 1, 1, 2, 2, 2, 2, 2], 1) else panic("nothing was proposed")
+  expect proposal.at == 10_002 and proposal.set_apart?.obstacle == :hot_key(10_002)
+}
+
+test "a key that moves back and forth isn't a slow tail" {
+  (rest, places) = (each(2, 3, 4), each(2, 3))
+  expect first_proposal(List.filled_by(100, at => at / rest % places), each(1, -1)) is none
+}
+
+test "a slow tail that starts over is set apart at a key that it has passed since" {
+  direction = each(1, -1)
+  restart = each(6..10)
+  keys = List.filled_by(30, at => if at < restart { 500 + at / 2 } else { at / 2 })
+  proposal = first_proposal(keys, direction) else panic("nothing was proposed")
+  expect 10_000 <= direction * proposal.at < 10_000 + keys[proposal.window - 1]
+}
+
+test "a slow tail is set apart from behind a scan that stays where it is" {
+  var splitter = Splitter<Int>.new(setting_apart)
+  pace = each(2, 7, 20)
+  for window in 0..4 * pace + 20 {
+    splitter.record_scan(5000, none, weight: 200)
+    run(edit splitter, 1, 300, 10_000 + window / pace)
+  }
+
+  expect only_proposal(splitter).at == 5000
+}
+
+test "a slow tail that's held back gets the room at its next move" {
+  options = Options { ..setting_apart, max_ranges: 3 }
+  var splitter = Splitter<Int>.new(options, [100_000, 200_000])
+  pace = each(2, 3, 4)
+  for window in 0..=24 {
+    if window == 23 { splitter.confirm(only_proposal(splitter)) }
+    run(edit splitter, 1, 300, 10_000 + window / pace)
+  }
+
+  expect only_proposal(splitter).set_apart?.obstacle == :advancing_tail
 }
