@@ -1,0 +1,40 @@
+// How often a steady queue is split, with the default options.
+
+import hotranges { Options, Splitter }
+import ./helpers { confirm_all }
+
+// In each window, the consumer reads `pace` keys, and the producer writes those that are `backlog`
+// further on. If `scans` isn't 0, the consumer reads them by that many scans, at the window's end.
+// With a direction of -1, every key is negated.
+data Queue { backlog: Int, read: Int, write: Int, scans: Int = 0, pace: Int, direction: Int = 1 }
+
+// Confirms every proposal, and counts the splits.
+fn Queue.splits(self, seed: Int, windows: Int) -> Int {
+  var splitter = Splitter<Int>.new(Options { busy_load: 100, quiet_load: 10, seed }), splits = 0
+  for window in 0..windows {
+    for key in @pace * window..@pace * (window + 1) {
+      if @scans == 0 { splitter.record(@direction * key, @read) }
+      splitter.record(@direction * (key + @backlog), @write)
+    }
+
+    for scan in 0..@scans {
+      size = @pace / @scans
+      first = @pace * window + size * scan
+      start = if @direction > 0 { first } else { 1 - first - size }
+      splitter.record_scan(start, start + size, @read * size)
+    }
+
+    splitter.end_window(1s)
+    splits += confirm_all(edit splitter).count(each => each.action == :split)
+  }
+
+  splits
+}
+
+test "a queue that's three and a half windows behind is split once at most" {
+  (read, write, scans) = each((2, 3, 0), (1, 1, 0), (1, 1, 1), (2, 3, 1))
+  queue = Queue { backlog: 5250, read, write, scans, pace: 1500 }
+  for seed in 0..100 {
+    expect queue.splits(seed, if seed == 0 { 300 } else { 20 }) <= 1
+  }
+}
