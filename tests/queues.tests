@@ -1,6 +1,7 @@
 // How often a steady queue is split, with the default options.
 
 import hotranges { Options, Splitter }
+import random
 import ./helpers { confirm_all }
 
 // In each window, the consumer reads `pace` keys, and the producer writes those that are `backlog`
@@ -37,4 +38,21 @@ test "a queue that's three and a half windows behind is split once at most" {
   for seed in 0..100 {
     expect queue.splits(seed, if seed == 0 { 300 } else { 20 }) <= 1
   }
+}
+
+// These weigh under 128 in a window, so their samples are whole, and the answer is exact.
+test "nor is any queue that's up to that far behind, however it's read and written" (seed: Int) {
+  var rng = random.new(seed)
+  (read, write) = each((1, 1), (2, 3), (1, 2), (2, 5), (1, 3), (3, 1))
+  pace = 127 / (read + write) / 6 * 6
+  queue = Queue {
+    backlog: [7 * pace / 2 - rng.below(3), rng.below(7 * pace / 2)][rng.below(2)],
+    read,
+    write,
+    scans: rng.below(4),
+    pace,
+    direction: [1, -1][rng.below(2)],
+  }
+
+  expect queue.splits(seed, 20) <= 1
 }
