@@ -1,7 +1,10 @@
 # Notes
 
 ## Open questions
-None.
+- Should a scan that a split cuts ever count as load that went to its other half? It brings no relief,
+  but it can keep a useless split from failing. A queue that's three windows behind, along with scans of
+  everything that are a seventh of the load, is split 33 times in 100 windows. For now such scans count,
+  as your rule for a failed split says, unless the split cut none in its first window.
 
 ## Rules that must always hold
 1. Every key is in exactly one range.

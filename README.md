@@ -85,12 +85,13 @@ range's status is `:unsplittable(obstacle)`:
 The other statuses are `:unmeasured`, `:quiet`, `:normal`, `:busy`, `:splittable`, and `:at_limit`
 for a range whose split is held back by `max_ranges`.
 
-**An ordinary split has failed** if, in either of the first two windows that measure its halves, one half is busy
-and the other has less than a tenth of their two loads added together. For that busy half alone,
-`busy_windows` then counts double: in choosing and keeping a split, in its status, and in the samples
-that it keeps. Its busy windows so far count. That lasts until it's split or has a window that isn't
-busy, even if you decline a proposal. The halves of a later split start at the usual count, so it's
-never more than double.
+**An ordinary split has failed** if, in either of the first two windows that measure its halves, one
+half is busy and the other has less than a tenth of their two loads added together. If the split cut no
+scans in the first window, those that it cuts in the second don't count for the other half. For the
+busy half alone, `busy_windows` then counts double: in choosing and keeping a split, in its status, and
+in the samples that it keeps. Its busy windows so far count. That lasts until it's split or has a window
+that isn't busy, even if you decline a proposal. The halves of a later split start at the usual count,
+so it's never more than double.
 
 **A merge** needs two neighbors that, in each of the last `quiet_windows` windows, were both quiet and
 wouldn't have been busy as one.
@@ -105,9 +106,16 @@ that it leaves behind are merged again.
 Nor can it tell how soon a queue's consumer will reach a split, and it only learns that by trying. So
 the first useless split is still proposed, and so is another whenever the range has stopped being
 busy. Some good splits also come later: a half whose split failed waits twice as long, even if its
-traffic has since settled. With the defaults, a steady queue that's up to four windows behind is split
-once at most, and then called a tail. One that's further behind is split every few windows, which
-leaves its busiest range with an average of 75% of the load at four and a half windows, and 59% at ten.
+traffic has since settled.
+
+With the defaults, a steady queue that's up to three and a half windows behind, with no other traffic,
+is split once at most, and then called a tail. Right at that backlog, a sample's error can still bring
+a second split: for 7 of 3,000 seeds at worst, with writes that weigh twice as much as reads, in a
+random order. From there to four and a half windows, it depends on the weights and the seed. A queue
+may be split once, or every few windows for little relief, which is likelier if its writes weigh more
+than its reads. One that's further behind is split every few windows. With equal weights and no scans,
+that leaves its busiest range with an average of 75% of the load at four and a half windows, and 59% at
+ten.
 
 ## Setting a hot key or a tail apart
 
@@ -181,6 +189,8 @@ only failed if the half with less than a tenth also has less than `set_apart_loa
   apart at its end. So may one that goes just as the traffic ahead of it grows to take its place. And
   a sample's error can make a narrow tail seem to move for a window after it has come to rest.
 - A hot key that happens to jump the same way three times in a row can be taken for a slow tail.
+- A tail that's barely named, such as one that has 60% of the load and is three windows deep, may lose
+  its count and miss the deadline by dozens of windows.
 - Readers that trail a tail may cross the new boundary soon after. With no other traffic, a queue gets
   no set-apart if it's up to four windows behind, or up to its count if that's more.
 - A key has to be picked before its windows can be weighed. So the proposal may come late if the traffic
@@ -338,10 +348,10 @@ access:
   busiest ranges get room first.
 - An ordinary split isn't proposed at a key that the traffic is about to leave behind.
 - A set-apart comes in time, is at the right key, gives the right obstacle and side, and yields to an
-  ordinary split that's due. A queue that's up to four windows behind gets none.
+  ordinary split that's due. A queue that's up to four windows behind gets none, and nor does a tail
+  that has stopped. A slow tail gets one, and so does a tail among scans that stay where they are.
 - The longer wait after a failed split stops a queue with a short backlog from being split again, and
-  doesn't stop one with a long backlog. At about four windows behind, it may not stop one whose writes
-  weigh more than its reads (REVIEWS.md).
+  doesn't stop one with a long backlog.
 - A new range, or one whose proposal was declined, waits for the full number of windows.
 - The other statuses are right, and a range has a load once it has been watched for a whole window.
 - Samples are fair, and the key that's chosen is close to the best. A sample is an estimate, so at the

@@ -703,8 +703,8 @@ fn Splitter.split(edit self, index: Int, at: K, is_set_apart: Bool) {
   proof parts_and_whole(@history.open, @partition.span(index), at)
   @origins = proof_only(@origins.after_split(@partition.span(index), at, is_set_apart, @history))
   is_partial = @watches[index].open.weight > 0
-  lower = Watch<K>.new(@options, is_partial, Trial { other_half: :above, is_set_apart })
-  upper = Watch<K>.new(@options, is_partial, Trial { other_half: :below, is_set_apart })
+  lower = Watch<K>.new(@options, is_partial, Trial { at, other_half: :above, is_set_apart })
+  upper = Watch<K>.new(@options, is_partial, Trial { at, other_half: :below, is_set_apart })
   @watches[index] = Box.of(upper)
   @watches.insert(index, Box.of(lower))
   @partition.split(index, at)

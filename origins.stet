@@ -1,12 +1,13 @@
 // Where each range came from, which only the proofs keep. Together with the history, that says
 // whether a split has failed, without looking at anything that the splitter has worked out.
 
-import ./history { History, PastWindow, weight_in }
+import ./history { History, PastWindow, weight_cut_by, weight_in }
 import ./options { Options }
 import ./span { Span }
 
 // A half of a split, which is first measured by the window at this index of the history.
 pub spec data Half<K: Ordered + Copy + Owned> {
+  at: K,
   other: Span<K>,
   first_window: Int,
   is_set_apart: Bool,
@@ -28,8 +29,8 @@ pub spec fn Origins.after_split(
   lower = Span { start: whole.start, end: at }
   upper = Span { start: at, end: whole.end }
   first_window = history.ended.size + if weight_in(history.open, whole) > 0 { 1 } else { 0 }
-  @with_range(lower, Half { other: upper, first_window, is_set_apart })
-    .with_range(upper, Half { other: lower, first_window, is_set_apart })
+  @with_range(lower, Half { at, other: upper, first_window, is_set_apart })
+    .with_range(upper, Half { at, other: lower, first_window, is_set_apart })
 }
 
 pub spec fn Origins.after_merge(self, whole: Span<K>) -> Origins<K> { @with_range(whole, none) }
@@ -70,10 +71,21 @@ spec fn has_failed_in<K: Ordered + Copy + Owned>(
   options: Options,
 ) -> Bool {
   window = ended.get(index) else return false
-  other_weight = weight_in(window.reports, half.other)
+  first = ended.get(half.first_window) else return false
+  newly_cut = if half.cuts_scans_in(first, range) {
+    0
+  } else {
+    weight_cut_by(window.reports, half.at, range)
+  }
+
+  other_weight = weight_in(window.reports, half.other) - newly_cut
   10 * other_weight < other_weight + weight_in(window.reports, range)
     and (if half.is_set_apart and options.set_apart_load is some(load) {
-      window.is_below(load, half.other)
+      other_weight * 1_000_000 < load * window.elapsed.micros()
     })
     and every later in index..ended.size { not ended[later].is_below(options.busy_load, range) }
+}
+
+pub spec fn Half.cuts_scans_in(self, window: PastWindow<K>, range: Span<K>) -> Bool {
+  weight_cut_by(window.reports, @at, range) > 0
 }

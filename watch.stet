@@ -2,14 +2,14 @@
 
 import random { Rng }
 import ./diagnosis { Obstacle, diagnose }
-import ./history { History, PastWindow, is_drawn_from, weight_in }
+import ./history { History, PastWindow, is_drawn_from, weight_cut_by, weight_in }
 import ./options { Options }
 import ./origins { Half, has_failed }
 import ./sample { Sample }
 import ./search { Search, SetApart }
 import ./span { Side, Span }
 import ./split_point
-import ./traffic { Access, Traffic, is_left_of, is_right_of }
+import ./traffic { Access, Traffic, is_cut_by, is_left_of, is_right_of }
 
 // The cost of one access, in any unit that the options' loads use too.
 pub type Weight = Int where 0 <= it <= 0xffff_ffff
@@ -38,8 +38,12 @@ pub data Split<K: Ordered + Copy + Owned> { at: K, window: Int, set_apart: SetAp
 const trial_windows = 2
 
 // What a half of a split needs to know until that split has been judged.
-pub data Trial { other_half: Side, is_set_apart: Bool, windows_left: Int = trial_windows }
-  where 1 <= windows_left <= trial_windows
+pub data Trial<K: Ordered + Copy + Owned> {
+  at: K,
+  other_half: Side,
+  is_set_apart: Bool,
+  windows_left: Int = trial_windows,
+} where 1 <= windows_left <= trial_windows
 
 pub type Watch<K: Ordered + Copy + Owned> {
   // The traffic of the window that's still open.
@@ -54,7 +58,11 @@ pub type Watch<K: Ordered + Copy + Owned> {
   pub readonly status: Status<K> = :unmeasured,
   // The split that's proposed, or the one that the limit holds back. The status says which.
   pub readonly split: Split<K>? = none,
-  pub readonly trial: Trial? = none,
+  pub readonly trial: Trial<K>? = none,
+  // The weight of the open window's scans that the split on trial cuts, and whether it cut any in
+  // the last window.
+  pub readonly cut_weight: Int = 0,
+  pub readonly was_cut: Bool = false,
   // The split that made this range left it nearly all of the load, and it's been busy ever since.
   pub readonly has_failed: Bool = false,
   // It's empty unless the range has a set-apart, or an obstacle that could lead to one.
@@ -63,13 +71,14 @@ pub type Watch<K: Ordered + Copy + Owned> {
   claim (@status is :splittable | :at_limit) == (@split is not none)
   claim @allows_streak(@busy_streak.size)
   claim @search.fits_in(@open.weight)
+  claim 0 <= @cut_weight <= @open.weight
 
   // A key is only called hot while it takes more than half of the last window's sample.
   claim if @status is :unsplittable(:hot_key(key)) {
     @busy_streak.last() is some(latest) and latest.is_mostly(key)
   }
 
-pub fn Watch.new(options: Options, is_partial: Bool, trial: Trial? = none) -> Watch<K> {
+pub fn Watch.new(options: Options, is_partial: Bool, trial: Trial<K>? = none) -> Watch<K> {
   Watch { open: Sample.new(options.sample_size), is_partial, trial }
 }
 
@@ -94,6 +103,7 @@ pub fn Watch.record_scan(edit self, scan: Span<K>, weight: Weight, edit rng: Rng
 
   @open.add(weight, edit rng, () => :scan(scan))
   if @search.is_active() { @search.record_scan(scan, weight) }
+  if @trial is some(trial) and scan.can_split_at(trial.at) { @cut_weight += weight }
 }
 
 // While the range is on trial, `other_weight` is the other half's total for the same window. A new
@@ -116,6 +126,7 @@ pub fn Watch.end_window(
   claim @supports_its_split(window.elapsed, options)
   claim @last_weight == if old @is_partial { none } else { some(old @open.weight) }
   claim not @is_partial and @open.weight == 0
+  claim @was_cut == (not old @is_partial and old @cut_weight > 0)
   claim @trial == (old self).next_trial()
 
   claim @has_failed
@@ -124,7 +135,12 @@ pub fn Watch.end_window(
       and (old @has_failed
         or (old @trial is some(trial)
           and other_weight is some(other)
-          and trial.is_failed_by(old @open.weight, other, window.elapsed, options))))
+          and trial.is_failed_by(
+            old @open.weight,
+            other - (old self).newly_cut_weight(),
+            window.elapsed,
+            options,
+          ))))
 
   claim every history: History<K> {
     if window.elapsed > 0s
@@ -154,11 +170,13 @@ pub fn Watch.end_window(
 
   // There's only a search while the streak is full, so its size is the count that a key needs.
   @search.end_window(@open.weight, window.elapsed, @busy_streak.size, options)
+  newly_cut = @newly_cut_weight()
+  @was_cut = replace(edit @cut_weight, 0) > 0
   sample = replace(edit @open, Sample.new(options.sample_size))
   @last_weight = sample.weight
   fails_trial = @trial is some(trial)
     and other_weight is some(other)
-    and trial.is_failed_by(sample.weight, other, window.elapsed, options)
+    and trial.is_failed_by(sample.weight, other - newly_cut, window.elapsed, options)
 
   @trial = @trial?.after_window()
   if not options.is_busy(sample.weight, window.elapsed) {
@@ -220,7 +238,13 @@ fn Watch.still_works(self, split: Split<K>, options: Options) -> Bool {
   @search.is_due_at(split.at, @busy_streak.size)
 }
 
-fn Trial.after_window(self) -> Trial? {
+// Scans that have only reached a split in its second window don't count for the other half. A
+// queue's consumer would otherwise seem to stay there, in the very window that takes it across.
+pub fn Watch.newly_cut_weight(self) -> Int {
+  if @trial is some(trial) and trial.windows_left == 1 and not @was_cut { @cut_weight } else { 0 }
+}
+
+fn Trial.after_window(self) -> Trial<K>? {
   if @windows_left > 1 { Trial { ..self, windows_left: @windows_left - 1 } } else { none }
 }
 
@@ -247,8 +271,11 @@ pub fn Watch.withdraw_split(edit self) {
 
 // The open window has gained this access, and nothing else has changed.
 spec fn Watch.has_sampled(self, access: Access<K>, weight: Int, before: Watch<K>) -> Bool {
-  identical(self, Watch { ..before, open: @open, search: @search })
+  identical(self, Watch { ..before, open: @open, search: @search, cut_weight: @cut_weight })
     and @open.weight == before.open.weight + weight
+    and @cut_weight
+      == before.cut_weight
+        + (if @trial is some(trial) and is_cut_by(access, trial.at) { weight } else { 0 })
     and @open.max_size == before.open.max_size
     and @search.has_weighed(access, weight, before.search)
     and every item in @open.items {
@@ -274,7 +301,7 @@ pub spec fn Watch.allows_streak(self, windows: Int) -> Bool {
 }
 
 // What the trial becomes when the open window ends.
-pub spec fn Watch.next_trial(self) -> Trial? {
+pub spec fn Watch.next_trial(self) -> Trial<K>? {
   if @is_partial { @trial } else { @trial?.after_window() }
 }
 
@@ -310,6 +337,7 @@ pub spec fn Watch.is_small(self, options: Options) -> Bool {
 pub spec fn Watch.has_weights_of(self, history: History<K>, range: Span<K>) -> Bool {
   if @is_partial { return @last_weight is none }
   @open.weight == weight_in(history.open, range)
+    and (if @trial is some(trial) { @cut_weight == weight_cut_by(history.open, trial.at, range) })
     and if @last_weight is some(weight) {
       history.ended.last() is some(window) and weight == weight_in(window.reports, range)
     }
@@ -326,11 +354,15 @@ pub spec fn Watch.has_trial_of(
   @has_failed == has_failed(origin, range, ended, options)
     and if @trial is some(trial) {
       origin is some(half)
+        and half.at == trial.at
         and half.is_set_apart == trial.is_set_apart
         and half.first_window >= 0
         and half.first_window + trial_windows
           == ended.size + trial.windows_left + if @is_partial { 1 } else { 0 }
         and (not @is_partial or trial.windows_left == trial_windows)
+        and if trial.windows_left == 1 {
+          @was_cut == half.cuts_scans_in(ended[half.first_window], range)
+        }
     } else {
       if origin is some(half) {
         not @is_partial and half.first_window + trial_windows <= ended.size

@@ -89,6 +89,18 @@ test "a split fails if either of the first two windows leaves one half under a t
     == if fails_it { :busy } else { :unsplittable(:hot_key(999)) }
 }
 
+test "scans that a split cuts only count for the other half if it cut some in the first window" {
+  var splitter = just_split()
+  (first_scan, fails_it) = each((0, true), (1, false))
+  for (lower, scan) in [(900, first_scan), (0, 200), (0, 200)] {
+    splitter.record_scan(none, none, scan)
+    load_halves(edit splitter, lower, 900)
+  }
+
+  expect splitter.range_of(999).status
+    == if fails_it { :busy } else { :unsplittable(:hot_key(999)) }
+}
+
 test "the other half keeps the usual count, unless it has its own turn with all of the load" {
   var splitter = just_split()
   has_turn = each(false, true)

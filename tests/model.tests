@@ -33,13 +33,15 @@ data ModelRange {
   is_held: Bool = false,
 }
 
+fn ModelRange.is_reached_by(self, access: Keys) -> Bool {
+  access.low < @keys.high and @keys.low < access.high
+}
+
 type Model { options: Options, ranges: List<ModelRange>, open_time: Duration = 0s }
 
 fn Model.record(edit self, access: Keys, weight: Int) {
   for edit range in @ranges {
-    if access.low < range.keys.high and range.keys.low < access.high {
-      range.open.grow_by(weight, access)
-    }
+    if range.is_reached_by(access) { range.open.grow_by(weight, access) }
   }
 }
 
@@ -111,9 +113,16 @@ fn keys_of(proposal: Proposal<Int>) -> Keys {
 
 // Whether the split that made this range left it nearly all of the load, and it's been busy since.
 fn Model.has_failed(self, range: ModelRange) -> Bool {
-  for index, other in range.other_past {
+  for index, window in range.other_past {
+    // Scans across the boundary only count for the other half if its first window had some.
+    was_cut = range.other_past[0].accesses.any(access => range.is_reached_by(access))
+    other = Window {
+      ..window,
+      accesses: window.accesses.filter(access => was_cut or not range.is_reached_by(access)),
+    }
+
     total = other.accesses.size + range.past[index].accesses.size
-    is_still_busy = range.past[index..].all(window => window.reaches(@options.busy_load))
+    is_still_busy = range.past[index..].all(each => each.reaches(@options.busy_load))
     is_excused = range.was_set_apart and other.reaches(@options.set_apart_load else never)
     if is_still_busy and 10 * other.accesses.size < total and not is_excused { return true }
   }

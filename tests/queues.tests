@@ -56,3 +56,9 @@ test "nor is any queue that's up to that far behind, however it's read and writt
 
   expect queue.splits(seed, 20) <= 1
 }
+
+test "a queue that's ten windows behind goes on being split, however it's read and written" {
+  (read, write, scans) = each((2, 3, 0), (1, 1, 0), (1, 1, 1), (2, 3, 1))
+  queue = Queue { backlog: 15_000, read, write, scans, pace: 1500, direction: each(1, -1) }
+  expect queue.splits(0, 200) >= 15
+}
