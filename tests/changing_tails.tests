@@ -64,6 +64,20 @@ test "so is one that starts over just as there's room for its set-apart" {
   }
 }
 
+test "a tail that starts over late in the window that its set-apart is due in isn't moved" {
+  scene = Scene { direction: each(1, -1), behind: 100, ahead: each(0, 100) }
+  var splitter = Splitter<Int>.new(Options { ..setting_apart, seed: each(0..3) })
+  restarted = each(101, 500, 1350, 2600)
+  for window in 0..5 { scene.run(edit splitter, 1_000_000 + 2700 * window, 2700) }
+  for n in 0..2700 - restarted { splitter.record(scene.direction * (1_013_500 + n)) }
+  scene.run(edit splitter, 10_000, restarted)
+  for window in 0..10 {
+    scene.run(edit splitter, 10_000 + restarted + 2700 * window, 2700)
+  }
+
+  expect 10_000 <= scene.direction * only_proposal(splitter).at < 1_000_000
+}
+
 // The keys that a tail takes in one window, and the weight of each.
 data Step { head: Int, count: Int, weight: Int }
 
