@@ -172,9 +172,10 @@ its set-apart comes with the first move after more windows than that count have 
 
 **A tail has to be there** in the window that proposes its set-apart. By the exact weights, the side that
 stays has to have more load than the side to move, and more than half as much as in each of the two
-windows before. Only the samples can say whether that load is still moving, so the rule for them is
-that this window has moved on by more than a third as much as the one before did, or for a slow
-tail, that its key has changed. Otherwise the proposal waits, and the count goes on.
+windows before. Nor may it have just lost load while the other side's more than doubled. Only the
+samples can say whether its load is still moving, so the rule for them is that this window has moved on
+by more than a third as much as the one before did, or for a slow tail, that its key has changed.
+Otherwise the proposal waits, and the count goes on.
 
 **With the other rules.** If no split stands and an ordinary one is due, that one is proposed. A
 set-apart makes its range `:splittable`, and is confirmed, declined and merged away like any split. It
@@ -185,9 +186,12 @@ only failed if the half with less than a tenth also has less than `set_apart_loa
 **Limits.**
 
 - Traffic ahead of a tail isn't parted from it.
-- A tail is judged by a whole window, so one that stops or starts over late in a window may still be set
-  apart at its end. So may one that goes just as the traffic ahead of it grows to take its place. And
-  a sample's error can make a narrow tail seem to move for a window after it has come to rest.
+- A tail is judged by a whole window. So it may still be set apart at the end of one that it stopped late
+  in, or started over in so late that it added less to the side to move than was there already. So may
+  a tail that goes just as the traffic ahead of it grows to take its place.
+- A sample's error can make a narrow tail seem to move for one window after it has come to rest on the
+  same keys. If its set-apart was due just then, in a random order of accesses, it was still proposed
+  for about 12% of seeds if the tail had 60% of the load, 5% at 70%, and none at 90%.
 - A hot key that happens to jump the same way three times in a row can be taken for a slow tail.
 - A tail that's barely named, such as one that has 60% of the load and is three windows deep, may lose
   its count and miss the deadline by dozens of windows.
@@ -285,8 +289,8 @@ and takes about twice as long to judge. Large weights fill even a quiet range's 
 to about 25 µs for each range in each window.
 
 With `set_apart_load`, a range that has a hot key or a tail also keeps exact totals for up to two keys,
-or four if it has a slow tail. Its `record` then takes up to about twice as long, and copies each key that's the window's nearest yet
-above the hot one.
+or four if it has a slow tail. Its `record` then takes up to about twice as long, and copies each key
+that's the window's nearest yet above the hot one.
 
 A range that's `:at_limit` has its split chosen again in each window, which takes about as long as the
 table shows for `end_window`.
@@ -332,7 +336,8 @@ count every access and scan that you reported, and not just a sample.
   to `max_ranges` or more. Without the option, it holds none back. That the status `:at_limit` shows
   just those ranges is only tested.
 - A range never holds more than `busy_windows + 1` samples, or `2 * busy_windows + 1` if it's such a
-  half, or more than `sample_size` accesses in one. It weighs its traffic against four keys at most.
+  half, or more than `sample_size` accesses in one. Its search for a set-apart weighs its traffic
+  against four keys at most.
 - `new`, `record_scan` and `end_window` fail just when the table of calls says, and a call that fails
   changes nothing.
 - No call panics, except as listed below, or when memory runs out.

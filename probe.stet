@@ -13,6 +13,14 @@ const compared_windows = 3
 
 data Load { weight: Int, elapsed: Duration }
 
+// Cross-multiplies two loads, so that they can be compared exactly.
+fn scaled(a: Load, b: Load) -> (i128, i128) {
+  (i128(a.weight) * b.elapsed.micros(), i128(b.weight) * a.elapsed.micros())
+}
+
+// The loads that were wholly on each side of the key in one window.
+data Loads { staying: Load, moving: Load }
+
 pub type Verdict = passed | too_light | cuts_too_much
 
 // It has to start between two windows, so that it misses none of their traffic.
@@ -24,8 +32,8 @@ pub type Probe<K: Ordered + Copy + Owned> {
   pub readonly open: Division = no_traffic,
   // Those of the last window, if the key was watched then.
   pub readonly last: Division = no_traffic,
-  // The load wholly on the side that stays, in each of the last few windows, oldest first.
-  staying_loads: List<Load> = [],
+  // The loads of the last few windows, oldest first.
+  loads: List<Loads> = [],
   // How the key did in the last window, if it was watched then.
   pub readonly verdict: Verdict? = none,
   // How many windows in a row it has passed, up to one more than it needs.
@@ -67,9 +75,15 @@ pub fn Probe.end_window(edit self, elapsed: Duration, needed: Size, options: Opt
   @passes = if verdict == :passed { min(@passes, needed) + 1 } else { 0 }
   @verdict = verdict
   @last = replace(edit @open, no_traffic)
-  weight = if @side == :below { @last.right } else { @last.left }
-  @staying_loads.push(Load { weight, elapsed })
-  if @staying_loads.size > compared_windows { @staying_loads.remove(0) }
+  (left, right) = (Load { weight: @last.left, elapsed }, Load { weight: @last.right, elapsed })
+  @loads.push(
+    if @side == :below {
+      Loads { staying: right, moving: left }
+    } else {
+      Loads { staying: left, moving: right }
+    }
+  )
+  if @loads.size > compared_windows { @loads.remove(0) }
 }
 
 pub fn Probe.is_due_at(self, at: K, needed: Size) -> Bool { @at == at and @passes >= needed }
@@ -81,10 +95,20 @@ pub fn Probe.moves_the_lighter_side(self) -> Bool {
 
 // Whether the side that stays has lately lost half of its load or more, as it does if a tail goes.
 pub fn Probe.has_staying_load_halved(self) -> Bool {
-  now = @staying_loads.last() else return false
-  @staying_loads.any(before => {
-    2 * i128(now.weight) * before.elapsed.micros() <= i128(before.weight) * now.elapsed.micros()
+  now = @loads.last() else return false
+  @loads.any(before => {
+    (staying, stayed) = scaled(now.staying, before.staying)
+    2 * staying <= stayed
   })
+}
+
+// Whether that side lost load in the last window while the other's more than doubled, as it does if
+// a tail starts over partway through.
+pub fn Probe.has_load_crossed_back(self) -> Bool {
+  [before, now] = @loads.last_items(2) else return false
+  (staying, stayed) = scaled(now.staying, before.staying)
+  (moving, moved) = scaled(now.moving, before.moving)
+  staying < stayed and moving > 2 * moved
 }
 
 fn judge(weights: Division, elapsed: Duration, options: Options) -> Verdict {

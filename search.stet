@@ -257,7 +257,8 @@ fn first_due<K: Ordered + Copy + Owned>(
 fn Search.is_tail_beyond(self, probe: Probe<K>, windows: [Traffic<K>], range: Span<K>) -> Bool {
   require windows.size >= 3
 
-  if not probe.moves_the_lighter_side() or probe.has_staying_load_halved() { return false }
+  if not probe.moves_the_lighter_side() { return false }
+  if probe.has_staying_load_halved() or probe.has_load_crossed_back() { return false }
   match @slow_tail.last_step {
     :moved if @slow_tail.passed() is not none => true
     :rested => false
