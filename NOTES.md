@@ -4,7 +4,7 @@
 - Should a scan that a split cuts ever count as load that went to its other half? It brings no relief,
   but it can keep a useless split from failing. A queue that's three windows behind, along with scans of
   everything that are a seventh of the load, is split 33 times in 100 windows. For now such scans count,
-  as your rule for a failed split says, unless the split cut none in its first window.
+  as your rule for a failed split says, unless they're new in the second window and all that half has.
 
 ## Rules that must always hold
 1. Every key is in exactly one range.

@@ -86,12 +86,12 @@ The other statuses are `:unmeasured`, `:quiet`, `:normal`, `:busy`, `:splittable
 for a range whose split is held back by `max_ranges`.
 
 **An ordinary split has failed** if, in either of the first two windows that measure its halves, one
-half is busy and the other has less than a tenth of their two loads added together. If the split cut no
-scans in the first window, those that it cuts in the second don't count for the other half. For the
-busy half alone, `busy_windows` then counts double: in choosing and keeping a split, in its status, and
-in the samples that it keeps. Its busy windows so far count. That lasts until it's split or has a window
-that isn't busy, even if you decline a proposal. The halves of a later split start at the usual count,
-so it's never more than double.
+half is busy and the other has less than a tenth of their two loads added together. The other half
+counts as empty if all that it has in the second is scans that the split cuts, and none were cut in the
+first. For the busy half alone, `busy_windows` then counts double: in choosing and keeping a split, in
+its status, and in the samples that it keeps. Its busy windows so far count. That lasts until it's split
+or has a window that isn't busy, even if you decline a proposal. The halves of a later split start at
+the usual count, so it's never more than double.
 
 **A merge** needs two neighbors that, in each of the last `quiet_windows` windows, were both quiet and
 wouldn't have been busy as one.

@@ -72,13 +72,10 @@ spec fn has_failed_in<K: Ordered + Copy + Owned>(
 ) -> Bool {
   window = ended.get(index) else return false
   first = ended.get(half.first_window) else return false
-  newly_cut = if half.cuts_scans_in(first, range) {
-    0
-  } else {
-    weight_cut_by(window.reports, half.at, range)
-  }
-
-  other_weight = weight_in(window.reports, half.other) - newly_cut
+  served = weight_in(window.reports, half.other)
+  is_only_newly_cut =
+    not half.cuts_scans_in(first, range) and served == weight_cut_by(window.reports, half.at, range)
+  other_weight = if is_only_newly_cut { 0 } else { served }
   10 * other_weight < other_weight + weight_in(window.reports, range)
     and (if half.is_set_apart and options.set_apart_load is some(load) {
       other_weight * 1_000_000 < load * window.elapsed.micros()

@@ -137,7 +137,7 @@ pub fn Watch.end_window(
           and other_weight is some(other)
           and trial.is_failed_by(
             old @open.weight,
-            other - (old self).newly_cut_weight(),
+            (old self).counted_weight(other),
             window.elapsed,
             options,
           ))))
@@ -170,14 +170,13 @@ pub fn Watch.end_window(
 
   // There's only a search while the streak is full, so its size is the count that a key needs.
   @search.end_window(@open.weight, window.elapsed, @busy_streak.size, options)
-  newly_cut = @newly_cut_weight()
+  fails_trial = @trial is some(trial)
+    and other_weight is some(other)
+    and trial.is_failed_by(@open.weight, @counted_weight(other), window.elapsed, options)
+
   @was_cut = replace(edit @cut_weight, 0) > 0
   sample = replace(edit @open, Sample.new(options.sample_size))
   @last_weight = sample.weight
-  fails_trial = @trial is some(trial)
-    and other_weight is some(other)
-    and trial.is_failed_by(sample.weight, other - newly_cut, window.elapsed, options)
-
   @trial = @trial?.after_window()
   if not options.is_busy(sample.weight, window.elapsed) {
     @has_failed = false
@@ -238,10 +237,11 @@ fn Watch.still_works(self, split: Split<K>, options: Options) -> Bool {
   @search.is_due_at(split.at, @busy_streak.size)
 }
 
-// Scans that have only reached a split in its second window don't count for the other half. A
-// queue's consumer would otherwise seem to stay there, in the very window that takes it across.
-pub fn Watch.newly_cut_weight(self) -> Int {
-  if @trial is some(trial) and trial.windows_left == 1 and not @was_cut { @cut_weight } else { 0 }
+// The other half counts as empty if all that it has is scans which have only reached the split in
+// its second window. A queue's consumer would otherwise seem to stay there, just as it's leaving.
+pub fn Watch.counted_weight(self, other_weight: Int) -> Int {
+  is_newly_cut = @trial is some(trial) and trial.windows_left == 1 and not @was_cut
+  if is_newly_cut and other_weight == @cut_weight { 0 } else { other_weight }
 }
 
 fn Trial.after_window(self) -> Trial<K>? {

@@ -89,10 +89,10 @@ test "a split fails if either of the first two windows leaves one half under a t
     == if fails_it { :busy } else { :unsplittable(:hot_key(999)) }
 }
 
-test "scans that a split cuts only count for the other half if it cut some in the first window" {
+test "a split fails if all that a half is left with is scans that have only just reached it" {
   var splitter = just_split()
-  (first_scan, fails_it) = each((0, true), (1, false))
-  for (lower, scan) in [(900, first_scan), (0, 200), (0, 200)] {
+  (first_scan, own, fails_it) = each((0, 0, true), (1, 0, false), (0, 1, false))
+  for (lower, scan) in [(900, first_scan), (own, 200), (own, 200)] {
     splitter.record_scan(none, none, scan)
     load_halves(edit splitter, lower, 900)
   }

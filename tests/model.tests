@@ -114,13 +114,11 @@ fn keys_of(proposal: Proposal<Int>) -> Keys {
 // Whether the split that made this range left it nearly all of the load, and it's been busy since.
 fn Model.has_failed(self, range: ModelRange) -> Bool {
   for index, window in range.other_past {
-    // Scans across the boundary only count for the other half if its first window had some.
-    was_cut = range.other_past[0].accesses.any(access => range.is_reached_by(access))
-    other = Window {
-      ..window,
-      accesses: window.accesses.filter(access => was_cut or not range.is_reached_by(access)),
-    }
+    // The other half is empty if it only has scans across the boundary, and at first had none.
+    is_empty = window.accesses.all(access => range.is_reached_by(access))
+      and not range.other_past[0].accesses.any(access => range.is_reached_by(access))
 
+    other = if is_empty { Window { ..window, accesses: [] } } else { window }
     total = other.accesses.size + range.past[index].accesses.size
     is_still_busy = range.past[index..].all(each => each.reaches(@options.busy_load))
     is_excused = range.was_set_apart and other.reaches(@options.set_apart_load else never)
