@@ -154,9 +154,10 @@ weights that you reported:
 
 It has to pass each of the last `busy_windows` windows, or twice as many in the busy half of a failed
 split. With steady traffic, the proposal comes at most two windows more than that count after the
-obstacle is first reported, and until then the status is as it would be without the option. Samples
-often miss an obstacle that has little more than half of the load. The count then goes on, as long as
-the key really has more than half, or the tail is within the samples' error of being named.
+obstacle is first reported, except as said below. Until then the status is as it would be without the
+option. Samples often miss an obstacle that has little more than half of the load. The count then goes
+on, as long as the key really has more than half, or the tail is within the samples' error of being
+named.
 
 **Where.** For a hot key, the split is at that key, which parts it from the keys below. Or it's at the
 nearest higher key that you accessed, or began a scan at, in a recent window, which parts it from those
