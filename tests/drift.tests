@@ -3,6 +3,7 @@
 
 import hotranges { Options, Splitter }
 import random { Rng }
+import ./helpers { confirm_all }
 
 // In each window, `width` keys in a row are read, and the newest `speed` of them are also written
 // `writes` times each. Then the stretch moves on by `speed` keys.
@@ -65,6 +66,18 @@ test "traffic that moves slowly enough is split" (seed: Int) {
   }
 
   expect first_split(drift, options) is not none
+}
+
+test "with the defaults, traffic is split if it's eight windows deep, and not if it's seven" {
+  (width, expected) = each((105, 0), (120, 20))
+  var splitter = Splitter<Int>.new(Options { busy_load: 100, quiet_load: 10 }), splits = 0
+  for window in 0..100 {
+    for n in 0..width { splitter.record(15 * window + n) }
+    splitter.end_window(1s)
+    splits += confirm_all(edit splitter).count(each => each.action == :split)
+  }
+
+  expect splits == expected
 }
 
 test "load that swings from side to side is split within one swing" (seed: Int) {

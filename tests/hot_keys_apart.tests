@@ -90,6 +90,30 @@ test "the nearest higher key may be where a scan starts, and a scan that ends th
   expect sets_hot_key_apart(only_proposal(splitter), 550, :above)
 }
 
+test "it may also be a key whose access has no weight" {
+  var splitter = Splitter<Int>.new(setting_apart)
+  is_accessed = each(true, false)
+  for _ in 1..=7 {
+    expect splitter.proposals().is_empty()
+    if is_accessed { splitter.record(550, weight: 0) }
+    HotKey { low: 600, high: 800 }.run(edit splitter)
+  }
+
+  expect sets_hot_key_apart(only_proposal(splitter), if is_accessed { 550 } else { 600 }, :above)
+}
+
+test "a key that's read by a scan isn't a hot key" {
+  var splitter = Splitter<Int>.new(setting_apart)
+  for _ in 0..30 {
+    for key in 0..1000 { splitter.record(key) }
+    splitter.record_scan(500, 501, weight: 4000)
+    splitter.end_window(1s)
+    expect splitter.proposals().is_empty()
+  }
+
+  expect splitter.range_of(500).status == :unsplittable(:long_scans)
+}
+
 test "scattered traffic is set apart, though its nearest key is different in every window" {
   var splitter = new_splitter(), rng = random.new(1), nearest = List<Int>()
   for _ in 0..8 {

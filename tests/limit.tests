@@ -150,6 +150,32 @@ test "the window that outdates a split gives its room to another" {
   expect splitter.confirm(first) fails Outdated {}
 }
 
+// Runs a window with these weights on the keys from 1,000 up, and `lower` on each of 0 to 999.
+fn run_upper_keys(edit splitter: Splitter<Int>, lower: Int, weights: [Int]) {
+  for key in 0..1000 { splitter.record(key, lower) }
+  for n, weight in weights { splitter.record(1000 + n, weight) }
+  splitter.end_window(1s)
+}
+
+test "it does so even if the same range has another split that's due at once" {
+  max_ranges = each<Int?>(3, none)
+  var splitter = limited_to(max_ranges, [1000])
+  for _ in 1..=3 { run_upper_keys(edit splitter, 0, [50, 20, 30]) }
+  first = only_proposal(splitter)
+  expect first.at == 1001 and first.window == 3
+
+  for _ in 4..=6 { run_upper_keys(edit splitter, 1, [50, 20, 30]) }
+  expect splitter.stands(first)
+  expect statuses(splitter)
+    == [if max_ranges is none { :splittable } else { :at_limit }, :splittable]
+
+  run_upper_keys(edit splitter, 1, [20, 50, 30])
+  expect not splitter.stands(first)
+  expect statuses(splitter)
+    == [:splittable, if max_ranges is none { :splittable } else { :at_limit }]
+  if max_ranges is none { expect splitter.proposals()[1].at == 1002 }
+}
+
 test "a split that's held back can't be confirmed by guessing it" {
   var splitter = limited_to(1), unlimited = limited_to(none)
   run_even(edit splitter, 3)

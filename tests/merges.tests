@@ -1,5 +1,5 @@
 import hotranges { Options, Outdated, Span, Splitter }
-import ./helpers { only_proposal, options, run, spread }
+import ./helpers { only_proposal, options, run, spread, statuses }
 
 // With these, two quiet ranges can be too much for one.
 const narrow = Options { ..options, quiet_load: 80 }
@@ -84,6 +84,25 @@ test "a surge outdates a merge before its window has ended" {
   expect splitter.confirm(proposal) fails Outdated {}
   splitter.end_window(1h)
   expect splitter.confirm(proposal) fails Outdated {}
+}
+
+test "so does a late timer, even if the ranges have stayed quiet" {
+  var splitter = Splitter<Int>.new(Options { busy_load: 100, quiet_load: 10 }, [1])
+  load(edit splitter, 10, [9, 9])
+  merge = only_proposal(splitter)
+  load(edit splitter, 1, [54, 54], 6s)
+  expect statuses(splitter) == [:quiet, :quiet] and not splitter.stands(merge)
+}
+
+test "after a long window, a surge has to be busy for as long" {
+  var splitter = Splitter<Int>.new(Options { busy_load: 100, quiet_load: 10 }, [1])
+  load(edit splitter, 9, [])
+  splitter.end_window(1h)
+  merge = only_proposal(splitter)
+  splitter.record(0, weight: 359_999)
+  expect splitter.stands(merge)
+  splitter.record(1)
+  expect not splitter.stands(merge)
 }
 
 test "one long pause isn't a streak of quiet windows" {

@@ -62,3 +62,33 @@ test "a queue that's ten windows behind goes on being split, however it's read a
   queue = Queue { backlog: 15_000, read, write, scans, pace: 1500, direction: each(1, -1) }
   expect queue.splits(0, 200) >= 15
 }
+
+// Reports a window's traffic of a queue that's three windows behind.
+fn record_short_queue(edit splitter: Splitter<Int>, window: Int) {
+  for key in 150 * window..150 * (window + 1) {
+    splitter.record(key, weight: 10)
+    splitter.record(key + 450, weight: 10)
+  }
+}
+
+test "a queue that has no room stays at the limit, though its split would be useless" {
+  var splitter = Splitter<Int>.new(Options { busy_load: 100, quiet_load: 10, max_ranges: 1 })
+  for window in 0..30 {
+    record_short_queue(edit splitter, window)
+    splitter.end_window(1s)
+    expect splitter.range_of(0).status == if window < 2 { :busy } else { :at_limit }
+  }
+}
+
+test "scans of everything can keep a queue's useless splits from failing" {
+  (scan_weight, expected) = each((300, 1), (500, 33))
+  var splitter = Splitter<Int>.new(Options { busy_load: 100, quiet_load: 10 }), splits = 0
+  for window in 0..100 {
+    record_short_queue(edit splitter, window)
+    splitter.record_scan(none, none, scan_weight)
+    splitter.end_window(1s)
+    splits += confirm_all(edit splitter).count(each => each.action == :split)
+  }
+
+  expect splits == expected
+}

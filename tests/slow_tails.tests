@@ -129,3 +129,14 @@ test "a slow tail that's held back gets the room at its next move" {
 
   expect only_proposal(splitter).set_apart?.obstacle == :advancing_tail
 }
+
+test "until then, it's only at the limit in the windows that it moves in" {
+  var splitter = Splitter<Int>.new(Options { ..setting_apart, max_ranges: 1 }), held = List<Int>()
+  for window in 1..=30 {
+    run(edit splitter, 1, 300, 10_000 + window / 3)
+    expect splitter.proposals().is_empty()
+    if splitter.range_of(0).status == :at_limit { held.push(window) }
+  }
+
+  expect held == [15, 18, 21, 24, 27, 30]
+}
