@@ -30,9 +30,7 @@ pub type Probe<K: Ordered + Copy + Owned> {
   pub readonly side: Side,
   // The exact weights of the open window.
   pub readonly open: Division = no_traffic,
-  // Those of the last window, if the key was watched then.
-  pub readonly last: Division = no_traffic,
-  // The loads of the last few windows, oldest first.
+  // The loads of the last few windows that the key was watched in, oldest first.
   loads: List<Loads> = [],
   // How the key did in the last window, if it was watched then.
   pub readonly verdict: Verdict? = none,
@@ -74,15 +72,10 @@ pub fn Probe.end_window(edit self, elapsed: Duration, needed: Size, options: Opt
   verdict = judge(@open, elapsed, options)
   @passes = if verdict == :passed { min(@passes, needed) + 1 } else { 0 }
   @verdict = verdict
-  @last = replace(edit @open, no_traffic)
-  (left, right) = (Load { weight: @last.left, elapsed }, Load { weight: @last.right, elapsed })
-  @loads.push(
-    if @side == :below {
-      Loads { staying: right, moving: left }
-    } else {
-      Loads { staying: left, moving: right }
-    }
-  )
+  weights = replace(edit @open, no_traffic)
+  (left, right) = (Load { weight: weights.left, elapsed }, Load { weight: weights.right, elapsed })
+  (moving, staying) = if @side == :below { (left, right) } else { (right, left) }
+  @loads.push(Loads { staying, moving })
   if @loads.size > compared_windows { @loads.remove(0) }
 }
 
@@ -90,7 +83,7 @@ pub fn Probe.is_due_at(self, at: K, needed: Size) -> Bool { @at == at and @passe
 
 // Whether the side to move had less of the last window's traffic than the side that stays.
 pub fn Probe.moves_the_lighter_side(self) -> Bool {
-  if @side == :below { @last.left < @last.right } else { @last.right < @last.left }
+  @loads.last() is some(last) and last.moving.weight < last.staying.weight
 }
 
 // Whether the side that stays has lately lost half of its load or more, as it does if a tail goes.
