@@ -111,7 +111,7 @@ pub type Splitter<K: Ordered + Copy + Owned> {
   }
 
   claim every index, each in @watches {
-    each.search.is_true_of(@history, @partition.span(index), @options)
+    each.has_probes_of(@history, @partition.span(index), @options)
   }
 
   // No window is judged that's shorter than `min_window`.
@@ -283,9 +283,9 @@ pub fn Splitter.record_scan(edit self, start: K?, end: K?, weight: Weight = 1) f
 
     invariant every at, each in @watches {
       if first <= at < index {
-        each.search.has_weighed(:scan(scan), weight, (old @watches)[at].search)
+        each.has_weighed(:scan(scan), weight, (old @watches)[at])
       } else {
-        identical(each.search, (old @watches)[at].search)
+        identical(each, (old @watches)[at])
       }
     }
 
@@ -356,7 +356,7 @@ fn Splitter.judge_window(edit self, elapsed: Duration) {
     }
 
     invariant every at in 0..index {
-      @watches[at].search.is_true_of(@history, @partition.span(at), @options)
+      @watches[at].has_probes_of(@history, @partition.span(at), @options)
     }
 
     invariant every at in 0..index {

@@ -39,7 +39,6 @@ data Tail<K: Ordered + Copy + Owned> {
   scan_edge: K? = none,
 }
 
-// Once a set-apart has been proposed, there's no hot key or tail, and just its probe is left.
 pub type Search<K: Ordered + Copy + Owned> {
   hot: HotKey<K> = HotKey {},
   tail: Tail<K> = Tail {},
@@ -106,11 +105,6 @@ pub fn Search.end_window(
   @hot.weight = 0
   for edit probe in @hot.probes { probe.end_window(elapsed, needed, options) }
   for edit probe in @tail.probes { probe.end_window(elapsed, needed, options) }
-}
-
-pub fn Search.is_due_at(self, at: K, needed: Size) -> Bool {
-  @hot.probes.any(probe => probe.is_due_at(at, needed))
-    or @tail.probes.any(probe => probe.is_due_at(at, needed))
 }
 
 // Picks the keys to probe in the next window, given the obstacle of the one that has just ended.
@@ -224,7 +218,10 @@ pub fn Search.due(
   range: Span<K>,
 ) -> (K, SetApart<K>)? {
   require windows.size >= 3
-  claim if result is some((at, _)) { range.can_split_at(at) and @is_due_at(at, windows.size) }
+  claim if result is some((at, _)) {
+    range.can_split_at(at) and @probe_due_at(at, windows.size) is not none
+  }
+
   claim if result is some((at, why)) and why.obstacle == :advancing_tail {
     any probe in @tail.probes {
       probe.at == at and probe.side == why.side and probe.moves_the_lighter_side()
@@ -266,24 +263,10 @@ fn Search.is_tail_beyond(self, probe: Probe<K>, windows: [Traffic<K>], range: Sp
   }
 }
 
-// The set-apart at this key has been proposed, so from now on only that key is probed.
-pub fn Search.settle(edit self, at: K, needed: Size) {
-  claim @keeps_probes_of(old self) and @hot.weight == 0
-  claim @is_due_at(at, needed) == (old self).is_due_at(at, needed)
-
-  self = Search {
-    hot: HotKey { probes: one_due_at(@hot.probes, at, needed) },
-    tail: Tail { probes: one_due_at(@tail.probes, at, needed) },
-  }
-}
-
-fn one_due_at<K: Ordered + Copy + Owned>(
-  probes: [Probe<K>],
-  at: K,
-  needed: Size,
-) -> List<Probe<K>> {
-  probe = probes.first_where(each => each.is_due_at(at, needed)) else return []
-  [probe]
+// Returns a probe of this key that has passed its count.
+pub fn Search.probe_due_at(self, at: K, needed: Size) -> Probe<K>? {
+  @hot.probes.first_where(probe => probe.is_due_at(at, needed))
+    else @tail.probes.first_where(probe => probe.is_due_at(at, needed))
 }
 
 // Every probe has gained this access.
@@ -313,12 +296,6 @@ pub spec fn Search.fits_in(self, total: Int) -> Bool {
 pub spec fn Search.is_true_of(self, history: History<K>, range: Span<K>, options: Options) -> Bool {
   (every probe in @hot.probes { probe.is_true_of(history, range, options) })
     and every probe in @tail.probes { probe.is_true_of(history, range, options) }
-}
-
-// Each probe is as it was.
-pub spec fn Search.keeps_probes_of(self, before: Search<K>) -> Bool {
-  (every probe in @hot.probes { before.hot.probes.has(probe) })
-    and every probe in @tail.probes { before.tail.probes.has(probe) }
 }
 
 // Each probe is as it was, or else has counted nothing.

@@ -5,6 +5,7 @@ import ./diagnosis { Obstacle, diagnose }
 import ./history { History, PastWindow, is_drawn_from, weight_cut_by, weight_in }
 import ./options { Options }
 import ./origins { Half, has_failed }
+import ./probe { Probe }
 import ./sample { Sample }
 import ./search { Search, SetApart }
 import ./span { Side, Span }
@@ -65,12 +66,18 @@ pub type Watch<K: Ordered + Copy + Owned> {
   pub readonly was_cut: Bool = false,
   // The split that made this range left it nearly all of the load, and it's been busy ever since.
   pub readonly has_failed: Bool = false,
-  // It's empty unless the range has a set-apart, or an obstacle that could lead to one.
+  // It's empty unless the range has an obstacle that could lead to a set-apart.
   pub readonly search: Search<K> = Search.new(),
+  // Once a set-apart is proposed, the search is over, and this goes on weighing its key.
+  pub readonly set_apart_probe: Box<Probe<K>>? = none,
 }
   claim (@status is :splittable | :at_limit) == (@split is not none)
   claim @allows_streak(@busy_streak.size)
   claim @search.fits_in(@open.weight)
+  claim if @set_apart_probe is some(probe) {
+    probe.open_weight() <= @open.weight and not @search.is_active() and @status is :splittable
+  }
+
   claim 0 <= @cut_weight <= @open.weight
 
   // A key is only called hot while it takes more than half of the last window's sample.
@@ -96,6 +103,7 @@ pub fn Watch.record(edit self, key: K, weight: Weight, edit rng: Rng) {
 
   @open.add(weight, edit rng, () => :point(key))
   if @search.is_active() { @search.record(key, weight) }
+  if edit @set_apart_probe is some(probe) { probe.record(key, weight) }
 }
 
 pub fn Watch.record_scan(edit self, scan: Span<K>, weight: Weight, edit rng: Rng) {
@@ -103,6 +111,7 @@ pub fn Watch.record_scan(edit self, scan: Span<K>, weight: Weight, edit rng: Rng
 
   @open.add(weight, edit rng, () => :scan(scan))
   if @search.is_active() { @search.record_scan(scan, weight) }
+  if edit @set_apart_probe is some(probe) { probe.record_scan(scan, weight) }
   if @trial is some(trial) and scan.can_split_at(trial.at) { @cut_weight += weight }
 }
 
@@ -152,13 +161,13 @@ pub fn Watch.end_window(
   }
 
   claim every history: History<K> {
-    if (old self).search.is_true_of(history, range, options) {
-      @search.is_true_of(history.after_window(window.elapsed), range, options)
+    if (old self).has_probes_of(history, range, options) {
+      @has_probes_of(history.after_window(window.elapsed), range, options)
     }
   }
 
   claim every history: History<K> {
-    if (old self).search.is_true_of(history, range, options) and @status is :at_limit {
+    if (old self).has_probes_of(history, range, options) and @status is :at_limit {
       @leaves_its_tail_in_place(history.after_window(window.elapsed).ago(0), range)
     }
   }
@@ -170,6 +179,10 @@ pub fn Watch.end_window(
 
   // There's only a search while the streak is full, so its size is the count that a key needs.
   @search.end_window(@open.weight, window.elapsed, @busy_streak.size, options)
+  if edit @set_apart_probe is some(probe) {
+    probe.end_window(window.elapsed, @busy_streak.size, options)
+  }
+
   fails_trial = @trial is some(trial)
     and other_weight is some(other)
     and trial.is_failed_by(@open.weight, @counted_weight(other), window.elapsed, options)
@@ -183,6 +196,7 @@ pub fn Watch.end_window(
     @busy_streak = []
     @split = none
     @search = Search.new()
+    @set_apart_probe = none
     @status = if options.is_quiet(sample.weight, window.elapsed) { :quiet } else { :normal }
     return
   }
@@ -193,12 +207,14 @@ pub fn Watch.end_window(
   @busy_streak.remove_range(0, Int(max(@busy_streak.size - needed, 0)))
   if @busy_streak.size < needed {
     @split = none
+    @set_apart_probe = none
     @status = :busy
     return
   }
 
   // A split that still works is kept, so that sampling noise doesn't outdate it in every window.
   if @status is :splittable and @split is some(split) and @still_works(split, options) { return }
+  @set_apart_probe = none
   if split_point.choose(@busy_streak, range, options) is some(at) {
     @split = Split { at, window: window.number }
     @status = :at_limit
@@ -226,15 +242,15 @@ pub fn Watch.propose_split(edit self) {
 
   @status = :splittable
   if @split is some(split) and split.set_apart is not none {
-    @search.settle(split.at, @busy_streak.size)
-  } else {
-    @search = Search.new()
+    @set_apart_probe = @search.probe_due_at(split.at, @busy_streak.size).map(probe => Box.of(probe))
   }
+
+  @search = Search.new()
 }
 
 fn Watch.still_works(self, split: Split<K>, options: Options) -> Bool {
   if split.set_apart is none { return split_point.works(@busy_streak, split.at, options) }
-  @search.is_due_at(split.at, @busy_streak.size)
+  @set_apart_probe is some(probe) and probe.is_due_at(split.at, @busy_streak.size)
 }
 
 // The other half counts as empty if all that it has is scans which have only reached the split in
@@ -266,32 +282,56 @@ pub fn Watch.withdraw_split(edit self) {
   @busy_streak = []
   @split = none
   @search = Search.new()
+  @set_apart_probe = none
   @status = :busy
 }
 
 // The open window has gained this access, and nothing else has changed.
 spec fn Watch.has_sampled(self, access: Access<K>, weight: Int, before: Watch<K>) -> Bool {
-  identical(self, Watch { ..before, open: @open, search: @search, cut_weight: @cut_weight })
+  identical(self, Watch {
+    ..before,
+    open: @open,
+    search: @search,
+    set_apart_probe: @set_apart_probe,
+    cut_weight: @cut_weight,
+  })
     and @open.weight == before.open.weight + weight
     and @cut_weight
       == before.cut_weight
         + (if @trial is some(trial) and is_cut_by(access, trial.at) { weight } else { 0 })
     and @open.max_size == before.open.max_size
-    and @search.has_weighed(access, weight, before.search)
+    and @has_weighed(access, weight, before)
     and every item in @open.items {
       before.open.items.has(item) or (weight > 0 and item == access)
     }
 }
 
+// Every probe has gained this access.
+pub spec fn Watch.has_weighed(self, access: Access<K>, weight: Int, before: Watch<K>) -> Bool {
+  @search.has_weighed(access, weight, before.search)
+    and if before.set_apart_probe is some(earlier) {
+      @set_apart_probe is some(probe) and probe.has_weighed(access, weight, earlier)
+    } else {
+      @set_apart_probe is none
+    }
+}
+
 // Nothing has changed, except that a split which was held back may have been proposed.
 pub spec fn Watch.has_at_most_proposed_since(self, before: Watch<K>) -> Bool {
-  identical(self, Watch { ..before, status: @status, search: @search })
-    and (@status == before.status or (before.status is :at_limit and @status is :splittable))
-    and @search.keeps_probes_of(before.search)
+  if identical(self, before) { return true }
+  before.status is :at_limit
+    and @status is :splittable
+    and identical(self, Watch {
+      ..before,
+      status: @status,
+      search: Search.new(),
+      set_apart_probe: @set_apart_probe,
+    })
     and if @split is some(split) and split.set_apart is not none {
-      if before.search.is_due_at(split.at, @busy_streak.size) {
-        @search.is_due_at(split.at, @busy_streak.size)
-      }
+      before.search.probe_due_at(split.at, @busy_streak.size)
+        == @set_apart_probe.map(probe => probe.value)
+    } else {
+      @set_apart_probe is none
     }
 }
 
@@ -313,8 +353,10 @@ pub spec fn Watch.supports_its_split(self, elapsed: Duration, options: Options) 
     and @busy_streak.size == @busy_windows(options)
     and if split.set_apart is none {
       every traffic in @busy_streak { traffic.is_divided_by(split.at, options) }
+    } else if @status is :splittable {
+      @set_apart_probe is some(probe) and probe.is_due_at(split.at, @busy_streak.size)
     } else {
-      @search.is_due_at(split.at, @busy_streak.size)
+      @search.probe_due_at(split.at, @busy_streak.size) is not none
     }
 }
 
@@ -341,6 +383,17 @@ pub spec fn Watch.has_weights_of(self, history: History<K>, range: Span<K>) -> B
     and if @last_weight is some(weight) {
       history.ended.last() is some(window) and weight == weight_in(window.reports, range)
     }
+}
+
+// Its probes have weighed what was reported to this range.
+pub spec fn Watch.has_probes_of(
+  self,
+  history: History<K>,
+  range: Span<K>,
+  options: Options,
+) -> Bool {
+  @search.is_true_of(history, range, options)
+    and if @set_apart_probe is some(probe) { probe.is_true_of(history, range, options) }
 }
 
 // It's on trial until two windows have measured it, and it has failed just when the history says.
