@@ -81,6 +81,10 @@ pub fn Probe.end_window(edit self, elapsed: Duration, needed: Size, options: Opt
 
 pub fn Probe.is_due_at(self, at: K, needed: Size) -> Bool { @at == at and @passes >= needed }
 
+pub fn Probe.is_due_in(self, range: Span<K>, needed: Size) -> Bool {
+  @passes >= needed and range.can_split_at(@at)
+}
+
 // Whether the side to move had less of the last window's traffic than the side that stays.
 pub fn Probe.moves_the_lighter_side(self) -> Bool {
   @loads.last() is some(last) and last.moving.weight < last.staying.weight

@@ -6,6 +6,7 @@
 
 import ./diagnosis { Obstacle, diagnose, is_still_moving, side_behind }
 import ./history { History }
+import ./hot_key { HotKeySearch }
 import ./options { Options }
 import ./probe { Probe }
 import ./slow_tail { SlowTail }
@@ -19,17 +20,6 @@ pub data SetApart<K: Ordered + Copy + Owned> { obstacle: Obstacle<K>, side: Side
 // A key behind a tail waits this many windows for the scans that cut it to move on.
 const max_scan_wait = 8
 
-data HotKey<K: Ordered + Copy + Owned> {
-  key: K? = none,
-  probes: List<Probe<K>> = [],
-  // The nearest key above it at which an access of the open window starts.
-  next_key: K? = none,
-  // Its exact weight in the open window.
-  weight: Int = 0,
-  // Whether that came to more than half of the last window.
-  was_hot: Bool = false,
-}
-
 data Tail<K: Ordered + Copy + Owned> {
   behind: Side? = none,
   probes: List<Probe<K>> = [],
@@ -40,40 +30,30 @@ data Tail<K: Ordered + Copy + Owned> {
 }
 
 pub type Search<K: Ordered + Copy + Owned> {
-  hot: HotKey<K> = HotKey {},
+  hot: Box<HotKeySearch<K>>? = none,
   tail: Tail<K> = Tail {},
   slow_tail: SlowTail<K> = SlowTail.new(),
 }
-  claim @hot.probes.size <= 2 and @tail.probes.size <= 2 and @hot.weight >= 0
+  claim @tail.probes.size <= 2
 
 pub fn Search.new() -> Search<K> { Search {} }
 
 // Most ranges have no search, and asking this first spares their accesses a call.
-pub fn Search.is_active(self) -> Bool { not (@hot.probes.is_empty() and @tail.probes.is_empty()) }
+pub fn Search.is_active(self) -> Bool { @hot is not none or not @tail.probes.is_empty() }
 
 pub fn Search.record(edit self, key: K, weight: Size) {
   claim @has_weighed(:point(key), weight, old self)
 
-  for edit probe in @hot.probes { probe.record(key, weight) }
+  if edit @hot is some(hot) { hot.record(key, weight) }
   for edit probe in @tail.probes { probe.record(key, weight) }
-  if @hot.key is some(hot) and hot == key { @hot.weight += weight }
-  @hot.note_start(key)
 }
 
 pub fn Search.record_scan(edit self, scan: Span<K>, weight: Size) {
   claim @has_weighed(:scan(scan), weight, old self)
 
-  for edit probe in @hot.probes { probe.record_scan(scan, weight) }
+  if edit @hot is some(hot) { hot.record_scan(scan, weight) }
   for edit probe in @tail.probes { probe.record_scan(scan, weight) }
-  if scan.start is some(start) { @hot.note_start(start) }
   if @tail.scan_wait == max_scan_wait and weight > 0 { @tail.note_edge(scan) }
-}
-
-fn HotKey.note_start(edit self, key: K) {
-  if @key is some(hot) and hot < key {
-    if @next_key is some(next) and next <= key { return }
-    @next_key = key
-  }
 }
 
 fn Tail.note_edge(edit self, scan: Span<K>) {
@@ -101,9 +81,7 @@ pub fn Search.end_window(
     }
   }
 
-  @hot.was_hot = 2 * i128(@hot.weight) > weight
-  @hot.weight = 0
-  for edit probe in @hot.probes { probe.end_window(elapsed, needed, options) }
+  if edit @hot is some(hot) { hot.end_window(weight, elapsed, needed, options) }
   for edit probe in @tail.probes { probe.end_window(elapsed, needed, options) }
 }
 
@@ -115,7 +93,8 @@ pub fn Search.follow(edit self, obstacle: Obstacle<K>, windows: [Traffic<K>], ra
   require windows.size >= 3
   claim @only_starts_probes_since(old self)
 
-  @hot.follow(obstacle)
+  @keep_hot_key(obstacle)
+  if @hot is none and obstacle is :hot_key(key) { @hot = Box.of(HotKeySearch.new(key)) }
   @slow_tail.follow(windows)
   @tail.follow(obstacle, @slow_tail, windows, range)
 }
@@ -125,34 +104,22 @@ pub fn Search.keep_following(edit self, windows: [Traffic<K>], range: Span<K>, o
   require windows.size >= 3
   claim @only_starts_probes_since(old self)
 
-  (key, behind) = (@hot.key, @tail.behind)
-  if key is none and behind is none {
+  behind = @tail.behind
+  if @hot is none and behind is none {
     self = Search.new()
     return
   }
 
-  @follow(diagnose(windows, range, options), windows, range)
-  if @hot.key != key { @hot = HotKey {} }
+  obstacle = diagnose(windows, range, options)
+  @keep_hot_key(obstacle)
+  @slow_tail.follow(windows)
+  @tail.follow(obstacle, @slow_tail, windows, range)
   if @tail.behind != behind { @tail = Tail {} }
 }
 
-fn HotKey.follow(edit self, obstacle: Obstacle<K>) {
-  key: K? = match obstacle {
-    :hot_key(named) => named
-    :advancing_tail => none
-    :long_scans | :unsettled => if @was_hot { @key } else { none }
-  }
-
-  if key is none or key != @key { self = HotKey { key } }
-  if key is some(hot) { @probe_around(hot) }
-}
-
-// A key that's passing is kept even if a nearer one turns up, or scattered traffic, whose nearest
-// key is different in every window, would never finish a count.
-fn HotKey.probe_around(edit self, hot: K) {
-  if @probes.is_empty() { @probes.push(Probe.new(hot, :below)) }
-  if @probes.get(1) is some(above) and above.passes == 0 { @probes.truncate(1) }
-  if @next_key.take() is some(next) and @probes.size == 1 { @probes.push(Probe.new(next, :above)) }
+fn Search.keep_hot_key(edit self, obstacle: Obstacle<K>) {
+  edit hot = @hot else return
+  if hot.is_still_hot(obstacle) { hot.pick_key_above() } else { @hot = none }
 }
 
 fn Tail.follow(
@@ -228,25 +195,22 @@ pub fn Search.due(
     }
   }
 
-  if @hot.key is some(key)
-      and first_due(@hot.probes, obstacle == :hot_key(key), windows.size, range) is some(probe) {
-    return (probe.at, SetApart { obstacle: :hot_key(key), side: probe.side })
+  needed = windows.size
+  if @hot is some(hot)
+      and hot.first_probe(each => each.is_due_in(range, needed)) is some(probe)
+      and is_ready(probe, obstacle == :hot_key(hot.key), needed) {
+    return (probe.at, SetApart { obstacle: :hot_key(hot.key), side: probe.side })
   }
 
-  probe = try first_due(@tail.probes, obstacle == :advancing_tail, windows.size, range)
+  probe = try @tail.probes.first_where(each => each.is_due_in(range, needed))
+  if not is_ready(probe, obstacle == :advancing_tail, needed) { return none }
   if not @is_tail_beyond(probe, windows, range) { return none }
   (probe.at, SetApart { obstacle: :advancing_tail, side: probe.side })
 }
 
-// If the probes' obstacle hasn't been named in this window, its set-apart waits for one more.
-fn first_due<K: Ordered + Copy + Owned>(
-  probes: [Probe<K>],
-  is_named: Bool,
-  needed: Size,
-  range: Span<K>,
-) -> read Probe<K>? {
-  probe = try probes.first_where(each => each.passes >= needed and range.can_split_at(each.at))
-  if is_named or probe.passes > needed { probe } else { none }
+// If a due probe's obstacle hasn't been named in this window, its set-apart waits for one more.
+fn is_ready<K: Ordered + Copy + Owned>(probe: Probe<K>, is_named: Bool, needed: Size) -> Bool {
+  is_named or probe.passes > needed
 }
 
 // Whether the last window had a tail on the side that stays. The samples can't tell alone: when a
@@ -265,15 +229,21 @@ fn Search.is_tail_beyond(self, probe: Probe<K>, windows: [Traffic<K>], range: Sp
 
 // Returns a probe of this key that has passed its count.
 pub fn Search.probe_due_at(self, at: K, needed: Size) -> Probe<K>? {
-  @hot.probes.first_where(probe => probe.is_due_at(at, needed))
-    else @tail.probes.first_where(probe => probe.is_due_at(at, needed))
+  if @hot is some(hot) and hot.first_probe(each => each.is_due_at(at, needed)) is some(probe) {
+    return probe
+  }
+
+  @tail.probes.first_where(each => each.is_due_at(at, needed))
 }
 
 // Every probe has gained this access.
 pub spec fn Search.has_weighed(self, access: Access<K>, weight: Int, before: Search<K>) -> Bool {
-  @hot.weight <= before.hot.weight + weight
-    and have_weighed(@hot.probes, access, weight, before.hot.probes)
-    and have_weighed(@tail.probes, access, weight, before.tail.probes)
+  have_weighed(@tail.probes, access, weight, before.tail.probes)
+    and if before.hot is some(earlier) {
+      @hot is some(hot) and hot.has_weighed(access, weight, earlier)
+    } else {
+      @hot is none
+    }
 }
 
 spec fn have_weighed<K: Ordered + Copy + Owned>(
@@ -288,19 +258,21 @@ spec fn have_weighed<K: Ordered + Copy + Owned>(
 
 // None of its sums for the open window is more than this total.
 pub spec fn Search.fits_in(self, total: Int) -> Bool {
-  @hot.weight <= total
-    and (every probe in @hot.probes { probe.open_weight() <= total })
-    and every probe in @tail.probes { probe.open_weight() <= total }
+  @hot_weight() <= total and @all_probes(probe => probe.open_weight() <= total)
 }
 
 pub spec fn Search.is_true_of(self, history: History<K>, range: Span<K>, options: Options) -> Bool {
-  (every probe in @hot.probes { probe.is_true_of(history, range, options) })
-    and every probe in @tail.probes { probe.is_true_of(history, range, options) }
+  @all_probes(probe => probe.is_true_of(history, range, options))
 }
 
 // Each probe is as it was, or else has counted nothing.
 spec fn Search.only_starts_probes_since(self, before: Search<K>) -> Bool {
-  @hot.weight <= before.hot.weight
-    and (every probe in @hot.probes { before.hot.probes.has(probe) or probe.is_new() })
-    and every probe in @tail.probes { before.tail.probes.has(probe) or probe.is_new() }
+  @hot_weight() <= before.hot_weight()
+    and @all_probes(probe => probe.is_new() or not before.all_probes(each => each != probe))
 }
+
+spec fn Search.all_probes(self, test: pure fn(Probe<K>) -> Bool) -> Bool {
+  (if @hot is some(hot) { hot.all_probes(test) }) and every probe in @tail.probes { test(probe) }
+}
+
+spec fn Search.hot_weight(self) -> Int { @hot?.weight else 0 }
