@@ -9,17 +9,12 @@ import ./traffic { Access, Division, is_cut_by, is_left_of, is_right_of }
 const no_traffic = Division { left: 0, right: 0, cut: 0 }
 
 // A tail may stop partway through a window, so its load is compared with more than the one before.
-const compared_windows = 3
+const kept_windows = 3
 
-data Load { weight: Int, elapsed: Duration }
-
-// Cross-multiplies two loads, so that they can be compared exactly.
-fn scaled(a: Load, b: Load) -> (i128, i128) {
-  (i128(a.weight) * b.elapsed.micros(), i128(b.weight) * a.elapsed.micros())
-}
+pub data Load { weight: Int, elapsed: Duration }
 
 // The loads that were wholly on each side of the key in one window.
-data Loads { staying: Load, moving: Load }
+pub data Loads { staying: Load, moving: Load }
 
 pub type Verdict = passed | too_light | cuts_too_much
 
@@ -31,7 +26,7 @@ pub type Probe<K: Ordered + Copy + Owned> {
   // The exact weights of the open window.
   pub readonly open: Division = no_traffic,
   // The loads of the last few windows that the key was watched in, oldest first.
-  loads: List<Loads> = [],
+  pub readonly loads: List<Loads> = [],
   // How the key did in the last window, if it was watched then.
   pub readonly verdict: Verdict? = none,
   // How many windows in a row it has passed, up to one more than it needs.
@@ -76,7 +71,7 @@ pub fn Probe.end_window(edit self, elapsed: Duration, needed: Size, options: Opt
   (left, right) = (Load { weight: weights.left, elapsed }, Load { weight: weights.right, elapsed })
   (moving, staying) = if @side == :below { (left, right) } else { (right, left) }
   @loads.push(Loads { staying, moving })
-  if @loads.size > compared_windows { @loads.remove(0) }
+  if @loads.size > kept_windows { @loads.remove(0) }
 }
 
 pub fn Probe.is_due_at(self, at: K, needed: Size) -> Bool { @at == at and @passes >= needed }
@@ -88,24 +83,6 @@ pub fn Probe.is_due_in(self, range: Span<K>, needed: Size) -> Bool {
 // Whether the side to move had less of the last window's traffic than the side that stays.
 pub fn Probe.moves_the_lighter_side(self) -> Bool {
   @loads.last() is some(last) and last.moving.weight < last.staying.weight
-}
-
-// Whether the side that stays has lately lost half of its load or more, as it does if a tail goes.
-pub fn Probe.has_staying_load_halved(self) -> Bool {
-  now = @loads.last() else return false
-  @loads.any(before => {
-    (staying, stayed) = scaled(now.staying, before.staying)
-    2 * staying <= stayed
-  })
-}
-
-// Whether that side lost load in the last window while the other's more than doubled, as it does if
-// a tail starts over partway through.
-pub fn Probe.has_load_crossed_back(self) -> Bool {
-  [before, now] = @loads.last_items(2) else return false
-  (staying, stayed) = scaled(now.staying, before.staying)
-  (moving, moved) = scaled(now.moving, before.moving)
-  staying < stayed and moving > 2 * moved
 }
 
 fn judge(weights: Division, elapsed: Duration, options: Options) -> Verdict {

@@ -4,14 +4,16 @@
 // reported, this picks two keys and probes them in the windows that follow. A key that rests
 // between moves may be a slow tail or may have stopped for good, so it's searched for as both.
 
-import ./diagnosis { Obstacle, diagnose, is_still_moving, side_behind }
+import ./diagnosis { Obstacle, diagnose }
 import ./history { History }
 import ./hot_key { HotKeySearch }
 import ./options { Options }
 import ./probe { Probe }
-import ./slow_tail { SlowTail }
 import ./span { Side, Span }
-import ./tail { passed_key }
+import ./tail {
+  SlowTail, has_load_crossed_back, has_staying_load_halved, is_still_moving, passed_key,
+  side_behind,
+}
 import ./traffic { Access, Traffic }
 
 // Why a set-apart was proposed, and which side of its boundary has the traffic to move away.
@@ -219,7 +221,7 @@ fn Search.is_tail_beyond(self, probe: Probe<K>, windows: [Traffic<K>], range: Sp
   require windows.size >= 3
 
   if not probe.moves_the_lighter_side() { return false }
-  if probe.has_staying_load_halved() or probe.has_load_crossed_back() { return false }
+  if has_staying_load_halved(probe.loads) or has_load_crossed_back(probe.loads) { return false }
   match @slow_tail.last_step {
     :moved if @slow_tail.passed() is not none => true
     :rested => false
