@@ -21,7 +21,8 @@ import ./sample { too_much_weight }
 import ./search
 import ./span { is_orderable }
 import ./traffic { Access, reaches, scanned }
-import ./watch { Trial, Watch, Window, divides_its_window, is_busy_sample }
+import ./trial { Trial }
+import ./watch { Watch, Window, divides_its_window, is_busy_sample }
 
 pub type Options = options.Options
 pub type BusyWindowCount = options.BusyWindowCount
@@ -703,8 +704,8 @@ fn Splitter.split(edit self, index: Int, at: K, is_set_apart: Bool) {
   proof parts_and_whole(@history.open, @partition.span(index), at)
   @origins = proof_only(@origins.after_split(@partition.span(index), at, is_set_apart, @history))
   is_partial = @watches[index].open.weight > 0
-  lower = Watch<K>.new(@options, is_partial, Trial { at, other_half: :above, is_set_apart })
-  upper = Watch<K>.new(@options, is_partial, Trial { at, other_half: :below, is_set_apart })
+  lower = Watch<K>.new(@options, is_partial, Trial.new(at, other_half: :above, is_set_apart))
+  upper = Watch<K>.new(@options, is_partial, Trial.new(at, other_half: :below, is_set_apart))
   @watches[index] = Box.of(upper)
   @watches.insert(index, Box.of(lower))
   @partition.split(index, at)

@@ -10,7 +10,8 @@ import ./sample { Sample }
 import ./search { Search, SetApart }
 import ./span { Side, Span }
 import ./split_point
-import ./traffic { Access, Traffic, is_cut_by, is_left_of, is_right_of }
+import ./traffic { Access, Traffic }
+import ./trial { Trial, is_trial_of }
 
 // The cost of one access, in any unit that the options' loads use too.
 pub type Weight = Int where 0 <= it <= 0xffff_ffff
@@ -35,17 +36,6 @@ pub data Window { number: Int, elapsed: Duration }
 // A split that was chosen at the end of this window.
 pub data Split<K: Ordered + Copy + Owned> { at: K, window: Int, set_apart: SetApart<K>? = none }
 
-// A split is judged by the first few windows that measure its halves.
-const trial_windows = 2
-
-// What a half of a split needs to know until that split has been judged.
-pub data Trial<K: Ordered + Copy + Owned> {
-  at: K,
-  other_half: Side,
-  is_set_apart: Bool,
-  windows_left: Int = trial_windows,
-} where 1 <= windows_left <= trial_windows
-
 pub type Watch<K: Ordered + Copy + Owned> {
   // The traffic of the window that's still open.
   pub readonly open: Sample<Access<K>>,
@@ -59,11 +49,8 @@ pub type Watch<K: Ordered + Copy + Owned> {
   pub readonly status: Status<K> = :unmeasured,
   // The split that's proposed, or the one that the limit holds back. The status says which.
   pub readonly split: Split<K>? = none,
+  // It's on trial if a split has only just made it.
   pub readonly trial: Trial<K>? = none,
-  // The weight of the open window's scans that the split on trial cuts, and whether it cut any in
-  // the last window.
-  pub readonly cut_weight: Int = 0,
-  pub readonly was_cut: Bool = false,
   // The split that made this range left it nearly all of the load, and it's been busy ever since.
   pub readonly has_failed: Bool = false,
   // It's empty unless the range has an obstacle that could lead to a set-apart.
@@ -78,7 +65,7 @@ pub type Watch<K: Ordered + Copy + Owned> {
     probe.open_weight() <= @open.weight and not @search.is_active() and @status is :splittable
   }
 
-  claim 0 <= @cut_weight <= @open.weight
+  claim if @trial is some(trial) { trial.cut_weight <= @open.weight }
 
   // A key is only called hot while it takes more than half of the last window's sample.
   claim if @status is :unsplittable(:hot_key(key)) {
@@ -112,7 +99,7 @@ pub fn Watch.record_scan(edit self, scan: Span<K>, weight: Weight, edit rng: Rng
   @open.add(weight, edit rng, () => :scan(scan))
   if @search.is_active() { @search.record_scan(scan, weight) }
   if edit @set_apart_probe is some(probe) { probe.record_scan(scan, weight) }
-  if @trial is some(trial) and scan.can_split_at(trial.at) { @cut_weight += weight }
+  if edit @trial is some(trial) { trial.record_scan(scan, weight) }
 }
 
 // While the range is on trial, `other_weight` is the other half's total for the same window. A new
@@ -135,7 +122,6 @@ pub fn Watch.end_window(
   claim @supports_its_split(window.elapsed, options)
   claim @last_weight == if old @is_partial { none } else { some(old @open.weight) }
   claim not @is_partial and @open.weight == 0
-  claim @was_cut == (not old @is_partial and old @cut_weight > 0)
   claim @trial == (old self).next_trial()
 
   claim @has_failed
@@ -144,12 +130,7 @@ pub fn Watch.end_window(
       and (old @has_failed
         or (old @trial is some(trial)
           and other_weight is some(other)
-          and trial.is_failed_by(
-            old @open.weight,
-            (old self).counted_weight(other),
-            window.elapsed,
-            options,
-          ))))
+          and trial.is_failed_by(old @open.weight, other, window.elapsed, options))))
 
   claim every history: History<K> {
     if window.elapsed > 0s
@@ -173,7 +154,7 @@ pub fn Watch.end_window(
   }
 
   if @is_partial {
-    self = Watch.new(options, is_partial: false, trial: @trial)
+    self = Watch.new(options, is_partial: false, trial: @trial?.after_window(was_measured: false))
     return
   }
 
@@ -185,12 +166,11 @@ pub fn Watch.end_window(
 
   fails_trial = @trial is some(trial)
     and other_weight is some(other)
-    and trial.is_failed_by(@open.weight, @counted_weight(other), window.elapsed, options)
+    and trial.is_failed_by(@open.weight, other, window.elapsed, options)
 
-  @was_cut = replace(edit @cut_weight, 0) > 0
   sample = replace(edit @open, Sample.new(options.sample_size))
   @last_weight = sample.weight
-  @trial = @trial?.after_window()
+  @trial = @trial?.after_window(was_measured: true)
   if not options.is_busy(sample.weight, window.elapsed) {
     @has_failed = false
     @busy_streak = []
@@ -253,30 +233,6 @@ fn Watch.still_works(self, split: Split<K>, options: Options) -> Bool {
   @set_apart_probe is some(probe) and probe.is_due_at(split.at, @busy_streak.size)
 }
 
-// The other half counts as empty if all that it has is scans which have only reached the split in
-// its second window. A queue's consumer would otherwise seem to stay there, just as it's leaving.
-pub fn Watch.counted_weight(self, other_weight: Int) -> Int {
-  is_newly_cut = @trial is some(trial) and trial.windows_left == 1 and not @was_cut
-  if is_newly_cut and other_weight == @cut_weight { 0 } else { other_weight }
-}
-
-fn Trial.after_window(self) -> Trial<K>? {
-  if @windows_left > 1 { Trial { ..self, windows_left: @windows_left - 1 } } else { none }
-}
-
-// Whether the other half has less than a tenth of the two halves' weight. A set-apart is lopsided
-// on purpose, so its other half also has to be too light to have been set apart.
-fn Trial.is_failed_by(
-  self,
-  weight: Int,
-  other_weight: Int,
-  elapsed: Duration,
-  options: Options,
-) -> Bool {
-  10 * i128(other_weight) < i128(weight) + other_weight
-    and not (@is_set_apart and options.is_enough_to_set_apart(other_weight, elapsed))
-}
-
 // The range has to stay busy all over again before it gets another proposal.
 pub fn Watch.withdraw_split(edit self) {
   @busy_streak = []
@@ -293,12 +249,9 @@ spec fn Watch.has_sampled(self, access: Access<K>, weight: Int, before: Watch<K>
     open: @open,
     search: @search,
     set_apart_probe: @set_apart_probe,
-    cut_weight: @cut_weight,
+    trial: @trial,
   })
     and @open.weight == before.open.weight + weight
-    and @cut_weight
-      == before.cut_weight
-        + (if @trial is some(trial) and is_cut_by(access, trial.at) { weight } else { 0 })
     and @open.max_size == before.open.max_size
     and @has_weighed(access, weight, before)
     and every item in @open.items {
@@ -306,9 +259,14 @@ spec fn Watch.has_sampled(self, access: Access<K>, weight: Int, before: Watch<K>
     }
 }
 
-// Every probe has gained this access.
+// Every probe has gained this access, and so has the trial.
 pub spec fn Watch.has_weighed(self, access: Access<K>, weight: Int, before: Watch<K>) -> Bool {
   @search.has_weighed(access, weight, before.search)
+    and (if before.trial is some(earlier) {
+      @trial is some(trial) and trial.has_weighed(access, weight, earlier)
+    } else {
+      @trial is none
+    })
     and if before.set_apart_probe is some(earlier) {
       @set_apart_probe is some(probe) and probe.has_weighed(access, weight, earlier)
     } else {
@@ -337,12 +295,12 @@ pub spec fn Watch.has_at_most_proposed_since(self, before: Watch<K>) -> Bool {
 
 // A range that's on trial is new, so it can't have a streak of more windows than it has had.
 pub spec fn Watch.allows_streak(self, windows: Int) -> Bool {
-  if @trial is some(trial) { windows <= trial_windows - trial.windows_left }
+  if @trial is some(trial) { windows <= trial.age() }
 }
 
 // What the trial becomes when the open window ends.
 pub spec fn Watch.next_trial(self) -> Trial<K>? {
-  if @is_partial { @trial } else { @trial?.after_window() }
+  @trial?.after_window(was_measured: not @is_partial)
 }
 
 // If there's a split, the range has been busy for long enough, and the split still works.
@@ -379,7 +337,9 @@ pub spec fn Watch.is_small(self, options: Options) -> Bool {
 pub spec fn Watch.has_weights_of(self, history: History<K>, range: Span<K>) -> Bool {
   if @is_partial { return @last_weight is none }
   @open.weight == weight_in(history.open, range)
-    and (if @trial is some(trial) { @cut_weight == weight_cut_by(history.open, trial.at, range) })
+    and (if @trial is some(trial) {
+      trial.cut_weight == weight_cut_by(history.open, trial.at, range)
+    })
     and if @last_weight is some(weight) {
       history.ended.last() is some(window) and weight == weight_in(window.reports, range)
     }
@@ -405,22 +365,7 @@ pub spec fn Watch.has_trial_of(
   options: Options,
 ) -> Bool {
   @has_failed == has_failed(origin, range, ended, options)
-    and if @trial is some(trial) {
-      origin is some(half)
-        and half.at == trial.at
-        and half.is_set_apart == trial.is_set_apart
-        and half.first_window >= 0
-        and half.first_window + trial_windows
-          == ended.size + trial.windows_left + if @is_partial { 1 } else { 0 }
-        and (not @is_partial or trial.windows_left == trial_windows)
-        and if trial.windows_left == 1 {
-          @was_cut == half.cuts_scans_in(ended[half.first_window], range)
-        }
-    } else {
-      if origin is some(half) {
-        not @is_partial and half.first_window + trial_windows <= ended.size
-      }
-    }
+    and is_trial_of(@trial, origin, @is_partial, ended, range)
 }
 
 // Its samples are of what was reported to this range, in the open window and in the latest ones.
