@@ -158,7 +158,7 @@ pub type Splitter<K: Ordered + Copy + Owned> {
 
   // A split is inside its range, and the last window still supports it.
   claim every index, each in @watches {
-    if each.split is some(split) {
+    if each.split() is some(split) {
       @partition.span(index).can_split_at(split.at)
         and each.supports_its_split(@elapsed, @options)
         and split.window <= @windows_ended
@@ -166,7 +166,7 @@ pub type Splitter<K: Ordered + Copy + Owned> {
   }
 
   claim every index, each in @watches {
-    if each.split is some(split) {
+    if each.split() is some(split) {
       @history.ended.get(split.window - 1) is some(window)
         and each.leaves_its_tail_in_place(window, @partition.span(index))
     }
@@ -181,7 +181,7 @@ pub type Splitter<K: Ordered + Copy + Owned> {
 
   claim has_room_for_its_splits(@watches, @options.max_ranges)
   claim if @options.max_ranges is none {
-    every each in @watches { each.status is not :at_limit }
+    every each in @watches { each.status() is not :at_limit }
   }
 
   // A merge has been earned, and the last window still supports it.
@@ -366,14 +366,11 @@ fn Splitter.judge_window(edit self, elapsed: Duration) {
     }
 
     invariant every at in 0..index {
-      if @watches[at].split is some(split) {
-        if @watches[at].status is :splittable {
-          split == (old @watches)[at].proposed_split()
-        } else {
+      (if @watches[at].state is :proposed(_) { @watches[at].state == (old @watches)[at].state })
+        and if @watches[at].state is :due(split) {
           split.window == window.number
             and @watches[at].leaves_its_tail_in_place(@history.ago(0), @partition.span(at))
         }
-      }
     }
 
     invariant has_room_for_its_splits(@watches, @options.max_ranges)
@@ -628,14 +625,14 @@ fn Splitter.range_at(self, index: Int) -> Range<K> {
   Range {
     span: @partition.span(index),
     load: @watches[index].last_weight.map(weight => F64(weight) / @elapsed.float_seconds()),
-    status: @watches[index].status,
+    status: @watches[index].status(),
   }
 }
 
 fn Splitter.split_proposal(self, index: Int) -> Proposal<K>? {
   proved require 0 <= index < @watches.size
 
-  split = try @watches[index].proposed_split()
+  :proposed(split) = @watches[index].state else return none
   Proposal {
     action: :split,
     at: split.at,
@@ -688,7 +685,7 @@ fn Splitter.withdraw_surged_merges(edit self) {
 fn Splitter.split(edit self, index: Int, at: K, is_set_apart: Bool) {
   proved require 0 <= index < @watches.size, @partition.span(index).can_split_at(at)
   proved require not @watches[index].is_partial, @watches[index].trial is none
-  proved require @watches[index].status is :splittable
+  proved require @watches[index].state is :proposed(_)
   claim every proposal: Proposal<K> {
     if (old self).stands(proposal) and proposal.action == :split {
       @stands(proposal) or (old @partition).index_of(proposal.at) == index

@@ -20,19 +20,19 @@ pub fn propose_splits<K: Ordered + Copy + Owned>(
 
   most = max_ranges else {
     for edit each in watches {
-      if each.status is :at_limit { each.propose_split() }
+      if each.state is :due(_) { each.propose_split() }
     }
 
     return
   }
 
-  var room = most - watches.size - watches.count(each => each.status is :splittable)
+  var room = most - watches.size - watches.count(each => each.state is :proposed(_))
   order = busiest_first(watches)
   for done, index in order {
     invariant room == most - watches.size - standing_splits(watches)
-    invariant room <= 0 or every at in 0..done { watches[order[at]].status is not :at_limit }
+    invariant room <= 0 or every at in 0..done { watches[order[at]].state is not :due(_) }
 
-    if room > 0 and watches[index].status is :at_limit {
+    if room > 0 and watches[index].state is :due(_) {
       watches[index].propose_split()
       room -= 1
     }
@@ -64,12 +64,12 @@ pub spec fn only_holds_back_when_full<K: Ordered + Copy + Owned>(
   max_ranges: MaxRanges?,
 ) -> Bool {
   every each in watches {
-    if each.status is :at_limit {
+    if each.state is :due(_) {
       max_ranges is some(most) and watches.size + standing_splits(watches) >= most
     }
   }
 }
 
 pub spec fn standing_splits<K: Ordered + Copy + Owned>(watches: [Box<Watch<K>>]) -> Int {
-  watches.count(each => each.status is :splittable)
+  watches.count(each => each.state is :proposed(_))
 }

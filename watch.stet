@@ -36,6 +36,17 @@ pub data Window { number: Int, elapsed: Duration }
 // A split that was chosen at the end of this window.
 pub data Split<K: Ordered + Copy + Owned> { at: K, window: Int, set_apart: SetApart<K>? = none }
 
+// What the last window made of a range. Callers see it as a Status.
+pub type State<K: Ordered + Copy + Owned> =
+  | unmeasured
+  | quiet
+  | normal
+  | busy
+  | unsplittable(Obstacle<K>)
+  // Every split starts like this, and waits for limit.stet to give it room.
+  | due(Split<K>)
+  | proposed(Split<K>)
+
 pub type Watch<K: Ordered + Copy + Owned> {
   // The traffic of the window that's still open.
   pub readonly open: Sample<Access<K>>,
@@ -46,9 +57,7 @@ pub type Watch<K: Ordered + Copy + Owned> {
   pub readonly last_weight: Int? = none,
   // The latest windows, as long as they've all been busy, oldest first.
   pub readonly busy_streak: List<Traffic<K>> = [],
-  pub readonly status: Status<K> = :unmeasured,
-  // The split that's proposed, or the one that the limit holds back. The status says which.
-  pub readonly split: Split<K>? = none,
+  pub readonly state: State<K> = :unmeasured,
   // It's on trial if a split has only just made it.
   pub readonly trial: Trial<K>? = none,
   // The split that made this range left it nearly all of the load, and it's been busy ever since.
@@ -58,17 +67,16 @@ pub type Watch<K: Ordered + Copy + Owned> {
   // Once a set-apart is proposed, the search is over, and this goes on weighing its key.
   pub readonly set_apart_probe: Box<Probe<K>>? = none,
 }
-  claim (@status is :splittable | :at_limit) == (@split is not none)
   claim @allows_streak(@busy_streak.size)
   claim @search.fits_in(@open.weight)
   claim if @set_apart_probe is some(probe) {
-    probe.open_weight() <= @open.weight and not @search.is_active() and @status is :splittable
+    probe.open_weight() <= @open.weight and not @search.is_active() and @state is :proposed(_)
   }
 
   claim if @trial is some(trial) { trial.cut_weight <= @open.weight }
 
   // A key is only called hot while it takes more than half of the last window's sample.
-  claim if @status is :unsplittable(:hot_key(key)) {
+  claim if @state is :unsplittable(:hot_key(key)) {
     @busy_streak.last() is some(latest) and latest.is_mostly(key)
   }
 
@@ -81,8 +89,17 @@ pub fn Watch.busy_windows(self, options: Options) -> i128 {
   if @has_failed { 2 * i128(options.busy_windows) } else { options.busy_windows }
 }
 
-pub fn Watch.proposed_split(self) -> Split<K>? {
-  if @status is :splittable { @split } else { none }
+// Room is shared out before `end_window` returns, so a split that a caller finds due had none.
+pub fn Watch.status(self) -> Status<K> {
+  match @state {
+    :unmeasured => :unmeasured
+    :quiet => :quiet
+    :normal => :normal
+    :busy => :busy
+    :unsplittable(obstacle) => :unsplittable(obstacle)
+    :due(_) => :at_limit
+    :proposed(_) => :splittable
+  }
 }
 
 pub fn Watch.record(edit self, key: K, weight: Weight, edit rng: Rng) {
@@ -102,8 +119,7 @@ pub fn Watch.record_scan(edit self, scan: Span<K>, weight: Weight, edit rng: Rng
   if edit @trial is some(trial) { trial.record_scan(scan, weight) }
 }
 
-// While the range is on trial, `other_weight` is the other half's total for the same window. A new
-// split leaves the range `:at_limit`, until `propose_split` gives it room.
+// While the range is on trial, `other_weight` is the other half's total for the same window.
 pub fn Watch.end_window(
   edit self,
   window: Window,
@@ -111,13 +127,12 @@ pub fn Watch.end_window(
   other_weight: Int?,
   options: Options,
 ) {
-  claim if @split is some(split) and @split != old @split {
+  // It proposes nothing new, and a split that's due is from this window.
+  claim if @state is :proposed(_) { @state == old @state }
+  claim if @state is :due(split) {
     range.can_split_at(split.at) and split.window == window.number
   }
 
-  // It proposes nothing new, and what it holds back is from this window.
-  claim if @status is :splittable { old @status is :splittable and @split == old @split }
-  claim if @status is :at_limit { @split is some(split) and split.window == window.number }
   claim if (old self).is_small(options) { @is_small(options) }
   claim @supports_its_split(window.elapsed, options)
   claim @last_weight == if old @is_partial { none } else { some(old @open.weight) }
@@ -148,7 +163,7 @@ pub fn Watch.end_window(
   }
 
   claim every history: History<K> {
-    if (old self).has_probes_of(history, range, options) and @status is :at_limit {
+    if (old self).has_probes_of(history, range, options) and @state is :due(_) {
       @leaves_its_tail_in_place(history.after_window(window.elapsed).ago(0), range)
     }
   }
@@ -174,10 +189,9 @@ pub fn Watch.end_window(
   if not options.is_busy(sample.weight, window.elapsed) {
     @has_failed = false
     @busy_streak = []
-    @split = none
     @search = Search.new()
     @set_apart_probe = none
-    @status = if options.is_quiet(sample.weight, window.elapsed) { :quiet } else { :normal }
+    @state = if options.is_quiet(sample.weight, window.elapsed) { :quiet } else { :normal }
     return
   }
 
@@ -186,18 +200,16 @@ pub fn Watch.end_window(
   @busy_streak.push(Traffic.of(sample.items))
   @busy_streak.remove_range(0, Int(max(@busy_streak.size - needed, 0)))
   if @busy_streak.size < needed {
-    @split = none
     @set_apart_probe = none
-    @status = :busy
+    @state = :busy
     return
   }
 
   // A split that still works is kept, so that sampling noise doesn't outdate it in every window.
-  if @status is :splittable and @split is some(split) and @still_works(split, options) { return }
+  if @state is :proposed(split) and @still_works(split, options) { return }
   @set_apart_probe = none
   if split_point.choose(@busy_streak, range, options) is some(at) {
-    @split = Split { at, window: window.number }
-    @status = :at_limit
+    @state = :due(Split { at, window: window.number })
 
     // If this split is held back, a set-apart may be the one that's due by the time there's room.
     @search.keep_following(@busy_streak, range, options)
@@ -208,24 +220,24 @@ pub fn Watch.end_window(
   if options.set_apart_load is not none { @search.follow(obstacle, @busy_streak, range) }
 
   if @search.due(obstacle, @busy_streak, range) is some((at, set_apart)) {
-    @split = Split { at, window: window.number, set_apart }
-    @status = :at_limit
+    @state = :due(Split { at, window: window.number, set_apart })
   } else {
-    @split = none
-    @status = :unsplittable(obstacle)
+    @state = :unsplittable(obstacle)
   }
 }
 
+// The split that's due has been given room.
 pub fn Watch.propose_split(edit self) {
-  require @status is :at_limit
-  claim @status is :splittable and @has_at_most_proposed_since(old self)
+  require @state is :due(_)
+  claim @state is :proposed(_) and @has_at_most_proposed_since(old self)
 
-  @status = :splittable
-  if @split is some(split) and split.set_apart is not none {
+  :due(split) = @state else never
+  if split.set_apart is not none {
     @set_apart_probe = @search.probe_due_at(split.at, @busy_streak.size).map(probe => Box.of(probe))
   }
 
   @search = Search.new()
+  @state = :proposed(split)
 }
 
 fn Watch.still_works(self, split: Split<K>, options: Options) -> Bool {
@@ -236,10 +248,9 @@ fn Watch.still_works(self, split: Split<K>, options: Options) -> Bool {
 // The range has to stay busy all over again before it gets another proposal.
 pub fn Watch.withdraw_split(edit self) {
   @busy_streak = []
-  @split = none
   @search = Search.new()
   @set_apart_probe = none
-  @status = :busy
+  @state = :busy
 }
 
 // The open window has gained this access, and nothing else has changed.
@@ -274,23 +285,27 @@ pub spec fn Watch.has_weighed(self, access: Access<K>, weight: Int, before: Watc
     }
 }
 
-// Nothing has changed, except that a split which was held back may have been proposed.
+// The split that's due or proposed.
+pub spec fn Watch.split(self) -> Split<K>? {
+  if @state is :due(split) | :proposed(split) { split } else { none }
+}
+
+// Nothing has changed, except that a split which was due may have been proposed.
 pub spec fn Watch.has_at_most_proposed_since(self, before: Watch<K>) -> Bool {
   if identical(self, before) { return true }
-  before.status is :at_limit
-    and @status is :splittable
-    and identical(self, Watch {
-      ..before,
-      status: @status,
-      search: Search.new(),
-      set_apart_probe: @set_apart_probe,
-    })
-    and if @split is some(split) and split.set_apart is not none {
-      before.search.probe_due_at(split.at, @busy_streak.size)
-        == @set_apart_probe.map(probe => probe.value)
-    } else {
-      @set_apart_probe is none
-    }
+  :due(split) = before.state else return false
+  probe = if split.set_apart is none {
+    none
+  } else {
+    before.search.probe_due_at(split.at, @busy_streak.size)
+  }
+
+  identical(self, Watch {
+    ..before,
+    state: :proposed(split),
+    search: Search.new(),
+    set_apart_probe: probe.map(each => Box.of(each)),
+  })
 }
 
 // A range that's on trial is new, so it can't have a streak of more windows than it has had.
@@ -305,13 +320,13 @@ pub spec fn Watch.next_trial(self) -> Trial<K>? {
 
 // If there's a split, the range has been busy for long enough, and the split still works.
 pub spec fn Watch.supports_its_split(self, elapsed: Duration, options: Options) -> Bool {
-  split = @split else return true
+  split = @split() else return true
   @last_weight is some(weight)
     and options.is_busy(weight, elapsed)
     and @busy_streak.size == @busy_windows(options)
     and if split.set_apart is none {
       every traffic in @busy_streak { traffic.is_divided_by(split.at, options) }
-    } else if @status is :splittable {
+    } else if @state is :proposed(_) {
       @set_apart_probe is some(probe) and probe.is_due_at(split.at, @busy_streak.size)
     } else {
       @search.probe_due_at(split.at, @busy_streak.size) is not none
@@ -320,7 +335,7 @@ pub spec fn Watch.supports_its_split(self, elapsed: Duration, options: Options) 
 
 // If its split sets a tail apart, the side to move was the lighter one in this window.
 pub spec fn Watch.leaves_its_tail_in_place(self, window: PastWindow<K>, range: Span<K>) -> Bool {
-  if @split is some(split) and split.set_apart is some(why) and why.obstacle == :advancing_tail {
+  if @split() is some(split) and split.set_apart is some(why) and why.obstacle == :advancing_tail {
     window.is_lighter_on(why.side, split.at, range)
   }
 }
