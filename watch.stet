@@ -142,10 +142,7 @@ pub fn Watch.end_window(
   claim @has_failed
     == (not old @is_partial
       and options.is_busy(old @open.weight, window.elapsed)
-      and (old @has_failed
-        or (old @trial is some(trial)
-          and other_weight is some(other)
-          and trial.is_failed_by(old @open.weight, other, window.elapsed, options))))
+      and (old @has_failed or (old self).fails_trial(other_weight, window.elapsed, options)))
 
   claim every history: History<K> {
     if window.elapsed > 0s
@@ -173,56 +170,85 @@ pub fn Watch.end_window(
     return
   }
 
-  // There's only a search while the streak is full, so its size is the count that a key needs.
-  @search.end_window(@open.weight, window.elapsed, @busy_streak.size, options)
-  if edit @set_apart_probe is some(probe) {
-    probe.end_window(window.elapsed, @busy_streak.size, options)
-  }
-
-  fails_trial = @trial is some(trial)
-    and other_weight is some(other)
-    and trial.is_failed_by(@open.weight, other, window.elapsed, options)
-
-  sample = replace(edit @open, Sample.new(options.sample_size))
-  @last_weight = sample.weight
-  @trial = @trial?.after_window(was_measured: true)
+  has_failed = @has_failed or @fails_trial(other_weight, window.elapsed, options)
+  sample = @close_window(window.elapsed, options)
   if not options.is_busy(sample.weight, window.elapsed) {
     @has_failed = false
-    @busy_streak = []
-    @search = Search.new()
-    @set_apart_probe = none
-    @state = if options.is_quiet(sample.weight, window.elapsed) { :quiet } else { :normal }
+    @end_streak(if options.is_quiet(sample.weight, window.elapsed) { :quiet } else { :normal })
     return
   }
 
-  if fails_trial { @has_failed = true }
-  needed = @busy_windows(options)
-  @busy_streak.push(Traffic.of(sample.items))
-  @busy_streak.remove_range(0, Int(max(@busy_streak.size - needed, 0)))
-  if @busy_streak.size < needed {
-    @set_apart_probe = none
-    @state = :busy
-    return
+  @has_failed = has_failed
+  @extend_streak(Traffic.of(sample.items), options)
+  if @state is :busy and @busy_streak.size == @busy_windows(options) {
+    @choose_split(window, range, options)
   }
+}
 
-  // A split that still works is kept, so that sampling noise doesn't outdate it in every window.
-  if @state is :proposed(split) and @still_works(split, options) { return }
+fn Watch.fails_trial(self, other_weight: Int?, elapsed: Duration, options: Options) -> Bool {
+  @trial is some(trial)
+    and other_weight is some(other)
+    and trial.is_failed_by(@open.weight, other, elapsed, options)
+}
+
+// Opens a new window for everything that weighs the traffic, and returns the old one's sample.
+fn Watch.close_window(edit self, elapsed: Duration, options: Options) -> Sample<Access<K>> {
+  // There are only probes while the streak is full, so its size is the count that a key needs.
+  @search.end_window(@open.weight, elapsed, @busy_streak.size, options)
+  if edit @set_apart_probe is some(probe) { probe.end_window(elapsed, @busy_streak.size, options) }
+  @trial = @trial?.after_window(was_measured: true)
+  @last_weight = @open.weight
+  replace(edit @open, Sample.new(options.sample_size))
+}
+
+// Forgets the busy windows, and any split or search that they led to.
+fn Watch.end_streak(edit self, take state: State<K>) {
+  proved require state is :quiet | :normal | :busy
+
+  @busy_streak = []
+  @search = Search.new()
   @set_apart_probe = none
-  if split_point.choose(@busy_streak, range, options) is some(at) {
-    @state = :due(Split { at, window: window.number })
+  @state = state
+}
 
+// Adds a busy window. A proposed split that still works is kept, so that sampling noise doesn't
+// outdate it in every window. Otherwise the range is left as just busy.
+fn Watch.extend_streak(edit self, take traffic: Traffic<K>, options: Options) {
+  proved require @allows_streak(@busy_streak.size + 1)
+
+  needed = @busy_windows(options)
+  @busy_streak.push(traffic)
+  @busy_streak.remove_range(0, Int(max(@busy_streak.size - needed, 0)))
+  if @state is :proposed(split) and @busy_streak.size == needed and @still_works(split, options) {
+    return
+  }
+
+  @set_apart_probe = none
+  @state = :busy
+}
+
+fn Watch.still_works(self, split: Split<K>, options: Options) -> Bool {
+  if split.set_apart is none { return split_point.works(@busy_streak, split.at, options) }
+  @set_apart_probe is some(probe) and probe.is_due_at(split.at, @busy_streak.size)
+}
+
+// The range has stayed busy, so it gets an ordinary split, or else a set-apart, or else an
+// obstacle.
+fn Watch.choose_split(edit self, window: Window, range: Span<K>, options: Options) {
+  proved require @state is :busy, @busy_streak.size >= 3
+
+  if split_point.choose(@busy_streak, range, options) is some(at) {
     // If this split is held back, a set-apart may be the one that's due by the time there's room.
     @search.keep_following(@busy_streak, range, options)
+    @state = :due(Split { at, window: window.number })
     return
   }
 
   obstacle = diagnose(@busy_streak, range, options)
   if options.set_apart_load is not none { @search.follow(obstacle, @busy_streak, range) }
-
-  if @search.due(obstacle, @busy_streak, range) is some((at, set_apart)) {
-    @state = :due(Split { at, window: window.number, set_apart })
-  } else {
-    @state = :unsplittable(obstacle)
+  @state = match @search.due(obstacle, @busy_streak, range) {
+    some((at, set_apart)) => :due(Split { at, window: window.number, set_apart })
+    none => :unsplittable(obstacle)
   }
 }
 
@@ -240,18 +266,8 @@ pub fn Watch.propose_split(edit self) {
   @state = :proposed(split)
 }
 
-fn Watch.still_works(self, split: Split<K>, options: Options) -> Bool {
-  if split.set_apart is none { return split_point.works(@busy_streak, split.at, options) }
-  @set_apart_probe is some(probe) and probe.is_due_at(split.at, @busy_streak.size)
-}
-
 // The range has to stay busy all over again before it gets another proposal.
-pub fn Watch.withdraw_split(edit self) {
-  @busy_streak = []
-  @search = Search.new()
-  @set_apart_probe = none
-  @state = :busy
-}
+pub fn Watch.withdraw_split(edit self) { @end_streak(:busy) }
 
 // The open window has gained this access, and nothing else has changed.
 spec fn Watch.has_sampled(self, access: Access<K>, weight: Int, before: Watch<K>) -> Bool {
