@@ -2,7 +2,7 @@
 
 import hotranges { Options, SetApart, Splitter }
 import random { Rng }
-import ./helpers { only_proposal, setting_apart }
+import ./helpers { full_splitter, make_room, only_proposal, setting_apart }
 
 // The traffic that stays where it is: so many keys from 0 up, and so many from 9,000,000 up. With a
 // direction of -1, every key is negated, including the tail's.
@@ -18,17 +18,6 @@ fn Scene.run(self, edit splitter: Splitter<Int>, head: Int, count: Int) {
 
 fn Scene.set_apart(self) -> SetApart<Int> {
   SetApart { obstacle: :advancing_tail, side: if @direction > 0 { :below } else { :above } }
-}
-
-// There's no room until the two highest ranges are merged, which they can be after window 10.
-fn full_splitter(options: Options) -> Splitter<Int> {
-  Splitter.new(Options { ..options, max_ranges: 3 }, [10_000_000, 20_000_000])
-}
-
-fn make_room(edit splitter: Splitter<Int>) {
-  merge = only_proposal(splitter)
-  expect merge.action == :merge
-  splitter.confirm(merge)
 }
 
 test "a tail that starts over is set apart at a key that it has passed since" {

@@ -3,7 +3,7 @@
 
 import hotranges { Options, Splitter }
 import random { Rng }
-import ./helpers { confirm_all }
+import ./helpers { confirm_all, defaults }
 
 // In each window, `width` keys in a row are read, and the newest `speed` of them are also written
 // `writes` times each. Then the stretch moves on by `speed` keys.
@@ -70,7 +70,7 @@ test "traffic that moves slowly enough is split" (seed: Int) {
 
 test "with the defaults, traffic is split if it's eight windows deep, and not if it's seven" {
   (width, expected) = each((105, 0), (120, 20))
-  var splitter = Splitter<Int>.new(Options { busy_load: 100, quiet_load: 10 }), splits = 0
+  var splitter = Splitter<Int>.new(defaults), splits = 0
   for window in 0..100 {
     for n in 0..width { splitter.record(15 * window + n) }
     splitter.end_window(1s)

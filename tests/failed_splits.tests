@@ -1,9 +1,8 @@
 // Splits that leave nearly all of the load on one half.
 
 import hotranges { Options, Splitter }
-import ./helpers { HotKey, only_proposal, run, sets_hot_key_apart, setting_apart }
-
-const defaults = Options { busy_load: 100, quiet_load: 10 }
+import ./helpers { defaults, only_proposal, run, setting_apart }
+import ./workloads { HotKey, sets_hot_key_apart }
 
 // Runs 200 windows of a queue whose producer is `backlog` keys ahead of its consumer, and confirms
 // every proposal. Returns the number of splits.

@@ -2,7 +2,8 @@
 
 import hotranges { Options, Outdated, Proposal, Range, Span, Splitter }
 import random
-import ./helpers { HotKey, confirm_all, only_proposal, run, sets_hot_key_apart, setting_apart }
+import ./helpers { confirm_all, defaults, only_proposal, run, setting_apart }
+import ./workloads { HotKey, sets_hot_key_apart }
 
 const both_sides = HotKey { low: 0, high: 1000 }
 const just_enough = HotKey { low: 400, high: 500 }
@@ -38,7 +39,7 @@ test "a hot key is parted from the keys below, then from those above, and merged
 }
 
 test "nothing is set apart unless the option is set" {
-  var splitter = Splitter<Int>.new(Options { busy_load: 100, quiet_load: 10 })
+  var splitter = Splitter<Int>.new(defaults)
   expect both_sides.first_proposal(edit splitter, 100) is none
 }
 

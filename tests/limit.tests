@@ -1,10 +1,10 @@
 // Limiting the number of ranges.
 
 import hotranges { Options, Outdated, Splitter }
-import ./helpers { confirm_all, only_proposal, statuses }
+import ./helpers { confirm_all, defaults, only_proposal, statuses }
 
 fn limited_to(max_ranges: Int?, boundaries: [Int] = []) -> Splitter<Int> {
-  Splitter.new(Options { busy_load: 100, quiet_load: 10, max_ranges }, boundaries)
+  Splitter.new(Options { ..defaults, max_ranges }, boundaries)
 }
 
 // Runs windows that access each of the keys 0 to 999 with the first weight, each of 1,000 to 1,999

@@ -1,7 +1,8 @@
 // Set-aparts that `max_ranges` holds back.
 
 import hotranges { Options, SetApart, Splitter }
-import ./helpers { HotKey, confirm_all, only_proposal, sets_hot_key_apart, setting_apart, statuses }
+import ./helpers { confirm_all, full_splitter, make_room, only_proposal, setting_apart, statuses }
+import ./workloads { HotKey, sets_hot_key_apart }
 
 const both_sides = HotKey { low: 0, high: 1000 }
 
@@ -28,20 +29,13 @@ test "a set-apart takes the last of the room, and both halves stay at the limit"
   }
 }
 
-// The lowest range has no room until the other two are merged, which they can be from window 10.
-fn full_splitter() -> Splitter<Int> {
-  options = Options { ..setting_apart, max_ranges: 3, sample_size: each(128, 10_000) }
-  Splitter.new(options, [100_000, 200_000])
-}
-
-fn make_room(edit splitter: Splitter<Int>) {
-  merge = only_proposal(splitter)
-  expect merge.action == :merge
-  splitter.confirm(merge)
+// A test that calls this runs with samples that are full, and with ones that keep everything.
+fn new_splitter() -> Splitter<Int> {
+  full_splitter(Options { ..setting_apart, sample_size: each(128, 10_000) })
 }
 
 test "a hot key's set-apart is proposed in the window after a merge makes room" {
-  var splitter = full_splitter()
+  var splitter = new_splitter()
   for _ in 0..each(10..15) { both_sides.run(edit splitter) }
   make_room(edit splitter)
   expect sets_hot_key_apart(both_sides.first_proposal(edit splitter, 1), 500, :below)
@@ -54,7 +48,7 @@ fn run_tail(edit splitter: Splitter<Int>, window: Int) {
 }
 
 test "so is a tail's" {
-  var splitter = full_splitter()
+  var splitter = new_splitter()
   windows = each(10, 11, 12, 50)
   for window in 0..windows { run_tail(edit splitter, window) }
   expect splitter.range_of(0).status == :at_limit
@@ -67,7 +61,7 @@ test "so is a tail's" {
 }
 
 test "if the key that was held back stops passing, the other one's count still holds" {
-  var splitter = full_splitter()
+  var splitter = new_splitter()
   for _ in 0..10 { both_sides.run(edit splitter) }
   make_room(edit splitter)
   only_above = HotKey { low: 501, high: 1000 }
@@ -75,7 +69,7 @@ test "if the key that was held back stops passing, the other one's count still h
 }
 
 test "a set-apart that's held back stops being due in a window that it doesn't pass" {
-  var splitter = full_splitter()
+  var splitter = new_splitter()
   for _ in 0..10 { both_sides.run(edit splitter) }
   make_room(edit splitter)
   expect HotKey { low: 0, high: 0 }.first_proposal(edit splitter, 1) is none
@@ -83,7 +77,7 @@ test "a set-apart that's held back stops being due in a window that it doesn't p
 }
 
 test "an ordinary split that has become due comes before a set-apart that was held back" {
-  var splitter = full_splitter()
+  var splitter = new_splitter()
   for _ in 0..10 { both_sides.run(edit splitter) }
   for _ in 0..3 { HotKey { ..both_sides, weight: 1 }.run(edit splitter) }
   make_room(edit splitter)
@@ -94,8 +88,7 @@ test "an ordinary split that has become due comes before a set-apart that was he
 // Runs each kind of traffic for ten windows, makes room, and runs a window of `both_sides`.
 // Returns whether that led to a set-apart.
 fn is_set_apart_after(stretches: [HotKey]) -> Bool {
-  options = Options { ..setting_apart, max_ranges: 3, sample_size: 10_000 }
-  var splitter = Splitter<Int>.new(options, [100_000, 200_000])
+  var splitter = full_splitter(Options { ..setting_apart, sample_size: 10_000 })
   for traffic in stretches {
     for _ in 0..10 { traffic.run(edit splitter) }
     expect splitter.range_of(0).status == :at_limit
@@ -122,8 +115,7 @@ test "but it doesn't start then, and it ends if its obstacle goes" {
 
 test "a tail that jumps back while it's held isn't set apart at a key that's now ahead of it" {
   direction = each(1, -1)
-  options = Options { ..setting_apart, max_ranges: 3, sample_size: 10_000 }
-  var splitter = Splitter<Int>.new(options, [100_000, 200_000])
+  var splitter = full_splitter(Options { ..setting_apart, sample_size: 10_000 })
   for window in 0..20 {
     if window == 10 {
       expect splitter.range_of(0).status == :at_limit

@@ -1,5 +1,5 @@
 import hotranges { Options, Outdated, Span, Splitter }
-import ./helpers { only_proposal, options, run, spread, statuses }
+import ./helpers { defaults, only_proposal, options, run, spread, statuses }
 
 // With these, two quiet ranges can be too much for one.
 const narrow = Options { ..options, quiet_load: 80 }
@@ -87,7 +87,7 @@ test "a surge outdates a merge before its window has ended" {
 }
 
 test "so does a late timer, even if the ranges have stayed quiet" {
-  var splitter = Splitter<Int>.new(Options { busy_load: 100, quiet_load: 10 }, [1])
+  var splitter = Splitter<Int>.new(defaults, [1])
   load(edit splitter, 10, [9, 9])
   merge = only_proposal(splitter)
   load(edit splitter, 1, [54, 54], 6s)
@@ -95,7 +95,7 @@ test "so does a late timer, even if the ranges have stayed quiet" {
 }
 
 test "after a long window, a surge has to be busy for as long" {
-  var splitter = Splitter<Int>.new(Options { busy_load: 100, quiet_load: 10 }, [1])
+  var splitter = Splitter<Int>.new(defaults, [1])
   load(edit splitter, 9, [])
   splitter.end_window(1h)
   merge = only_proposal(splitter)

@@ -2,7 +2,7 @@
 
 import hotranges { Options, Splitter }
 import random
-import ./helpers { confirm_all }
+import ./helpers { confirm_all, defaults }
 
 // In each window, the consumer reads `pace` keys, and the producer writes those that are `backlog`
 // further on. If `scans` isn't 0, the consumer reads them by that many scans, at the window's end.
@@ -11,7 +11,7 @@ data Queue { backlog: Int, read: Int, write: Int, scans: Int = 0, pace: Int, dir
 
 // Confirms every proposal, and counts the splits.
 fn Queue.splits(self, seed: Int, windows: Int) -> Int {
-  var splitter = Splitter<Int>.new(Options { busy_load: 100, quiet_load: 10, seed }), splits = 0
+  var splitter = Splitter<Int>.new(Options { ..defaults, seed }), splits = 0
   for window in 0..windows {
     for key in @pace * window..@pace * (window + 1) {
       if @scans == 0 { splitter.record(@direction * key, @read) }
@@ -72,7 +72,7 @@ fn record_short_queue(edit splitter: Splitter<Int>, window: Int) {
 }
 
 test "a queue that has no room stays at the limit, though its split would be useless" {
-  var splitter = Splitter<Int>.new(Options { busy_load: 100, quiet_load: 10, max_ranges: 1 })
+  var splitter = Splitter<Int>.new(Options { ..defaults, max_ranges: 1 })
   for window in 0..30 {
     record_short_queue(edit splitter, window)
     splitter.end_window(1s)
@@ -82,7 +82,7 @@ test "a queue that has no room stays at the limit, though its split would be use
 
 test "scans of everything can keep a queue's useless splits from failing" {
   (scan_weight, expected) = each((300, 1), (500, 33))
-  var splitter = Splitter<Int>.new(Options { busy_load: 100, quiet_load: 10 }), splits = 0
+  var splitter = Splitter<Int>.new(defaults), splits = 0
   for window in 0..100 {
     record_short_queue(edit splitter, window)
     splitter.record_scan(none, none, scan_weight)

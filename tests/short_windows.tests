@@ -1,9 +1,7 @@
 // Calls of end_window that come too soon after the last window to be judged.
 
 import hotranges { NoTimePassed, Options, Splitter }
-import ./helpers { only_proposal, run }
-
-const defaults = Options { busy_load: 100, quiet_load: 10 }
+import ./helpers { defaults, only_proposal, run }
 
 test "a timer that catches up doesn't get busy ranges merged" {
   var splitter = Splitter<Int>.new(defaults, [1000])

@@ -2,7 +2,7 @@
 
 import hotranges { Options, Proposal, Splitter }
 import random
-import ./helpers { only_proposal, setting_apart }
+import ./helpers { full_splitter, make_room, only_proposal, setting_apart }
 
 // Runs a window with this many light keys from 0 up, and a heavy one. With a direction of -1, every
 // key is negated.
@@ -119,11 +119,10 @@ test "a slow tail is set apart from behind a scan that stays where it is" {
 }
 
 test "a slow tail that's held back gets the room at its next move" {
-  options = Options { ..setting_apart, max_ranges: 3 }
-  var splitter = Splitter<Int>.new(options, [100_000, 200_000])
+  var splitter = full_splitter(setting_apart)
   pace = each(2, 3, 4)
   for window in 0..=24 {
-    if window == 23 { splitter.confirm(only_proposal(splitter)) }
+    if window == 23 { make_room(edit splitter) }
     run(edit splitter, 1, 300, 10_000 + window / pace)
   }
 
