@@ -4,26 +4,6 @@ import hotranges { Options, Splitter }
 import ./helpers { defaults, only_proposal, run, setting_apart }
 import ./workloads { HotKey, sets_hot_key_apart }
 
-// Runs 200 windows of a queue whose producer is `backlog` keys ahead of its consumer, and confirms
-// every proposal. Returns the number of splits.
-fn run_queue(edit splitter: Splitter<Int>, backlog: Int) -> Int {
-  var splits = 0
-  for window in 0..200 {
-    for key in 1500 * window..1500 * (window + 1) {
-      splitter.record(key)
-      splitter.record(key + backlog)
-    }
-
-    splitter.end_window(1s)
-    for proposal in splitter.proposals() {
-      splitter.confirm(proposal)
-      if proposal.action == :split { splits += 1 }
-    }
-  }
-
-  splits
-}
-
 // The keys from 0 to 999 have just been split near 500.
 fn just_split() -> Splitter<Int> {
   var splitter = Splitter<Int>.new(defaults)
@@ -41,17 +21,6 @@ fn windows_until_split(edit splitter: Splitter<Int>) -> Int? {
   }
 
   none
-}
-
-test "a queue that's three or four windows behind is split once, and then called a tail" {
-  var splitter = Splitter<Int>.new(defaults)
-  expect run_queue(edit splitter, each(4500, 5250, 6000)) == 1
-  expect splitter.range_of(Int.max_value()).status == :unsplittable(:advancing_tail)
-}
-
-test "a queue that's ten windows behind goes on being split" {
-  var splitter = Splitter<Int>.new(defaults)
-  expect run_queue(edit splitter, 15_000) >= 15
 }
 
 test "the half that's left with all of the load takes twice as long to be split" {

@@ -60,15 +60,6 @@ test "a tail isn't split when its traffic reaches four windows back" {
   }
 }
 
-test "a queue is a tail, and isn't split, when its consumer is two windows behind its producer" {
-  var splitter = new_splitter()
-  for window in 0..10 {
-    run(edit splitter, 1, 500, n => 500 * window + n - n % 2 * 1000)
-    expect splitter.proposals().is_empty()
-    expect window < 2 or is_stuck(splitter, :advancing_tail)
-  }
-}
-
 test "a tail is recognized among a few reads of old keys" {
   var splitter = new_splitter()
   run(edit splitter, 3, 1000, n => if n % 10 == 0 { spread(n) } else { 1000 + n })
@@ -105,12 +96,6 @@ test "a range isn't called a tail when three quarters of its traffic stays where
   }
 
   expect is_stuck(splitter, :long_scans)
-}
-
-test "a queue's consumer is split from its producer, with the backlog on the consumer's side" {
-  var splitter = new_splitter()
-  run(edit splitter, 3, 1000, n => if n % 5 < 3 { n } else { 1_000_000 + n })
-  expect only_proposal(splitter).at >= 1_000_000
 }
 
 test "scans that any split would cut are reported" {

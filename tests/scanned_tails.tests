@@ -3,18 +3,7 @@
 import hotranges { Options, Proposal, SetApart, Side, Splitter }
 import random { Rng }
 import ./helpers { only_proposal, setting_apart }
-
-// A scan among the keys of a rising tail.
-data Scan { start: Int?, end: Int?, weight: Int }
-
-// With a direction of -1, it covers the same keys, negated.
-fn Scan.record(self, edit splitter: Splitter<Int>, direction: Int) {
-  if direction > 0 {
-    splitter.record_scan(@start, @end, @weight)
-  } else {
-    splitter.record_scan(@end.map(key => 1 - key), @start.map(key => 1 - key), @weight)
-  }
-}
+import ./workloads { Scan }
 
 // Returns the boundary that a rising tail would have, given that it's a tail's set-apart.
 fn rising_key(proposal: Proposal<Int>, direction: Int) -> Int {

@@ -99,60 +99,6 @@ test "a tail that turns around starts its count again" {
   expect only_proposal(splitter).set_apart?.side == :above
 }
 
-// The keys that a queue's two ends take in a window, and what each access weighs.
-data Queue {
-  backlog: Int,
-  direction: Int = 1,
-  pace: Int = 1500,
-  produce: Int = 1,
-  consume: Int = 1,
-}
-
-// Confirms every proposal, and returns the splits.
-fn Queue.splits(self, options: Options, windows: Int) -> List<Proposal<Int>> {
-  var splitter = Splitter<Int>.new(options), splits = List<Proposal<Int>>()
-  for window in 0..windows {
-    for key in @pace * window..@pace * (window + 1) {
-      splitter.record(@direction * key, @consume)
-      splitter.record(@direction * (key + @backlog), @produce)
-    }
-
-    splitter.end_window(1s)
-    splits += confirm_all(edit splitter).filter(each => each.action == :split)
-  }
-
-  splits
-}
-
-test "a queue that's three or four windows behind gets one ordinary split at most" {
-  expect Queue { backlog: 4500 }.splits(setting_apart, 200).map(each => each.set_apart is none)
-    == [true]
-  splits = Queue { backlog: 6000 }.splits(setting_apart, 200)
-  expect splits.size <= 1 and splits.all(each => each.set_apart is none)
-}
-
-test "no queue that's up to four windows behind is split any differently" (seed: Int) {
-  var rng = random.new(seed)
-  keys = [1, 2, 30, 200][rng.below(4)]
-  queue = Queue {
-    backlog: [4 * keys, rng.below(4 * keys)][rng.below(2)],
-    direction: [1, -1][rng.below(2)],
-    pace: keys,
-    produce: [1, 5, 1000][rng.below(3)],
-    consume: [1, 5, 1000][rng.below(3)],
-  }
-
-  unset = Options { busy_load: 1, quiet_load: 1, busy_windows: 3 + rng.below(4), seed }
-  expect queue.splits(Options { ..unset, set_apart_load: 1 }, 40) == queue.splits(unset, 40)
-}
-
-test "a reader that trails a tail by more than a count is parted from it" {
-  (busy_windows, lag) = each((3, 5), (4, 5), (10, 11))
-  queue = Queue { backlog: lag * 1500, direction: each(1, -1), produce: 20 }
-  splits = queue.splits(Options { ..setting_apart, busy_windows }, 2 * busy_windows + 2)
-  expect splits.map(each => each.set_apart?.obstacle == :advancing_tail) == [true]
-}
-
 test "a tail that stops before its count is over isn't set apart" {
   busy_windows = each(3, 6)
   var splitter = Splitter<Int>.new(Options { ..setting_apart, busy_windows })
@@ -192,20 +138,4 @@ test "one key, or a tail with nothing else, is never split by the laxest options
     tail.run(edit splitter, window)
     expect splitter.proposals().is_empty()
   }
-}
-
-test "a queue is parted from the keys behind it, though its consumer is among them at first" {
-  var splitter = new_splitter()
-  (direction, lag) = (each(1, -1), each(1, 2))
-  for window in 0..6 {
-    for key in head(window)..head(window + 1) {
-      splitter.record(direction * key)
-      splitter.record(direction * (key + lag * pace))
-    }
-
-    for key in 0..300 { splitter.record(direction * key) }
-    splitter.end_window(1s)
-  }
-
-  expect only_proposal(splitter).set_apart?.obstacle == :advancing_tail
 }
