@@ -1,88 +1,80 @@
 // Tails that start over or stop while their set-apart is being counted, or is held back.
 
-import hotranges { Options, SetApart, Splitter }
+import hotranges { Options, Splitter }
 import random { Rng }
 import ./helpers { full_splitter, make_room, only_proposal, setting_apart }
-
-// The traffic that stays where it is: so many keys from 0 up, and so many from 9,000,000 up. With a
-// direction of -1, every key is negated, including the tail's.
-data Scene { direction: Int = 1, behind: Int, ahead: Int }
-
-// Runs a window in which the tail takes `count` keys from `head` up.
-fn Scene.run(self, edit splitter: Splitter<Int>, head: Int, count: Int) {
-  for key in 0..@behind { splitter.record(@direction * key) }
-  for key in 0..@ahead { splitter.record(@direction * (9_000_000 + key)) }
-  for key in head..head + count { splitter.record(@direction * key) }
-  splitter.end_window(1s)
-}
-
-fn Scene.set_apart(self) -> SetApart<Int> {
-  SetApart { obstacle: :advancing_tail, side: if @direction > 0 { :below } else { :above } }
-}
+import ./workloads { Tail, head, pace }
 
 test "a tail that starts over is set apart at a key that it has passed since" {
-  scene = Scene { direction: each(1, -1), behind: 100, ahead: 100 }
+  tail = Tail { direction: each(1, -1), behind: 100, ahead: 100 }
   for seed in 0..100 {
-    var splitter = Splitter<Int>.new(Options { ..setting_apart, seed }), head = 1_000_000
+    var splitter = Splitter<Int>.new(Options { ..setting_apart, seed }), first = 1_000_000
     for window in 1..=20 {
-      if window == 6 { head = 10_000 }
+      if window == 6 { first = 10_000 }
       count = if window is 5 | 6 { 4000 } else { 3800 }
-      scene.run(edit splitter, head, count)
+      tail.run_from(edit splitter, first, count)
       if not splitter.proposals().is_empty() { break }
-      head += count
+      first += count
     }
 
     proposal = only_proposal(splitter)
-    expect proposal.set_apart == scene.set_apart() and proposal.window > 6
-    expect 10_000 <= scene.direction * proposal.at < head
+    expect proposal.set_apart == tail.set_apart() and proposal.window > 6
+    expect 10_000 <= tail.direction * proposal.at < first
   }
 }
 
 test "so is one that starts over just as there's room for its set-apart" {
-  scene = Scene { direction: each(1, -1), behind: 100, ahead: 600 }
+  tail = Tail { direction: each(1, -1), behind: 100, ahead: 600 }
   for seed in 0..100 {
     var splitter = full_splitter(Options { ..setting_apart, seed })
-    for window in 0..10 { scene.run(edit splitter, 1_000_000 + 3300 * window, 3300) }
+    for window in 0..10 {
+      tail.run_from(edit splitter, 1_000_000 + 3300 * window, 3300)
+    }
+
     make_room(edit splitter)
     for window in 0..20 {
-      head = 10_000 + 1400 * window
-      scene.run(edit splitter, head, 1400)
+      first = 10_000 + 1400 * window
+      tail.run_from(edit splitter, first, 1400)
       expect splitter.proposals()
-        .all(each => each.set_apart is none or scene.direction * each.at < head)
+        .all(each => each.set_apart is none or tail.direction * each.at < first)
     }
   }
 }
 
 test "a tail that starts over late in the window that its set-apart is due in isn't moved" {
-  scene = Scene { direction: each(1, -1), behind: 100, ahead: each(0, 100) }
+  tail = Tail { direction: each(1, -1), behind: 100, ahead: each(0, 100) }
   var splitter = Splitter<Int>.new(Options { ..setting_apart, seed: each(0..3) })
   restarted = each(101, 500, 1350, 2600)
-  for window in 0..5 { scene.run(edit splitter, 1_000_000 + 2700 * window, 2700) }
-  for n in 0..2700 - restarted { splitter.record(scene.direction * (1_013_500 + n)) }
-  scene.run(edit splitter, 10_000, restarted)
-  for window in 0..10 {
-    scene.run(edit splitter, 10_000 + restarted + 2700 * window, 2700)
+  for window in 0..5 {
+    tail.run_from(edit splitter, 1_000_000 + 2700 * window, 2700)
   }
 
-  expect 10_000 <= scene.direction * only_proposal(splitter).at < 1_000_000
+  for n in 0..2700 - restarted { splitter.record(tail.direction * (1_013_500 + n)) }
+  tail.run_from(edit splitter, 10_000, restarted)
+  for window in 0..10 {
+    tail.run_from(edit splitter, 10_000 + restarted + 2700 * window, 2700)
+  }
+
+  expect 10_000 <= tail.direction * only_proposal(splitter).at < 1_000_000
 }
 
 // The keys that a tail takes in one window, and the weight of each.
-data Step { head: Int, count: Int, weight: Int }
+data Step { first: Int, count: Int, weight: Int }
 
-// Twenty windows of a rising tail, which has most of the load of any scene below.
+// Twenty windows of a rising tail, which has most of the load of anything that set_aparts_of puts
+// around it.
 fn any_steps(edit rng: Rng) -> List<Step> {
   weight = [3, 5, 20, 1_000_000][rng.below(4)]
-  List.filled_by(20, at => Step { head: 1_000_000 + 100 * at, count: 45 + rng.below(20), weight })
+  List.filled_by(20, at => Step { first: 1_000_000 + 100 * at, count: 45 + rng.below(20), weight })
 }
 
 // A tail's set-apart, with the index of the step that led to it, and its key for a rising tail.
 data Found { step: Int, at: Int }
 
-// Runs the steps in any scene and with any options, and leaves the splits unanswered. If `is_full`,
-// there's no room for one until the step at index 10.
+// Runs the steps among any other traffic and with any options, and leaves the splits unanswered. If
+// `is_full`, there's no room for one until the step at index 10.
 fn set_aparts_of(steps: [Step], is_full: Bool, edit rng: Rng) -> List<Found> {
-  scene = Scene {
+  tail = Tail {
     direction: [1, -1][rng.below(2)],
     behind: 10 + rng.below(20),
     ahead: [0, 10, 60, 60][rng.below(4)],
@@ -102,15 +94,15 @@ fn set_aparts_of(steps: [Step], is_full: Bool, edit rng: Rng) -> List<Found> {
   var found = List<Found>()
   for index, step in steps {
     if is_full and index == 10 { make_room(edit splitter) }
-    for key in step.head..step.head + step.count {
-      splitter.record(scene.direction * key, step.weight)
+    for key in step.first..step.first + step.count {
+      splitter.record(tail.direction * key, step.weight)
     }
 
-    scene.run(edit splitter, step.head, 0)
+    tail.run_from(edit splitter, step.first, 0)
     for proposal in splitter.proposals() {
       if proposal.window == index + 1 and proposal.set_apart?.obstacle == :advancing_tail {
-        expect proposal.set_apart == scene.set_apart()
-        found.push(Found { step: index, at: scene.direction * proposal.at })
+        expect proposal.set_apart == tail.set_apart()
+        found.push(Found { step: index, at: tail.direction * proposal.at })
       }
     }
   }
@@ -130,45 +122,45 @@ test "wherever and whenever a tail starts over, its set-apart is at a key that's
   is_full = each(false, true)
   (jump, weight) = ([990_000, 1000, 250][rng.below(3)], each(2, 3, 20))
   for index in any_late_step(is_full, edit rng)..steps.size {
-    steps[index] = Step { ..steps[index], head: steps[index].head - jump, weight }
+    steps[index] = Step { ..steps[index], first: steps[index].first - jump, weight }
   }
 
   for found in set_aparts_of(steps, is_full, edit rng) {
-    expect found.at < steps[found.step].head + steps[found.step].count
+    expect found.at < steps[found.step].first + steps[found.step].count
   }
 }
 
 test "a tail that has stopped isn't set apart, and what's left gets an ordinary split" {
-  scene = Scene { direction: each(1, -1), behind: 100, ahead: 600 }
+  tail = Tail { direction: each(1, -1), behind: 100, ahead: 600 }
   for seed in 0..100 {
     var splitter = Splitter<Int>.new(Options { ..setting_apart, seed })
-    for window in 0..20 {
-      scene.run(edit splitter, 10_000 + 2700 * window, if window < 5 { 2700 } else { 0 })
+    for window in 1..=20 {
+      tail.run_from(edit splitter, head(window), if window <= 5 { pace } else { 0 })
       expect splitter.proposals().all(each => each.set_apart is none)
-      if window >= 7 { expect only_proposal(splitter).action == :split }
+      if window >= 8 { expect only_proposal(splitter).action == :split }
     }
   }
 }
 
 test "nor does it take the room that a merge has just made" {
-  scene = Scene { direction: each(1, -1), behind: 300, ahead: 300 }
+  tail = Tail { direction: each(1, -1), behind: 300, ahead: 300 }
   for seed in 0..100 {
     var splitter = full_splitter(Options { ..setting_apart, seed })
-    for window in 0..10 { scene.run(edit splitter, 10_000 + 2700 * window, 2700) }
+    for window in 1..=10 { tail.run(edit splitter, window) }
     make_room(edit splitter)
-    for _ in 0..3 { scene.run(edit splitter, 0, 0) }
+    for _ in 0..3 { tail.run_from(edit splitter, 0, 0) }
     expect only_proposal(splitter).set_apart is none
   }
 }
 
 test "a tail that goes on is set apart after window 6, and that stands whatever it does next" {
-  scene = Scene { direction: each(1, -1), behind: 100, ahead: 600 }
+  tail = Tail { direction: each(1, -1), behind: 100, ahead: 600 }
   for seed in 0..100 {
     var splitter = Splitter<Int>.new(Options { ..setting_apart, seed })
-    for window in 0..6 { scene.run(edit splitter, 10_000 + 2700 * window, 2700) }
+    for window in 1..=6 { tail.run(edit splitter, window) }
     proposal = only_proposal(splitter)
-    expect proposal.window == 6 and proposal.set_apart == scene.set_apart()
-    for count in [0, 2700, 0] { scene.run(edit splitter, 1000, count) }
+    expect proposal.window == 6 and proposal.set_apart == tail.set_apart()
+    for count in [0, 2700, 0] { tail.run_from(edit splitter, 1000, count) }
     expect splitter.stands(proposal)
   }
 }
@@ -186,7 +178,7 @@ test "however and whenever a tail stops, no set-apart is proposed for it afterwa
     steps[index] = match ending {
       :goes | :fades => Step { ..steps[index], count: 0 }
       :stays_in_place => steps[stop - 1]
-      :leaves_a_trickle_behind => Step { head: 10_000 + 10 * index, count: 10, weight: 1 }
+      :leaves_a_trickle_behind => Step { first: 10_000 + 10 * index, count: 10, weight: 1 }
     }
   }
 
@@ -194,12 +186,12 @@ test "however and whenever a tail stops, no set-apart is proposed for it afterwa
 }
 
 test "a tail that only slows down keeps its deadline" {
-  scene = Scene { direction: each(1, -1), behind: 100, ahead: each(0, 100) }
+  tail = Tail { direction: each(1, -1), behind: 100, ahead: each(0, 100) }
   var splitter = Splitter<Int>.new(setting_apart)
-  (slows_in, slower) = (each(3, 4, 5), each(2000, 1000))
-  for window in 0..8 {
-    scene.run(edit splitter, 10_000 + 2700 * window, if window < slows_in { 2700 } else { slower })
+  (slows_in, slower) = (each(4, 5, 6), each(2000, 1000))
+  for window in 1..=8 {
+    tail.run_from(edit splitter, head(window), if window < slows_in { pace } else { slower })
   }
 
-  expect only_proposal(splitter).set_apart == scene.set_apart()
+  expect only_proposal(splitter).set_apart == tail.set_apart()
 }

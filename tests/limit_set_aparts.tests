@@ -1,8 +1,8 @@
 // Set-aparts that `max_ranges` holds back.
 
-import hotranges { Options, SetApart, Splitter }
+import hotranges { Options, Splitter }
 import ./helpers { confirm_all, full_splitter, make_room, only_proposal, setting_apart, statuses }
-import ./workloads { HotKey, sets_hot_key_apart }
+import ./workloads { HotKey, Tail, sets_hot_key_apart }
 
 const both_sides = HotKey { low: 0, high: 1000 }
 
@@ -41,22 +41,17 @@ test "a hot key's set-apart is proposed in the window after a merge makes room" 
   expect sets_hot_key_apart(both_sides.first_proposal(edit splitter, 1), 500, :below)
 }
 
-fn run_tail(edit splitter: Splitter<Int>, window: Int) {
-  for key in 0..200 { splitter.record(key) }
-  for n in 0..100 { splitter.record(1000 + 100 * window + n, weight: 40) }
-  splitter.end_window(1s)
-}
-
 test "so is a tail's" {
   var splitter = new_splitter()
+  tail = Tail { behind: 200, weight: 40 }
   windows = each(10, 11, 12, 50)
-  for window in 0..windows { run_tail(edit splitter, window) }
+  for window in 0..windows { tail.run_from(edit splitter, 1000 + 100 * window, 100) }
   expect splitter.range_of(0).status == :at_limit
   make_room(edit splitter)
 
-  run_tail(edit splitter, windows)
+  tail.run_from(edit splitter, 1000 + 100 * windows, 100)
   split = only_proposal(splitter)
-  expect split.set_apart == SetApart<Int> { obstacle: :advancing_tail, side: :below }
+  expect split.set_apart == tail.set_apart()
   expect 200 <= split.at < 1000 + 100 * windows
 }
 

@@ -1,60 +1,49 @@
 // Setting a tail apart when scans cut the keys that it has passed.
 
-import hotranges { Options, Proposal, SetApart, Side, Splitter }
+import hotranges { Options, Proposal, Splitter }
 import random { Rng }
 import ./helpers { only_proposal, setting_apart }
-import ./workloads { Scan }
+import ./workloads { Scan, Tail, head }
 
-// Returns the boundary that a rising tail would have, given that it's a tail's set-apart.
-fn rising_key(proposal: Proposal<Int>, direction: Int) -> Int {
-  side: Side = if direction > 0 { :below } else { :above }
-  expect proposal.set_apart == SetApart<Int> { obstacle: :advancing_tail, side }
-  if direction > 0 { proposal.at } else { 1 - proposal.at }
-}
-
-// The tail's first key in this window. They're counted from 1.
-fn head(window: Int) -> Int { 10_000 + 2700 * (window - 1) }
-
-// Runs a window of the tail, with this many keys from 0 up.
-fn run(edit splitter: Splitter<Int>, direction: Int, window: Int, behind: Int, scans: [Scan]) {
-  for key in head(window)..head(window + 1) { splitter.record(direction * key) }
-  for key in 0..behind { splitter.record(direction * key) }
-  for scan in scans { scan.record(edit splitter, direction) }
-  splitter.end_window(1s)
+// Returns the boundary that the tail would have if it were rising, given that it's its set-apart.
+fn rising_key(proposal: Proposal<Int>, tail: Tail) -> Int {
+  expect proposal.set_apart == tail.set_apart()
+  if tail.direction > 0 { proposal.at } else { 1 - proposal.at }
 }
 
 test "a report on everything since a fixed key doesn't stop a set-apart" {
-  direction = each(1, -1)
+  tail = Tail { direction: each(1, -1) }
   weight = each(200, 0)
   for seed in 0..100 {
     var splitter = Splitter<Int>.new(Options { ..setting_apart, seed })
-    for window in 1..=20 { run(edit splitter, direction, window, 0, []) }
+    for window in 1..=20 { Tail { ..tail, behind: 0 }.run(edit splitter, window) }
     for window in 21..=40 {
-      run(edit splitter, direction, window, 300, [Scan { start: 30_000, end: none, weight }])
+      Scan { start: 30_000, end: none, weight }.record(edit splitter, tail.direction)
+      tail.run(edit splitter, window)
       if not splitter.proposals().is_empty() { break }
     }
 
     proposal = only_proposal(splitter)
-    at = rising_key(proposal, direction)
+    at = rising_key(proposal, tail)
     if weight > 0 { expect 300 <= at <= 30_000 } else { expect proposal.window == 23 }
   }
 }
 
 test "nor does a scan of the tail's first keys, along with one of its latest" {
-  direction = each(1, -1)
+  tail = Tail { direction: each(1, -1) }
   for seed in 0..100 {
     var splitter = Splitter<Int>.new(Options { ..setting_apart, seed })
     for window in 1..=30 {
-      run(edit splitter, direction, window, 300, [
-        Scan { start: 10_000, end: 20_000, weight: 200 },
-        Scan { start: head(window - 3), end: head(window + 1), weight: 200 },
-      ])
+      for (start, end) in [(10_000, 20_000), (head(window - 3), head(window + 1))] {
+        Scan { start, end, weight: 200 }.record(edit splitter, tail.direction)
+      }
 
+      tail.run(edit splitter, window)
       if not splitter.proposals().is_empty() { break }
     }
 
     proposal = only_proposal(splitter)
-    at = rising_key(proposal, direction)
+    at = rising_key(proposal, tail)
     expect 300 <= at <= 10_000 or 20_000 <= at <= head(proposal.window - 3)
   }
 }
@@ -102,7 +91,7 @@ test "whatever scans stay where they are, a tail is set apart just if some key m
 
     splitter.end_window(1s)
     if splitter.proposals().first() is some(proposal) {
-      at = rising_key(proposal, direction)
+      at = rising_key(proposal, Tail { direction })
       expect at <= first and passes(at, traffic)
       return
     }

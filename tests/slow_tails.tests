@@ -3,21 +3,17 @@
 import hotranges { Options, Proposal, Splitter }
 import random
 import ./helpers { full_splitter, make_room, only_proposal, setting_apart }
+import ./workloads { Tail }
 
-// Runs a window with this many light keys from 0 up, and a heavy one. With a direction of -1, every
-// key is negated.
-fn run(edit splitter: Splitter<Int>, direction: Int, light_keys: Int, heavy_key: Int) {
-  for key in 0..light_keys { splitter.record(direction * key) }
-  splitter.record(direction * heavy_key, 2700)
-  splitter.end_window(1s)
-}
+// Each window takes just one of its keys, so that key is heavy.
+const slow = Tail { weight: 2700 }
 
 test "a key that moves on every few windows is parted from the keys behind it" {
   (direction, pace) = (each(1, -1), each(1..11))
   for seed in 0..100 {
     var splitter = Splitter<Int>.new(Options { ..setting_apart, seed })
     for window in 1..=30 {
-      run(edit splitter, direction, 300, 10_000 + window / pace)
+      Tail { ..slow, direction }.run_from(edit splitter, 10_000 + window / pace, count: 1)
       if not splitter.proposals().is_empty() { break }
     }
 
@@ -35,7 +31,7 @@ test "with no other traffic, it's never split" {
   (direction, pace) = (each(1, -1), each(1..11))
   var splitter = Splitter<Int>.new(Options { ..setting_apart, seed: each(0..3) })
   for window in 1..=200 {
-    run(edit splitter, direction, 0, 10_000 + window / pace)
+    Tail { ..slow, direction, behind: 0 }.run_from(edit splitter, 10_000 + window / pace, count: 1)
     expect splitter.proposals().is_empty()
   }
 }
@@ -82,7 +78,7 @@ test "whatever its pace, a key with most of the load is set apart, unless it's a
 fn first_proposal(heavy_keys: [Int], direction: Int) -> Proposal<Int>? {
   var splitter = Splitter<Int>.new(Options { ..setting_apart, seed: each(0..3) })
   for key in heavy_keys {
-    run(edit splitter, direction, 300, 10_000 + key)
+    Tail { ..slow, direction }.run_from(edit splitter, 10_000 + key, count: 1)
     if not splitter.proposals().is_empty() { return only_proposal(splitter) }
   }
 
@@ -112,7 +108,7 @@ test "a slow tail is set apart from behind a scan that stays where it is" {
   pace = each(2, 7, 20)
   for window in 0..4 * pace + 20 {
     splitter.record_scan(5000, none, weight: 200)
-    run(edit splitter, 1, 300, 10_000 + window / pace)
+    slow.run_from(edit splitter, 10_000 + window / pace, count: 1)
   }
 
   expect only_proposal(splitter).at == 5000
@@ -123,7 +119,7 @@ test "a slow tail that's held back gets the room at its next move" {
   pace = each(2, 3, 4)
   for window in 0..=24 {
     if window == 23 { make_room(edit splitter) }
-    run(edit splitter, 1, 300, 10_000 + window / pace)
+    slow.run_from(edit splitter, 10_000 + window / pace, count: 1)
   }
 
   expect only_proposal(splitter).set_apart?.obstacle == :advancing_tail
@@ -132,7 +128,7 @@ test "a slow tail that's held back gets the room at its next move" {
 test "until then, it's only at the limit in the windows that it moves in" {
   var splitter = Splitter<Int>.new(Options { ..setting_apart, max_ranges: 1 }), held = List<Int>()
   for window in 1..=30 {
-    run(edit splitter, 1, 300, 10_000 + window / 3)
+    slow.run_from(edit splitter, 10_000 + window / 3, count: 1)
     expect splitter.proposals().is_empty()
     if splitter.range_of(0).status == :at_limit { held.push(window) }
   }

@@ -1,40 +1,16 @@
 // Setting a tail apart from the traffic behind it.
 
-import hotranges { Options, Proposal, SetApart, Splitter }
+import hotranges { Options, Proposal, Splitter }
 import random
 import ./helpers { confirm_all, only_proposal, setting_apart }
-
-const pace = 2700
-
-// In each window, a tail takes the next `pace` keys from 10,000 up, and some other keys are read.
-// With a direction of -1, every key is negated.
-data Tail { direction: Int, behind: Int = 300, ahead: Int = 0, weight: Int = 1 }
-
-fn head(window: Int) -> Int { 10_000 + pace * window }
-
-fn Tail.run(self, edit splitter: Splitter<Int>, window: Int) {
-  for key in 0..@behind { splitter.record(@direction * key) }
-  for key in head(window)..head(window + 1) { splitter.record(@direction * key, @weight) }
-  for key in 0..@ahead { splitter.record(@direction * (10_000_000 + key)) }
-  splitter.end_window(1s)
-}
-
-// Whether it's a set-apart at a key that the tail had passed when it was proposed.
-fn Tail.is_set_apart_by(self, proposal: Proposal<Int>) -> Bool {
-  expected = SetApart<Int> {
-    obstacle: :advancing_tail,
-    side: if @direction > 0 { :below } else { :above },
-  }
-
-  proposal.set_apart == expected and head(0) <= @direction * proposal.at < head(proposal.window - 1)
-}
+import ./workloads { Tail, head }
 
 fn new_splitter() -> Splitter<Int> { Splitter.new(Options { ..setting_apart, seed: each(0..3) }) }
 
 test "a tail is parted from the keys behind it once, whichever way it runs" {
   var splitter = new_splitter(), found = List<Proposal<Int>>()
   tail = Tail { direction: each(1, -1) }
-  for window in 0..200 {
+  for window in 1..=200 {
     tail.run(edit splitter, window)
     found += confirm_all(edit splitter).filter(each => each.set_apart is not none)
   }
@@ -53,7 +29,7 @@ test "the load behind a tail is weighed exactly, and traffic ahead of it doesn't
     weight: each(1, 1_000_000_000),
   }
 
-  for window in 0..8 { tail.run(edit splitter, window) }
+  for window in 1..=8 { tail.run(edit splitter, window) }
   expect splitter.proposals().size == if tail.behind == 100 { 1 } else { 0 }
   expect splitter.proposals().all(each => tail.is_set_apart_by(each))
 }
@@ -61,9 +37,9 @@ test "the load behind a tail is weighed exactly, and traffic ahead of it doesn't
 test "reads that start later, of keys that the tail has passed since, are set apart" {
   var splitter = new_splitter()
   tail = Tail { direction: each(1, -1), behind: 0 }
-  for window in 0..23 {
+  for window in 1..=23 {
     expect splitter.proposals().is_empty()
-    if window >= 20 { splitter.record(tail.direction * head(15), 100) }
+    if window > 20 { splitter.record(tail.direction * head(16), 100) }
     tail.run(edit splitter, window)
   }
 
@@ -72,13 +48,13 @@ test "reads that start later, of keys that the tail has passed since, are set ap
 
 test "scans of a tail's latest keys, or of its first ones, only hold up a set-apart until they end" {
   var splitter = new_splitter()
-  tail = Tail { direction: 1 }
+  tail = Tail {}
   do_scans_follow = each(true, false)
-  for window in 0..12 {
+  for window in 1..=12 {
     if do_scans_follow {
       splitter.record_scan(head(window - 6), none, weight: 200)
     } else {
-      splitter.record_scan(0, head(6), weight: 200)
+      splitter.record_scan(0, head(7), weight: 200)
     }
 
     tail.run(edit splitter, window)
@@ -89,21 +65,21 @@ test "scans of a tail's latest keys, or of its first ones, only hold up a set-ap
 
 test "a tail that turns around starts its count again" {
   var splitter = new_splitter()
-  tail = Tail { direction: 1, ahead: 300 }
-  for window in [20, 21, 22, 23, 24, 19, 18, 17, 16] {
+  tail = Tail { ahead: 300 }
+  for window in [21, 22, 23, 24, 25, 20, 19, 18, 17] {
     tail.run(edit splitter, window)
     expect splitter.proposals().is_empty()
   }
 
-  for window in [15, 14, 13] { tail.run(edit splitter, window) }
+  for window in [16, 15, 14] { tail.run(edit splitter, window) }
   expect only_proposal(splitter).set_apart?.side == :above
 }
 
 test "a tail that stops before its count is over isn't set apart" {
   busy_windows = each(3, 6)
   var splitter = Splitter<Int>.new(Options { ..setting_apart, busy_windows })
-  for window in 0..30 {
-    Tail { direction: 1 }.run(edit splitter, min(window, 2 * busy_windows - 2))
+  for window in 1..=30 {
+    Tail {}.run(edit splitter, min(window, 2 * busy_windows - 1))
     expect splitter.proposals().all(each => each.set_apart is none)
   }
 }
@@ -134,7 +110,7 @@ test "one key, or a tail with nothing else, is never split by the laxest options
   laxest = Options { ..setting_apart, set_apart_load: 1, max_cut_percent: 100, sample_size: 64 }
   var splitter = Splitter<Int>.new(laxest)
   tail = Tail { direction: each(1, 0, -1), behind: 0 }
-  for window in 0..50 {
+  for window in 1..=50 {
     tail.run(edit splitter, window)
     expect splitter.proposals().is_empty()
   }

@@ -30,6 +30,45 @@ pub fn sets_hot_key_apart(proposal: Proposal<Int>?, at: Int, side: Side) -> Bool
     and split.set_apart == SetApart { obstacle: :hot_key(500), side }
 }
 
+// A tail among traffic that stays where it is: so many keys from 0 up, and so many from 9,000,000
+// up. With a direction of -1, every key is negated.
+pub data Tail {
+  direction: Int = 1,
+  behind: Int = 300,
+  ahead: Int = 0,
+  // The weight of each of the tail's own keys.
+  weight: Int = 1,
+}
+
+// How many keys a steady tail takes in a window.
+pub const pace = 2700
+
+// The first of those. Windows are counted from 1, as a proposal's is.
+pub fn head(window: Int) -> Int { 10_000 + pace * (window - 1) }
+
+// Runs this window of a steady tail.
+pub fn Tail.run(self, edit splitter: Splitter<Int>, window: Int) {
+  @run_from(edit splitter, head(window), pace)
+}
+
+// Runs a window in which the tail takes `count` keys from `first` up.
+pub fn Tail.run_from(self, edit splitter: Splitter<Int>, first: Int, count: Int) {
+  for key in 0..@behind { splitter.record(@direction * key) }
+  for key in 0..@ahead { splitter.record(@direction * (9_000_000 + key)) }
+  for key in first..first + count { splitter.record(@direction * key, @weight) }
+  splitter.end_window(1s)
+}
+
+// What a proposal that sets it apart says.
+pub fn Tail.set_apart(self) -> SetApart<Int> {
+  SetApart { obstacle: :advancing_tail, side: if @direction > 0 { :below } else { :above } }
+}
+
+// Whether it's a set-apart at a key that a steady tail had passed when it was proposed.
+pub fn Tail.is_set_apart_by(self, proposal: Proposal<Int>) -> Bool {
+  proposal.set_apart == @set_apart() and head(1) <= @direction * proposal.at < head(proposal.window)
+}
+
 // In each window, the consumer reads the next `pace` keys from 0 up, and the producer writes those
 // that are `backlog` further on. With a direction of -1, every key is negated.
 pub data Queue {
