@@ -41,6 +41,31 @@ test "so is one that starts over just as there's room for its set-apart" {
   }
 }
 
+test "a tail that jumps back while it's held isn't set apart at a key that's now ahead of it" {
+  direction = each(1, -1)
+  var splitter = full_splitter(Options { ..setting_apart, sample_size: 10_000 })
+  for window in 0..20 {
+    if window == 10 {
+      expect splitter.range_of(0).status == :at_limit
+      make_room(edit splitter)
+    }
+
+    // It comes back lighter, so the samples' last two steps together still lead onward.
+    (head, weight) = if window < 10 { (5000, 40) } else { (0, 10) }
+    for n in 0..100 {
+      splitter.record(direction * (head + 100 * window + n), weight)
+    }
+
+    for key in [0, 50_000] { splitter.record(direction * key, weight: 100) }
+    splitter.end_window(1s)
+    for proposal in splitter.proposals() {
+      if proposal.action == :split { expect direction * proposal.at < head + 100 * window }
+    }
+  }
+
+  expect only_proposal(splitter).set_apart?.obstacle == :advancing_tail
+}
+
 test "a tail that starts over late in the window that its set-apart is due in isn't moved" {
   tail = Tail { direction: each(1, -1), behind: 100, ahead: each(0, 100) }
   var splitter = Splitter<Int>.new(Options { ..setting_apart, seed: each(0..3) })
@@ -56,6 +81,18 @@ test "a tail that starts over late in the window that its set-apart is due in is
   }
 
   expect 10_000 <= tail.direction * only_proposal(splitter).at < 1_000_000
+}
+
+test "a tail that turns around starts its count again" {
+  var splitter = Splitter<Int>.new(Options { ..setting_apart, seed: each(0..3) })
+  tail = Tail { ahead: 300 }
+  for window in [21, 22, 23, 24, 25, 20, 19, 18, 17] {
+    tail.run(edit splitter, window)
+    expect splitter.proposals().is_empty()
+  }
+
+  for window in [16, 15, 14] { tail.run(edit splitter, window) }
+  expect only_proposal(splitter).set_apart?.side == :above
 }
 
 // The keys that a tail takes in one window, and the weight of each.
@@ -150,6 +187,15 @@ test "nor does it take the room that a merge has just made" {
     make_room(edit splitter)
     for _ in 0..3 { tail.run_from(edit splitter, 0, 0) }
     expect only_proposal(splitter).set_apart is none
+  }
+}
+
+test "a tail that stops before its count is over isn't set apart" {
+  busy_windows = each(3, 6)
+  var splitter = Splitter<Int>.new(Options { ..setting_apart, busy_windows })
+  for window in 1..=30 {
+    Tail {}.run(edit splitter, min(window, 2 * busy_windows - 1))
+    expect splitter.proposals().all(each => each.set_apart is none)
   }
 }
 

@@ -107,28 +107,3 @@ test "but it doesn't start then, and it ends if its obstacle goes" {
   expect not is_set_apart_after([divisible])
   expect not is_set_apart_after([both_sides, HotKey { ..both_sides, weight: 1 }, divisible])
 }
-
-test "a tail that jumps back while it's held isn't set apart at a key that's now ahead of it" {
-  direction = each(1, -1)
-  var splitter = full_splitter(Options { ..setting_apart, sample_size: 10_000 })
-  for window in 0..20 {
-    if window == 10 {
-      expect splitter.range_of(0).status == :at_limit
-      make_room(edit splitter)
-    }
-
-    // It comes back lighter, so the samples' last two steps together still lead onward.
-    (head, weight) = if window < 10 { (5000, 40) } else { (0, 10) }
-    for n in 0..100 {
-      splitter.record(direction * (head + 100 * window + n), weight)
-    }
-
-    for key in [0, 50_000] { splitter.record(direction * key, weight: 100) }
-    splitter.end_window(1s)
-    for proposal in splitter.proposals() {
-      if proposal.action == :split { expect direction * proposal.at < head + 100 * window }
-    }
-  }
-
-  expect only_proposal(splitter).set_apart?.obstacle == :advancing_tail
-}

@@ -11,6 +11,23 @@ fn rising_key(proposal: Proposal<Int>, tail: Tail) -> Int {
   if tail.direction > 0 { proposal.at } else { 1 - proposal.at }
 }
 
+test "scans of a tail's latest keys, or of its first ones, only hold up a set-apart until they end" {
+  var splitter = Splitter<Int>.new(Options { ..setting_apart, seed: each(0..3) })
+  tail = Tail {}
+  do_scans_follow = each(true, false)
+  for window in 1..=12 {
+    if do_scans_follow {
+      splitter.record_scan(head(window - 6), none, weight: 200)
+    } else {
+      splitter.record_scan(0, head(7), weight: 200)
+    }
+
+    tail.run(edit splitter, window)
+  }
+
+  expect tail.is_set_apart_by(only_proposal(splitter))
+}
+
 test "a report on everything since a fixed key doesn't stop a set-apart" {
   tail = Tail { direction: each(1, -1) }
   weight = each(200, 0)

@@ -46,44 +46,6 @@ test "reads that start later, of keys that the tail has passed since, are set ap
   expect tail.is_set_apart_by(only_proposal(splitter))
 }
 
-test "scans of a tail's latest keys, or of its first ones, only hold up a set-apart until they end" {
-  var splitter = new_splitter()
-  tail = Tail {}
-  do_scans_follow = each(true, false)
-  for window in 1..=12 {
-    if do_scans_follow {
-      splitter.record_scan(head(window - 6), none, weight: 200)
-    } else {
-      splitter.record_scan(0, head(7), weight: 200)
-    }
-
-    tail.run(edit splitter, window)
-  }
-
-  expect tail.is_set_apart_by(only_proposal(splitter))
-}
-
-test "a tail that turns around starts its count again" {
-  var splitter = new_splitter()
-  tail = Tail { ahead: 300 }
-  for window in [21, 22, 23, 24, 25, 20, 19, 18, 17] {
-    tail.run(edit splitter, window)
-    expect splitter.proposals().is_empty()
-  }
-
-  for window in [16, 15, 14] { tail.run(edit splitter, window) }
-  expect only_proposal(splitter).set_apart?.side == :above
-}
-
-test "a tail that stops before its count is over isn't set apart" {
-  busy_windows = each(3, 6)
-  var splitter = Splitter<Int>.new(Options { ..setting_apart, busy_windows })
-  for window in 1..=30 {
-    Tail {}.run(edit splitter, min(window, 2 * busy_windows - 1))
-    expect splitter.proposals().all(each => each.set_apart is none)
-  }
-}
-
 test "appends are parted from reads of any of the older rows" {
   for seed in 0..100 {
     var splitter = Splitter<Int>.new(Options { ..setting_apart, seed }), rng = random.new(seed)
