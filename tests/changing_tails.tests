@@ -51,15 +51,15 @@ test "a tail that jumps back while it's held isn't set apart at a key that's now
     }
 
     // It comes back lighter, so the samples' last two steps together still lead onward.
-    (head, weight) = if window < 10 { (5000, 40) } else { (0, 10) }
+    (start, weight) = if window < 10 { (5000, 40) } else { (0, 10) }
     for n in 0..100 {
-      splitter.record(direction * (head + 100 * window + n), weight)
+      splitter.record(direction * (start + 100 * window + n), weight)
     }
 
     for key in [0, 50_000] { splitter.record(direction * key, weight: 100) }
     splitter.end_window(1s)
     for proposal in splitter.proposals() {
-      if proposal.action == :split { expect direction * proposal.at < head + 100 * window }
+      if proposal.action == :split { expect direction * proposal.at < start + 100 * window }
     }
   }
 

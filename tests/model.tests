@@ -13,7 +13,7 @@ data Keys { low: Int, high: Int }
 // An access is listed once for each unit of its weight.
 data Window { accesses: List<Keys>, elapsed: Duration }
 
-fn Window.reaches(self, load: Int) -> Bool { @accesses.size * 1s >= load * @elapsed }
+fn Window.has_load(self, load: Int) -> Bool { @accesses.size * 1s >= load * @elapsed }
 
 data ModelRange {
   keys: Keys,
@@ -38,6 +38,17 @@ fn ModelRange.is_reached_by(self, access: Keys) -> Bool {
 }
 
 type Model { options: Options, ranges: List<ModelRange>, open_time: Duration = 0s }
+
+fn Model.new(options: Options, boundaries: [Int]) -> Model {
+  ranges = List.filled_by(boundaries.size + 1, at => ModelRange {
+    keys: Keys {
+      low: boundaries.get(at - 1) else -1,
+      high: boundaries.get(at) else (key_count + 1),
+    },
+  })
+
+  Model { options, ranges }
+}
 
 fn Model.record(edit self, access: Keys, weight: Int) {
   for edit range in @ranges {
@@ -107,6 +118,9 @@ fn Model.covered(self, whole: Keys) -> List<ModelRange> {
   @ranges.filter(range => whole.low <= range.keys.low and range.keys.high <= whole.high)
 }
 
+// The range to split, or the lower of the two to merge.
+fn Model.range_of(self, proposal: Proposal<Int>) -> ModelRange { @covered(keys_of(proposal))[0] }
+
 fn keys_of(proposal: Proposal<Int>) -> Keys {
   Keys { low: proposal.span.start else -1, high: proposal.span.end else (key_count + 1) }
 }
@@ -120,8 +134,8 @@ fn Model.has_failed(self, range: ModelRange) -> Bool {
 
     other = if is_empty { Window { ..window, accesses: [] } } else { window }
     total = other.accesses.size + range.past[index].accesses.size
-    is_still_busy = range.past[index..].all(each => each.reaches(@options.busy_load))
-    is_excused = range.was_set_apart and other.reaches(@options.set_apart_load else never)
+    is_still_busy = range.past[index..].all(each => each.has_load(@options.busy_load))
+    is_excused = range.was_set_apart and other.has_load(@options.set_apart_load else never)
     if is_still_busy and 10 * other.accesses.size < total and not is_excused { return true }
   }
 
@@ -134,7 +148,7 @@ fn Model.busy_windows(self, range: ModelRange) -> Int {
 
 fn Model.has_stayed_busy(self, range: ModelRange) -> Bool {
   range.past.size - range.split_from >= @busy_windows(range)
-    and @recent(range).all(window => window.reaches(@options.busy_load))
+    and @recent(range).all(window => window.has_load(@options.busy_load))
 }
 
 fn Model.recent(self, range: ModelRange) -> List<Window> {
@@ -192,7 +206,7 @@ fn Model.may_set_apart(self, range: ModelRange, at: Int) -> Bool {
 
     cut = window.accesses.count(access => access.low < at < access.high)
     halves.all(accesses => {
-      Window { ..window, accesses }.reaches(load)
+      Window { ..window, accesses }.has_load(load)
         and 100 * cut <= @options.max_cut_percent * (accesses.size + cut)
     })
   })
@@ -204,14 +218,14 @@ fn Model.may_merge(self, left: ModelRange, right: ModelRange) -> Bool {
   for age in 1..=count {
     a = left.past[left.past.size - age]
     b = right.past[right.past.size - age]
-    if a.reaches(@options.quiet_load) or b.reaches(@options.quiet_load) { return false }
-    if Window { ..a, accesses: a.accesses + b.accesses }.reaches(@options.busy_load) {
+    if a.has_load(@options.quiet_load) or b.has_load(@options.quiet_load) { return false }
+    if Window { ..a, accesses: a.accesses + b.accesses }.has_load(@options.busy_load) {
       return false
     }
   }
 
   so_far = Window { ..left.past[left.past.size - 1], accesses: left.open + right.open }
-  not so_far.reaches(@options.busy_load)
+  not so_far.has_load(@options.busy_load)
 }
 
 fn Model.allows(self, proposal: Proposal<Int>) -> Bool {
@@ -242,8 +256,10 @@ fn Model.room(self, proposals: [Proposal<Int>]) -> Int {
   most - @ranges.size - proposals.count(each => each.action == :split)
 }
 
-fn expect_same_ranges(splitter: Splitter<Int>, model: Model) {
+// The two have the same ranges, loads and statuses, and every proposal is allowed and has room.
+fn expect_agreement(splitter: Splitter<Int>, model: Model) {
   proposals = splitter.proposals()
+  expect proposals.all(proposal => model.allows(proposal))
   expect model.room(proposals) >= 0 or proposals.all(each => each.action == :merge)
   expect splitter.ranges().size == model.ranges.size
   for index, range in splitter.ranges() {
@@ -269,8 +285,8 @@ fn expect_same_ranges(splitter: Splitter<Int>, model: Model) {
 
 fn Model.status_by_load(self, range: ModelRange) -> Status<Int> {
   window = range.past.last() else return :unmeasured
-  if window.reaches(@options.busy_load) { return :busy }
-  if window.reaches(@options.quiet_load) { :normal } else { :quiet }
+  if window.has_load(@options.busy_load) { return :busy }
+  if window.has_load(@options.quiet_load) { :normal } else { :quiet }
 }
 
 // The model can't tell a point from a scan of one key, so either may count toward a hot key.
@@ -297,7 +313,7 @@ fn check_held(before: [Proposal<Int>], splitter: Splitter<Int>, edit model: Mode
       .any(key => model.may_split(range, key) or model.may_set_apart(range, key))
     for proposal in proposals {
       if proposal.action == :merge or before.has(proposal) { continue }
-      expect model.covered(keys_of(proposal))[0].rank() > range.rank()
+      expect model.range_of(proposal).rank() > range.rank()
     }
   }
 }
@@ -323,7 +339,7 @@ fn expect_none_missing(proposals: [Proposal<Int>], model: Model) {
 fn expect_new_splits_due(before: [Proposal<Int>], splitter: Splitter<Int>, model: Model) {
   for proposal in splitter.proposals() {
     if proposal.action == :merge or before.has(proposal) { continue }
-    range = model.covered(keys_of(proposal))[0]
+    range = model.range_of(proposal)
     if proposal.set_apart is some(set_apart) {
       expect_right_place(set_apart, proposal.at, range, model)
     } else if model.knows_samples(range) {
@@ -363,122 +379,159 @@ fn expect_none_dropped(before: [Proposal<Int>], splitter: Splitter<Int>, model: 
   for proposal in before {
     is_sure = proposal.action == :merge
       or proposal.set_apart is not none
-      or model.knows_samples(model.covered(keys_of(proposal))[0])
+      or model.knows_samples(model.range_of(proposal))
     if is_sure and model.allows(proposal) { expect splitter.stands(proposal) }
   }
 }
 
-// Reports an access near `focus` to both.
-fn record_one(edit splitter: Splitter<Int>, edit model: Model, edit rng: Rng, focus: Int) {
-  key = (focus + rng.below(5)) % key_count
-  weight = rng.below(4)
-  if rng.below(5) > 0 {
-    splitter.record(key, weight)
-    model.record(Keys { low: key, high: key + 1 }, weight)
-    return
-  }
+// An access or a scan, for both the splitter and the model.
+data Report { keys: Keys, weight: Int, is_scan: Bool = false }
 
-  low = if rng.below(8) == 0 { -1 } else { key }
-  high = min(key + 1 + rng.below(3), key_count + 1)
-  splitter.record_scan(
-    if low < 0 { none } else { low },
-    if high > key_count { none } else { high },
-    weight,
-  )
-
-  model.record(Keys { low, high }, weight)
+fn point(key: Int, weight: Int) -> Report {
+  Report { keys: Keys { low: key, high: key + 1 }, weight }
 }
 
-// Reports several, and has any merge that they outdate start again.
-fn record_many(
-  edit splitter: Splitter<Int>,
-  edit model: Model,
-  edit rng: Rng,
-  focus: Int,
-  count: Int,
-) {
-  before = splitter.proposals()
-  for _ in 0..count { record_one(edit splitter, edit model, edit rng, focus) }
-  for proposal in before {
-    expect splitter.stands(proposal) == model.allows(proposal)
-    if not model.allows(proposal) { model.withdraw(proposal) }
+// Returns this many accesses, shared evenly by the keys.
+fn spread_over(keys: Keys, count: Int) -> List<Report> {
+  List.filled_by(count, n => point(keys.low + n % (keys.high - keys.low), 1))
+}
+
+// Makes each call on both a splitter and the model, and then checks that they agree.
+type Comparison { splitter: Splitter<Int>, model: Model }
+
+fn Comparison.new(options: Options, boundaries: [Int] = []) -> Comparison {
+  Comparison { splitter: Splitter.new(options, boundaries), model: Model.new(options, boundaries) }
+}
+
+// Any merge that the reports outdate has to start again.
+fn Comparison.record(edit self, reports: [Report]) {
+  before = @splitter.proposals()
+  for report in reports {
+    (low, high) = (report.keys.low, report.keys.high)
+    if report.is_scan {
+      start: Int? = if low < 0 { none } else { low }
+      @splitter.record_scan(start, if high > key_count { none } else { high }, report.weight)
+    } else {
+      @splitter.record(low, report.weight)
+    }
+
+    @model.record(report.keys, report.weight)
   }
+
+  for proposal in before {
+    expect @splitter.stands(proposal) == @model.allows(proposal)
+    if not @model.allows(proposal) { @model.withdraw(proposal) }
+  }
+
+  expect_agreement(@splitter, @model)
+}
+
+// Returns whether the window had lasted long enough to end.
+fn Comparison.end_window(edit self, elapsed: Duration) -> Bool {
+  (ranges, before) = (@splitter.ranges(), @splitter.proposals())
+  @splitter.end_window(elapsed)
+  has_ended = @model.end_window(elapsed)
+  if has_ended {
+    check_held(before, @splitter, edit @model)
+    expect_none_missing(@splitter.proposals(), @model)
+  } else {
+    expect @splitter.ranges() == ranges and @splitter.proposals() == before
+  }
+
+  expect_agreement(@splitter, @model)
+  expect_new_splits_due(before, @splitter, @model)
+  expect_none_dropped(before, @splitter, @model)
+  has_ended
+}
+
+// The proposal needn't stand.
+fn Comparison.confirm(edit self, proposal: Proposal<Int>) {
+  before = @splitter.proposals()
+  if before.has(proposal) {
+    @splitter.confirm(proposal)
+    @model.apply(proposal)
+  } else {
+    expect @splitter.confirm(proposal) fails Outdated {}
+  }
+
+  expect @splitter.proposals() == before.filter(each => each != proposal)
+  expect_agreement(@splitter, @model)
+}
+
+// Nor need this one.
+fn Comparison.decline(edit self, proposal: Proposal<Int>) {
+  before = @splitter.proposals()
+  @splitter.decline(proposal)
+  if before.has(proposal) { @model.withdraw(proposal) }
+  expect @splitter.proposals() == before.filter(each => each != proposal)
+  expect_agreement(@splitter, @model)
+}
+
+// Confirms some of the proposals, declines a few, and leaves the rest.
+fn Comparison.settle_some(edit self, edit rng: Rng) {
+  for proposal in @splitter.proposals() {
+    match rng.below(6) {
+      0 | 1 => @confirm(proposal)
+      2 => @decline(proposal)
+      else => {}
+    }
+  }
+}
+
+// Returns this many accesses and scans near `focus`.
+fn any_reports(count: Int, focus: Int, edit rng: Rng) -> List<Report> {
+  List.filled_by(count, _ => {
+    key = (focus + rng.below(5)) % key_count
+    weight = rng.below(4)
+    if rng.below(5) > 0 { return point(key, weight) }
+
+    low = if rng.below(8) == 0 { -1 } else { key }
+    high = min(key + 1 + rng.below(3), key_count + 1)
+    Report { keys: Keys { low, high }, weight, is_scan: true }
+  })
 }
 
 // Makes random calls on both, and returns the kinds of things that happened.
 fn compare(options: Options, edit rng: Rng) -> Set<Text> {
-  var splitter = Splitter<Int>.new(options, [3, 6, 9]), events = Set<Text>()
-  limits = [-1, 3, 6, 9, key_count + 1]
-  var model = Model {
-    options,
-    ranges: List.filled_by(4, at => ModelRange {
-      keys: Keys { low: limits[at], high: limits[at + 1] },
-    }),
-  }
+  var both = Comparison.new(options, [3, 6, 9]), events = Set<Text>()
 
   // Each window has `pace` accesses as well as the bursts, so that a range can stay busy.
   var seen = List<Proposal<Int>>(), outdated = List<Proposal<Int>>(), focus = 0, pace = 0
   for _ in 0..200 {
-    before = splitter.proposals()
+    before = both.splitter.proposals()
     match rng.below(11) {
       0..=3 => {
         count = rng.below(20)
-        record_many(edit splitter, edit model, edit rng, focus, count)
-        if splitter.proposals() != before { events.add("surge") }
+        both.record(any_reports(count, focus, edit rng))
+        if both.splitter.proposals() != before { events.add("surge") }
       }
       4..=6 => {
-        record_many(edit splitter, edit model, edit rng, focus, pace)
-        elapsed = if rng.below(4) == 0 {
-          [1us, 40ms, 60ms][rng.below(3)]
-        } else {
-          (1 + rng.below(2)) * 1s
-        }
-
-        (ranges, proposals) = (splitter.ranges(), splitter.proposals())
-        splitter.end_window(elapsed)
-        if model.end_window(elapsed) {
-          check_held(proposals, splitter, edit model)
-          expect_none_missing(splitter.proposals(), model)
-        } else {
-          expect splitter.ranges() == ranges and splitter.proposals() == proposals
-          if not proposals.is_empty() { events.add("short window") }
-        }
-
-        expect_new_splits_due(before, splitter, model)
-        expect_none_dropped(before, splitter, model)
+        both.record(any_reports(pace, focus, edit rng))
+        has_ended = both.end_window(any_elapsed(edit rng))
+        if not has_ended and not both.splitter.proposals().is_empty() { events.add("short window") }
       }
       7 => {
         focus = rng.below(key_count)
         pace = [0, 0, 10, 60][rng.below(4)]
       }
       else => if rng.choice(seen.last_items(4)) is some(proposal) {
-        is_declined = rng.below(3) == 0
-        if is_declined {
-          splitter.decline(proposal)
-        } else if before.has(proposal) {
-          splitter.confirm(proposal)
-        } else {
-          expect splitter.confirm(proposal) fails Outdated {}
-        }
-
-        expect splitter.proposals() == before.filter(each => each != proposal)
-        if before.has(proposal) {
-          if is_declined { model.withdraw(proposal) } else { model.apply(proposal) }
-        }
-
-        call = if is_declined { "decline" } else { "confirm" }
         kind = if before.has(proposal) { proposal.action.name } else { "outdated" }
-        events.add("{call} {kind}")
+        if rng.below(3) == 0 {
+          both.decline(proposal)
+          events.add("decline {kind}")
+        } else {
+          both.confirm(proposal)
+          events.add("confirm {kind}")
+        }
       }
     }
 
-    expect_same_ranges(splitter, model)
-    standing = splitter.proposals()
+    standing = both.splitter.proposals()
     for proposal in standing {
-      expect model.allows(proposal) and not outdated.has(proposal)
+      expect not outdated.has(proposal)
       seen.push_unique(proposal)
       if proposal.action == :split {
-        is_whole = model.knows_samples(model.covered(keys_of(proposal))[0])
+        is_whole = both.model.knows_samples(both.model.range_of(proposal))
         events.add(if is_whole { "split of whole samples" } else { "split of full samples" })
       }
     }
@@ -487,6 +540,10 @@ fn compare(options: Options, edit rng: Rng) -> Set<Text> {
   }
 
   events
+}
+
+fn any_elapsed(edit rng: Rng) -> Duration {
+  if rng.below(4) == 0 { [1us, 40ms, 60ms][rng.below(3)] } else { (1 + rng.below(2)) * 1s }
 }
 
 // The percentages and the sample's size are often at the ends of their ranges.
@@ -547,15 +604,6 @@ test "the random calls reach every kind of outcome" {
   ]
 }
 
-// Reports this much weight to both, shared evenly by the keys from `low` up to `high`.
-fn record_evenly(edit splitter: Splitter<Int>, edit model: Model, keys: Keys, weight: Int) {
-  for n in 0..weight {
-    key = keys.low + n % (keys.high - keys.low)
-    splitter.record(key)
-    model.record(Keys { low: key, high: key + 1 }, 1)
-  }
-}
-
 // The random calls above seldom keep a half busy for long. Here, each range keeps its load for a
 // few windows at a time, and the loads are often right at a tenth of their total or at `busy_load`.
 // Returns whether a split was ever proposed for a half whose own split had failed.
@@ -570,62 +618,30 @@ fn compare_lasting_loads(seed: Int, max_ranges: Int? = none) -> Bool {
     sample_size: 10_000,
   }
 
-  var splitter = Splitter<Int>.new(options)
-  var model = Model {
-    options,
-    ranges: [ModelRange { keys: Keys { low: -1, high: key_count + 1 } }],
-  }
-
-  var weights = Map<Keys, Int>(), has_split_again = false
+  var both = Comparison.new(options), weights = Map<Keys, Int>(), has_split_again = false
   for _ in 0..60 {
-    for keys in model.ranges.map(range => range.keys) {
-      if not weights.has(keys) or rng.below(6) == 0 {
-        weights[keys] = [0, 1, 8, 9, 10, 81, 82, 90, 90][rng.below(9)]
+    var reports = List<Report>()
+    for range in both.model.ranges {
+      if not weights.has(range.keys) or rng.below(6) == 0 {
+        weights[range.keys] = [0, 1, 8, 9, 10, 81, 82, 90, 90][rng.below(9)]
       }
 
-      inside = Keys { low: max(keys.low, 0), high: min(keys.high, key_count) }
-      record_evenly(edit splitter, edit model, inside, weights[keys])
+      inside = Keys { low: max(range.keys.low, 0), high: min(range.keys.high, key_count) }
+      reports += spread_over(inside, weights[range.keys])
     }
 
     // A proposal that's settled here is partway through a window, and one below is between two.
-    settle_some(edit splitter, edit model, edit rng)
-    before = splitter.proposals()
-    elapsed = if rng.below(8) == 0 { 1us } else { 1s }
-    splitter.end_window(elapsed)
-    if model.end_window(elapsed) {
-      check_held(before, splitter, edit model)
-      expect_none_missing(splitter.proposals(), model)
-    }
-
-    expect splitter.proposals().all(proposal => model.allows(proposal))
-    expect_new_splits_due(before, splitter, model)
-    expect_none_dropped(before, splitter, model)
-    expect_same_ranges(splitter, model)
-    if splitter.proposals().any(each => model.has_failed(model.covered(keys_of(each))[0])) {
+    both.record(reports)
+    both.settle_some(edit rng)
+    _ = both.end_window(if rng.below(8) == 0 { 1us } else { 1s })
+    if both.splitter.proposals().any(each => both.model.has_failed(both.model.range_of(each))) {
       has_split_again = true
     }
 
-    settle_some(edit splitter, edit model, edit rng)
+    both.settle_some(edit rng)
   }
 
   has_split_again
-}
-
-// Confirms some of the proposals, declines a few, and leaves the rest.
-fn settle_some(edit splitter: Splitter<Int>, edit model: Model, edit rng: Rng) {
-  for proposal in splitter.proposals() {
-    match rng.below(6) {
-      0 | 1 => {
-        splitter.confirm(proposal)
-        model.apply(proposal)
-      }
-      2 => {
-        splitter.decline(proposal)
-        model.withdraw(proposal)
-      }
-      else => {}
-    }
-  }
 }
 
 test "a split that fails doubles the wait of its busy half, and of no other range" (seed: Int) {
@@ -654,17 +670,9 @@ fn any_stretch(edit rng: Rng) -> Stretch {
   }
 }
 
-fn Stretch.record(self, edit splitter: Splitter<Int>, edit model: Model) {
-  record_evenly(
-    edit splitter,
-    edit model,
-    Keys { low: @heavy_key, high: @heavy_key + 1 },
-    @heavy_weight,
-  )
-  for (keys, weight) in @others {
-    splitter.record_scan(keys.low, keys.high, weight)
-    model.record(keys, weight)
-  }
+fn Stretch.reports(self) -> List<Report> {
+  List.filled(@heavy_weight, point(@heavy_key, 1))
+    + @others.map(((keys, weight)) => Report { keys, weight, is_scan: true })
 }
 
 // The range has had no proposal, and has been called this hot key, for its count and two more
@@ -676,6 +684,31 @@ fn expect_none_overdue(key: Int, range: ModelRange, model: Model) {
   if nearest[0] is some(at) and nearest.all(each => each == at) {
     expect not model.may_set_apart(range, at)
   }
+}
+
+// Returns how many windows in a row each key has now been called hot, given the counts before the
+// last window. None may have waited too long for its set-apart.
+fn count_hot_windows(before: Map<Int, Int>, both: Comparison) -> Map<Int, Int> {
+  var counts = Map<Int, Int>()
+  for index, shown in both.splitter.ranges() {
+    :unsplittable(:hot_key(key)) = shown.status else continue
+    counts[key] = (before.get(key) else 0) + 1
+    range = both.model.ranges[index]
+    if counts[key] > both.model.busy_windows(range) + 2 {
+      expect_none_overdue(key, range, both.model)
+    }
+  }
+
+  counts
+}
+
+fn kinds_of(proposal: Proposal<Int>, model: Model) -> List<Text> {
+  set_apart = proposal.set_apart else return []
+  obstacle = if set_apart.obstacle == :advancing_tail { "tail" } else { "key" }
+  var kinds: List<Text> = ["{obstacle} {set_apart.side}"]
+  if model.has_failed(model.range_of(proposal)) { kinds.push("after a failure") }
+  if model.range_of(proposal).held_for > 0 { kinds.push("after being held back") }
+  kinds
 }
 
 // Hot keys and tails come and go, among traffic that's often right at `set_apart_load` or at the
@@ -695,12 +728,7 @@ fn compare_set_aparts(seed: Int, max_ranges: Int? = none) -> Set<Text> {
     seed,
   }
 
-  var splitter = Splitter<Int>.new(options), kinds = Set<Text>()
-  var model = Model {
-    options,
-    ranges: [ModelRange { keys: Keys { low: -1, high: key_count + 1 } }],
-  }
-
+  var both = Comparison.new(options), kinds = Set<Text>()
   var stretch = any_stretch(edit rng), hot_for = Map<Int, Int>()
   for _ in 0..150 {
     stretch.heavy_key += stretch.step
@@ -709,47 +737,18 @@ fn compare_set_aparts(seed: Int, max_ranges: Int? = none) -> Set<Text> {
     }
 
     // The other traffic often moves away just after a split, which may fail it.
-    if model.ranges.any(range => range.past.is_empty()) and rng.below(2) == 0 {
+    if both.model.ranges.any(range => range.past.is_empty()) and rng.below(2) == 0 {
       stretch.others = any_stretch(edit rng).others
     }
 
-    unsurged = splitter.proposals()
-    stretch.record(edit splitter, edit model)
-    for proposal in unsurged {
-      if not model.allows(proposal) { model.withdraw(proposal) }
-    }
+    both.record(stretch.reports())
+    if rng.below(4) == 0 { both.settle_some(edit rng) }
+    _ = both.end_window(1s)
 
-    if rng.below(4) == 0 { settle_some(edit splitter, edit model, edit rng) }
-    before = splitter.proposals()
-    splitter.end_window(1s)
-    _ = model.end_window(1s)
-    check_held(before, splitter, edit model)
-    expect splitter.proposals().all(proposal => model.allows(proposal))
-    expect_none_missing(splitter.proposals(), model)
-    expect_new_splits_due(before, splitter, model)
-    expect_none_dropped(before, splitter, model)
-    expect_same_ranges(splitter, model)
+    hot_for = count_hot_windows(hot_for, both)
+    for proposal in both.splitter.proposals() { kinds.extend(kinds_of(proposal, both.model)) }
 
-    hot_before = replace(edit hot_for, Map())
-    for index, range in splitter.ranges() {
-      :unsplittable(:hot_key(key)) = range.status else continue
-      windows = (hot_before.get(key) else 0) + 1
-      hot_for[key] = windows
-      if windows > model.busy_windows(model.ranges[index]) + 2 {
-        expect_none_overdue(key, model.ranges[index], model)
-      }
-    }
-
-    for proposal in splitter.proposals() {
-      set_apart = proposal.set_apart else continue
-      kinds.add(
-        "{if set_apart.obstacle == :advancing_tail { "tail" } else { "key" }} {set_apart.side}"
-      )
-      if model.has_failed(model.covered(keys_of(proposal))[0]) { kinds.add("after a failure") }
-      if model.covered(keys_of(proposal))[0].held_for > 0 { kinds.add("after being held back") }
-    }
-
-    settle_some(edit splitter, edit model, edit rng)
+    both.settle_some(edit rng)
   }
 
   kinds
