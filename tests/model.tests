@@ -4,6 +4,7 @@
 
 import hotranges { Obstacle, Options, Outdated, Proposal, SetApart, Splitter, Status }
 import random { Rng }
+import ./helpers { only_proposal }
 
 const key_count = 12
 
@@ -784,8 +785,38 @@ test "the same goes for set-aparts" (seed: Int, max_ranges: SmallLimit) {
   _ = compare_set_aparts(seed, max_ranges)
 }
 
-test "in one of them, a tail jumps back just as there's room for its set-apart" {
-  _ = compare_set_aparts(34409, 3)
+// A long run of the stretches found this.
+test "a tail that jumps back just as there's room for its set-apart isn't moved" {
+  options = Options {
+    busy_load: 20,
+    quiet_load: 10,
+    busy_windows: 4,
+    quiet_windows: 8,
+    max_cut_percent: 100,
+    set_apart_load: 3,
+    max_ranges: 3,
+    sample_size: 10_000,
+  }
+
+  var both = Comparison.new(options, [9, 11])
+  scans = [(4, 6), (6, 12), (0, 1), (11, 12), (2, 8)].map(((low, high)) => (Keys { low, high }, 3))
+  for heavy_key in reverse 0..10 {
+    both.record(Stretch { heavy_key, heavy_weight: 200, step: -1, others: scans }.reports())
+    _ = both.end_window(1s)
+  }
+
+  expect both.splitter.range_of(0).status == :at_limit
+  merge = only_proposal(both.splitter)
+  expect merge.action == :merge
+  both.confirm(merge)
+
+  // The set-apart that was held back is at 6, and would have the keys above that moved.
+  others = [(4, 10, 3), (10, 11, 2), (0, 1, 3), (11, 12, 1)].map(
+    ((low, high, weight)) => (Keys { low, high }, weight)
+  )
+  both.record(Stretch { heavy_key: 7, heavy_weight: 45, step: 0, others }.reports())
+  _ = both.end_window(1s)
+  expect both.splitter.proposals().is_empty()
 }
 
 test "those stretches reach a set-apart that's proposed after being held back" {
