@@ -22,7 +22,7 @@ import ./search
 import ./span { is_orderable }
 import ./traffic { Access, reaches, scanned }
 import ./trial { Trial }
-import ./watch { Watch, Window, divides_its_window, is_busy_sample }
+import ./watch { Watch, Window, divides_its_window, is_busy_sample, probes_follow_report }
 
 pub type Options = options.Options
 pub type BusyWindowCount = options.BusyWindowCount
@@ -293,8 +293,15 @@ pub fn Splitter.record_scan(edit self, start: K?, end: K?, weight: Weight = 1) f
     @watches[index].record_scan(scan, weight, edit @rng)
   }
 
-  proof report_adds(@history.open, Report { access: scanned(start, end), weight })
-  proof report_divides(@history.open, Report { access: scanned(start, end), weight })
+  spec report = Report { access: scanned(start, end), weight }
+  prove every at, each in @watches {
+    each.has_probes_of(@history.after_report(report.access, weight), @partition.span(at), @options)
+  } by {
+    probes_follow_report((old @watches)[at], each, report, @history, @partition.span(at), @options)
+  }
+
+  proof report_adds(@history.open, report)
+  proof report_divides(@history.open, report)
   @history = proof_only(@history.after_report(scanned(start, end), weight))
 }
 

@@ -2,7 +2,9 @@
 
 import random { Rng }
 import ./diagnosis { Obstacle, diagnose }
-import ./history { History, PastWindow, is_drawn_from, weight_cut_by, weight_in }
+import ./history {
+  History, PastWindow, Report, is_drawn_from, report_divides, weight_cut_by, weight_in,
+}
 import ./options { Options }
 import ./origins { Half, has_failed }
 import ./probe { Probe }
@@ -10,7 +12,7 @@ import ./sample { Sample }
 import ./search { Search, SetApart }
 import ./span { Side, Span }
 import ./split_point
-import ./traffic { Access, Traffic }
+import ./traffic { Access, Traffic, reaches }
 import ./trial { Trial, is_trial_of }
 
 // The cost of one access, in any unit that the options' loads use too.
@@ -81,6 +83,8 @@ pub type Watch<K: Ordered + Copy + Owned> {
   }
 
 pub fn Watch.new(options: Options, is_partial: Bool, trial: Trial<K>? = none) -> Watch<K> {
+  require (trial?.cut_weight else 0) == 0
+
   Watch { open: Sample.new(options.sample_size), is_partial, trial }
 }
 
@@ -437,4 +441,25 @@ pub proof fn divides_its_window<K: Ordered + Copy + Owned>(
 ) {
   require is_busy_sample(traffic, window, range, options), traffic.is_divided_by(at, options)
   claim window.has_traffic_on_both_sides(at, range)
+}
+
+// Probes stay true of the history if they weigh just the accesses that reach their range.
+pub proof fn probes_follow_report<K: Ordered + Copy + Owned>(
+  before: Watch<K>,
+  after: Watch<K>,
+  report: Report<K>,
+  history: History<K>,
+  range: Span<K>,
+  options: Options,
+) {
+  require before.has_probes_of(history, range, options)
+  require if reaches(report.access, range) {
+    after.has_weighed(report.access, report.weight, before)
+  } else {
+    identical(after, before)
+  }
+
+  claim after.has_probes_of(history.after_report(report.access, report.weight), range, options)
+
+  report_divides(history.open, report)
 }
