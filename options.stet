@@ -51,27 +51,28 @@ pub data Options {
 pub fn Options.is_busy(self, weight: Int, elapsed: Duration) -> Bool {
   claim result == (weight * 1_000_000 >= @busy_load * elapsed.micros())
 
-  reaches(@busy_load, weight, elapsed)
+  has_load(@busy_load, weight, elapsed)
 }
 
 pub fn Options.are_busy_together(self, left: Int, right: Int, elapsed: Duration) -> Bool {
   claim result == ((left + right) * 1_000_000 >= @busy_load * elapsed.micros())
 
-  reaches(@busy_load, i128(left) + right, elapsed)
+  has_load(@busy_load, i128(left) + right, elapsed)
 }
 
 pub fn Options.is_quiet(self, weight: Int, elapsed: Duration) -> Bool {
   claim result == (weight * 1_000_000 < @quiet_load * elapsed.micros())
 
-  not reaches(@quiet_load, weight, elapsed)
+  not has_load(@quiet_load, weight, elapsed)
 }
 
 pub fn Options.is_enough_to_set_apart(self, weight: Int, elapsed: Duration) -> Bool {
   claim result == (@set_apart_load is some(load) and weight * 1_000_000 >= load * elapsed.micros())
 
-  @set_apart_load is some(load) and reaches(load, weight, elapsed)
+  @set_apart_load is some(load) and has_load(load, weight, elapsed)
 }
 
-inline fn reaches(load: Int, weight: i128, elapsed: Duration) -> Bool {
+// Whether the weight comes to at least this much per second.
+inline fn has_load(load: Int, weight: i128, elapsed: Duration) -> Bool {
   weight * 1s.micros() >= i128(load) * elapsed.micros()
 }
