@@ -1,12 +1,16 @@
 // Watches the load on ranges of ordered keys, and proposes splitting the busy ones and merging the
 // quiet ones.
 //
+// The claims here are promises to a caller, unless they're marked as being for the proofs. Their
+// terms are defined in promises.stet, and what only carries a proof along is in
+// proofs/invariants.stet.
+//
 // Each call has its own claim about panics. A `must` line would cover them all, but it would stop
 // programs with float keys from being released (see test/importer.sh).
 
 pub module
 
-part internals, promises
+part internals, promises, proofs/invariants
 
 import random
 import ./diagnosis
@@ -95,112 +99,38 @@ pub type Splitter<K: Ordered + Copy + Owned> {
   elapsed: Duration = 0s,
   // The time that has been reported for the window that's still open.
   open_time: Duration = 0s,
+  // What was reported, and what was confirmed. The promises are stated in terms of these.
   history: ProofOnly<History<K>>,
   origins: ProofOnly<Origins<K>>,
 }
-  claim @watches.size == @partition.boundaries.size + 1
-  claim @neighbors.pairs.size == @partition.boundaries.size
-  claim every each in @watches { each.is_small(@options) }
+  // For the proofs: what's kept is true of the calls that were made, and supports each proposal.
+  claim @has_matching_sizes()
+  claim @has_true_windows() and @has_true_traffic() and @has_true_trials()
+  claim @supports_its_splits() and @supports_its_merges()
 
-  // What's known of each range is true of the calls that were made. Only these three add to the
-  // history, and each claims exactly what it adds.
+  // Only these calls add to the record of what happened, and each claims exactly what it adds.
   claim every pub method except [record, record_scan, end_window] { @history == old @history }
-  claim @windows_ended == @history.ended.size
-  claim @open_time == @history.open_time and @open_time >= 0s
-  claim if @history.ended.last() is some(window) { @elapsed == window.elapsed }
-  claim every index, each in @watches { each.has_weights_of(@history, @partition.span(index)) }
-  claim every index, each in @watches {
-    each.has_samples_of(@history, @partition.span(index), @options)
-  }
+  claim every pub method except [confirm] { @origins == old @origins }
 
-  claim every index, each in @watches {
-    each.has_probes_of(@history, @partition.span(index), @options)
-  }
+  // Only `confirm` changes the boundaries, and nothing changes the options.
+  claim every pub method except [confirm] { @partition.boundaries == old @partition.boundaries }
+  claim every pub method { @options == old @options }
+
+  // An outdated proposal never stands again, since any that's new is from a later window.
+  claim every pub method { @revives_nothing_since(old self) }
 
   // No window is judged that's shorter than `min_window`.
   claim every window in @history.ended { window.elapsed >= @options.min_window }
-  claim every window in @history.ended { window.elapsed > 0s }
-
-  // A pair's streak counts no window in which it wasn't fit to merge.
-  claim every index, pair in @neighbors.pairs {
-    at = @partition.boundaries[index]
-    @history.has_stayed_quiet(pair.quiet_streak, @partition.merged_span(index), at, @options)
-  }
-
-  // The two halves of a split are on trial together. Neither has been watched for long enough to be
-  // split or merged, so each stays next to the other.
-  claim every index, each in @watches {
-    if each.trial is some(trial) {
-      @watches.get(index + trial.other_half.offset) is some(other)
-        and other.trial is some(other_trial)
-        and other_trial.other_half != trial.other_half
-        and other_trial.windows_left == trial.windows_left
-        and other.is_partial == each.is_partial
-    }
-  }
-
-  claim every index, pair in @neighbors.pairs {
-    @watches[index].allows_streak(pair.quiet_streak)
-      and @watches[index + 1].allows_streak(pair.quiet_streak)
-  }
-
-  // Each range's trial is that of the split that made it.
-  claim every pub method except [confirm] { @origins == old @origins }
-  claim every index, each in @watches {
-    range = @partition.span(index)
-    each.has_trial_of(@origins.half(range), @history.ended, range, @options)
-  }
-
-  claim every index, each in @watches {
-    if each.trial is some(trial) and @origins.half(@partition.span(index)) is some(half) {
-      other = index + trial.other_half.offset
-      0 <= other < @watches.size and half.other == @partition.span(other)
-    }
-  }
-
-  // A split is inside its range, and the last window still supports it.
-  claim every index, each in @watches {
-    if each.split() is some(split) {
-      @partition.span(index).can_split_at(split.at)
-        and each.supports_its_split(@elapsed, @options)
-        and split.window <= @windows_ended
-    }
-  }
-
-  claim every index, each in @watches {
-    if each.split() is some(split) {
-      @history.ended.get(split.window - 1) is some(window)
-        and each.leaves_its_tail_in_place(window, @partition.span(index))
-    }
-  }
 
   // The number of ranges never rises above the limit, and there's room for every split that stands.
-  claim every pub method {
-    if @options.max_ranges is some(most) and @boundaries().size > (old self).boundaries().size {
-      @boundaries().size + 1 <= most
-    }
-  }
-
+  claim every pub method { @grows_within_limit(old self) }
   claim has_room_for_its_splits(@watches, @options.max_ranges)
   claim if @options.max_ranges is none {
     every each in @watches { each.status() is not :at_limit }
   }
 
-  // A merge has been earned, and the last window still supports it.
-  claim every index, pair in @neighbors.pairs {
-    if pair.proposed_in is some(window) {
-      left = @watches[index].last_weight
-      right = @watches[index + 1].last_weight
-      pair.quiet_streak >= @options.quiet_windows
-        and are_fit_to_merge(left, right, @elapsed, @options)
-        and window <= @windows_ended
-    }
-  }
-
-  // An outdated proposal never stands again, since any that's new is from a later window.
-  claim every pub method { @revives_nothing_since(old self) }
-  claim every pub method { @options == old @options }
-  claim every pub method except [confirm] { @partition.boundaries == old @partition.boundaries }
+  // What's kept for each range stays small.
+  claim every each in @watches { each.is_small(@options) }
 
 // Starts with the ranges that these boundaries divide, or with one range for all keys.
 pub fn Splitter.new(options: Options, boundaries: [K] = []) -> Splitter<K>

@@ -67,3 +67,10 @@ spec fn are_apart<K: Ordered + Copy + Owned>(proposals: [Proposal<K>]) -> Bool {
     }
   }
 }
+
+// If it has more ranges than before, they're within `max_ranges`.
+spec fn Splitter.grows_within_limit(self, before: Splitter<K>) -> Bool {
+  if @options.max_ranges is some(most) and @boundaries().size > before.boundaries().size {
+    @boundaries().size + 1 <= most
+  }
+}
