@@ -161,14 +161,10 @@ pub fn Splitter.record(edit self, key: K, weight: Weight = 1) {
   claim never panics except [too_much_weight]
   claim before too_much_weight() { (old self).would_overflow(:point(key), weight) }
   claim @history == (old @history).after_report(:point(key), weight)
-  claim every index, each in @watches {
-    added = if @partition.span(index).has(key) { weight } else { 0 }
-    each.open.weight == (old @watches)[index].open.weight + added
-  }
+  claim @has_charged(:point(key), weight, old self)
 
   @watches[@partition.index_of(key)].record(key, weight, edit @rng)
-  proof report_adds(@history.open, Report { access: :point(key), weight })
-  proof report_divides(@history.open, Report { access: :point(key), weight })
+  proof recording_stays_true(old self, @watches, Report { access: :point(key), weight })
   @history = proof_only(@history.after_report(:point(key), weight))
 }
 
@@ -184,12 +180,7 @@ pub fn Splitter.record_scan(edit self, start: K?, end: K?, weight: Weight = 1) f
     @history == (old @history).after_report(scanned(start, end), weight)
   }
 
-  claim if succeeds {
-    every index, each in @watches {
-      added = if reaches(scanned(start, end), @partition.span(index)) { weight } else { 0 }
-      each.open.weight == (old @watches)[index].open.weight + added
-    }
-  }
+  claim if succeeds { @has_charged(scanned(start, end), weight, old self) }
 
   if start is some(low) and end is some(high) {
     if high < low { fail BackwardScan {} }
@@ -202,38 +193,13 @@ pub fn Splitter.record_scan(edit self, start: K?, end: K?, weight: Weight = 1) f
   (first, last) = @partition.reached_by(scan)
   for index in first..last + 1 {
     invariant every at, each in @watches {
-      identical(each.busy_streak, (old @watches)[at].busy_streak)
-        and every access in each.open.items {
-          (old @watches)[at].open.items.has(access)
-            or (first <= at < index and weight > 0 and access == scanned(start, end))
-        }
-    }
-
-    invariant every at, each in @watches {
-      added = if first <= at < index { weight } else { 0 }
-      each.open.weight == (old @watches)[at].open.weight + added
-    }
-
-    invariant every at, each in @watches {
-      if first <= at < index {
-        each.has_weighed(:scan(scan), weight, (old @watches)[at])
-      } else {
-        identical(each, (old @watches)[at])
-      }
+      each.has_sampled_if(first <= at < index, :scan(scan), weight, (old @watches)[at])
     }
 
     @watches[index].record_scan(scan, weight, edit @rng)
   }
 
-  spec report = Report { access: scanned(start, end), weight }
-  prove every at, each in @watches {
-    each.has_probes_of(@history.after_report(report.access, weight), @partition.span(at), @options)
-  } by {
-    probes_follow_report((old @watches)[at], each, report, @history, @partition.span(at), @options)
-  }
-
-  proof report_adds(@history.open, report)
-  proof report_divides(@history.open, report)
+  proof recording_stays_true(old self, @watches, Report { access: scanned(start, end), weight })
   @history = proof_only(@history.after_report(scanned(start, end), weight))
 }
 
@@ -281,16 +247,7 @@ pub fn Splitter.proposals(self) -> List<Proposal<K>> {
   for index in 0..@watches.size {
     invariant are_apart(proposals)
     invariant every proposal in proposals { @stands(proposal) }
-    invariant every at in 0..index {
-      (if @split_proposal(at) is some(proposal) { proposals.has(proposal) })
-        and (if @merge_proposal(at) is some(proposal) { proposals.has(proposal) })
-    }
-
-    invariant every proposal in proposals {
-      any at in 0..index {
-        @split_proposal(at) == proposal or @merge_proposal(at) == proposal
-      }
-    }
+    invariant @lists_ranges_below(index, proposals)
 
     if @split_proposal(index) is some(proposal) { proposals.push(proposal) }
     if @merge_proposal(index) is some(proposal) { proposals.push(proposal) }
@@ -301,87 +258,16 @@ pub fn Splitter.proposals(self) -> List<Proposal<K>> {
 
 // Whether confirm would accept this proposal now.
 pub fn Splitter.stands(self, proposal: Proposal<K>) -> Bool {
-  spec right = @partition.index_of(proposal.at)
-  spec needed = @windows_to_split(proposal.span)
-
   claim never panics
-
-  // It describes the ranges as they are now.
-  claim if result {
-    left = if proposal.action == :merge { right - 1 } else { right }
-    proposal.span.start == @partition.span(left).start
-      and proposal.span.end == @partition.span(right).end
-      and proposal.window <= @windows_ended
-  }
-
-  // The merged range wouldn't have been busy in the last window, and isn't yet in the open one.
-  claim if result and proposal.action == :merge {
-    right > 0
-      and @boundaries()[right - 1] == proposal.at
-      and @watches[right - 1].last_weight is some(a)
-      and @watches[right].last_weight is some(b)
-      and @is_below_busy(a + b)
-      and @is_below_busy(@watches[right - 1].open.weight + @watches[right].open.weight)
-  }
-
-  // The same goes for what was reported, and for every window that the merge was earned in.
-  claim if result and proposal.action == :merge {
-    @history.has_stayed_quiet(@options.quiet_windows, proposal.span, proposal.at, @options)
-      and @is_below_busy(weight_in(@history.open, proposal.span))
-  } by {
+  claim if result { @has_the_ranges_of(proposal) }
+  claim if result and proposal.action == :merge { @has_earned_merge(proposal) } by {
     parts_and_whole(@history.open, proposal.span, proposal.at)
   }
 
-  // The range has stayed busy, and the key of an ordinary split has divided each window's sample.
-  claim if result and proposal.action == :split {
-    @watches[right].last_weight is some(weight)
-      and not @is_below_busy(weight)
-      and @watches[right].busy_streak.size == needed
-      and if proposal.set_apart is none {
-        every traffic in @watches[right].busy_streak {
-          traffic.is_divided_by(proposal.at, @options)
-        }
-      }
-  }
-
-  // The key of a set-apart has passed each of those windows, by the exact weights that were
-  // reported.
-  claim if result and proposal.set_apart is not none {
-    proposal.action == :split and @history.has_passed(needed, proposal.at, proposal.span, @options)
-  }
-
-  // A tail has most of the load. So in the window that proposed its set-apart, it wasn't on the
-  // side that's to be moved.
-  claim if result and proposal.set_apart is some(why) and why.obstacle == :advancing_tail {
-    @history.ended.get(proposal.window - 1) is some(window)
-      and window.is_lighter_on(why.side, proposal.at, proposal.span)
-  }
-
-  // Those samples are of the latest windows, and the range was busy in each.
-  claim if result and proposal.action == :split {
-    first = @history.ended.size - needed
-    first >= 0 and every index, traffic in @watches[right].busy_streak {
-      is_busy_sample(traffic, @history.ended[first + index], proposal.span, @options)
-    }
-  }
-
-  // However the sampling fell, the split is never beside all of a recent window's traffic, as it
-  // would be with a single hot key, or with a tail that has moved on.
-  claim if result and proposal.action == :split {
-    every age in 0..needed {
-      @history.ago(age).has_traffic_on_both_sides(proposal.at, proposal.span)
-    }
-  } by {
-    prove every age in 0..needed {
-      @history.ago(age).has_traffic_on_both_sides(proposal.at, proposal.span)
-    } by {
-      if proposal.set_apart is none {
-        traffic = @watches[right].busy_streak[needed - 1 - age]
-        divides_its_window(traffic, @history.ago(age), proposal.span, proposal.at, @options)
-      } else {
-        passing_takes_both_sides(@history.ago(age), proposal.at, proposal.span, @options)
-      }
-    }
+  claim if result and proposal.action == :split { @has_earned_split(proposal) }
+  claim if result and proposal.set_apart is not none { @has_earned_set_apart(proposal) }
+  claim if result and proposal.action == :split { @has_had_traffic_on_both_sides(proposal) } by {
+    earned_split_has_both_sides(self, proposal)
   }
 
   index = @partition.index_of(proposal.at)
@@ -398,28 +284,8 @@ pub fn Splitter.confirm(edit self, proposal: Proposal<K>) fails Outdated {
   claim if fails { identical(self, old self) }
   claim not @stands(proposal)
   claim @keeps_all_but(proposal, old self)
-  claim if succeeds {
-    @origins == match proposal.action {
-      :split => (old @origins).after_split(
-        proposal.span,
-        proposal.at,
-        proposal.set_apart is not none,
-        @history,
-      )
-      :merge => (old @origins).after_merge(proposal.span)
-    }
-  }
-
-  claim if succeeds {
-    every key: K {
-      @boundaries().has(key)
-        == if key == proposal.at {
-          proposal.action == :split
-        } else {
-          (old self).boundaries().has(key)
-        }
-    }
-  }
+  claim if succeeds { @has_moved_just_the_boundary_of(proposal, old self) }
+  claim if succeeds { @origins == (old self).origins_after(proposal) }
 
   if not @stands(proposal) { fail Outdated {} }
   index = @partition.index_of(proposal.at)

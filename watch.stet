@@ -290,8 +290,19 @@ spec fn Watch.has_sampled(self, access: Access<K>, weight: Int, before: Watch<K>
     }
 }
 
+// It has gained the access if that reached it, and otherwise is as it was.
+pub spec fn Watch.has_sampled_if(
+  self,
+  is_reached: Bool,
+  access: Access<K>,
+  weight: Int,
+  before: Watch<K>,
+) -> Bool {
+  if is_reached { @has_sampled(access, weight, before) } else { identical(self, before) }
+}
+
 // Every probe has gained this access, and so has the trial.
-pub spec fn Watch.has_weighed(self, access: Access<K>, weight: Int, before: Watch<K>) -> Bool {
+spec fn Watch.has_weighed(self, access: Access<K>, weight: Int, before: Watch<K>) -> Bool {
   @search.has_weighed(access, weight, before.search)
     and (if before.trial is some(earlier) {
       @trial is some(trial) and trial.has_weighed(access, weight, earlier)
@@ -453,12 +464,7 @@ pub proof fn probes_follow_report<K: Ordered + Copy + Owned>(
   options: Options,
 ) {
   require before.has_probes_of(history, range, options)
-  require if reaches(report.access, range) {
-    after.has_weighed(report.access, report.weight, before)
-  } else {
-    identical(after, before)
-  }
-
+  require after.has_sampled_if(reaches(report.access, range), report.access, report.weight, before)
   claim after.has_probes_of(history.after_report(report.access, report.weight), range, options)
 
   report_divides(history.open, report)

@@ -105,3 +105,73 @@ spec fn Splitter.supports_its_merges(self) -> Bool {
       }
     }
 }
+
+// The list has just the proposals of the ranges before this one.
+spec fn Splitter.lists_ranges_below(self, index: Int, proposals: [Proposal<K>]) -> Bool {
+  require 0 <= index <= @watches.size
+
+  (every at in 0..index {
+    (if @split_proposal(at) is some(proposal) { proposals.has(proposal) })
+      and (if @merge_proposal(at) is some(proposal) { proposals.has(proposal) })
+  })
+    and every proposal in proposals {
+      any at in 0..index {
+        @split_proposal(at) == proposal or @merge_proposal(at) == proposal
+      }
+    }
+}
+
+// What's known of each range stays true if just those that a report reaches take it in.
+proof fn recording_stays_true<K: Ordered + Copy + Owned>(
+  before: Splitter<K>,
+  watches: [Box<Watch<K>>],
+  report: Report<K>,
+) {
+  require watches.size == before.watches.size
+  require every at, each in watches {
+    is_reached = reaches(report.access, before.partition.span(at))
+    each.has_sampled_if(is_reached, report.access, report.weight, before.watches[at])
+  }
+
+  spec after = before.history.after_report(report.access, report.weight)
+  claim every at, each in watches { each.has_weights_of(after, before.partition.span(at)) } by {
+    report_adds(before.history.open, report)
+    report_divides(before.history.open, report)
+  }
+
+  claim every at, each in watches {
+    each.has_samples_of(after, before.partition.span(at), before.options)
+  } by {
+    report_adds(before.history.open, report)
+  }
+
+  claim every at, each in watches {
+    each.has_probes_of(after, before.partition.span(at), before.options)
+  } by {
+    range = before.partition.span(at)
+    probes_follow_report(before.watches[at], each, report, before.history, range, before.options)
+  }
+}
+
+// A key that has divided a sample, or has passed a window, had real traffic on each side.
+proof fn earned_split_has_both_sides<K: Ordered + Copy + Owned>(
+  splitter: Splitter<K>,
+  proposal: Proposal<K>,
+) {
+  require splitter.has_earned_split(proposal)
+  require proposal.set_apart is none or splitter.has_earned_set_apart(proposal)
+  claim splitter.has_had_traffic_on_both_sides(proposal)
+
+  streak = splitter.watches[splitter.partition.index_of(proposal.at)].busy_streak
+  prove every age in 0..streak.size {
+    splitter.history.ago(age).has_traffic_on_both_sides(proposal.at, proposal.span)
+  } by {
+    window = splitter.history.ago(age)
+    if proposal.set_apart is none {
+      traffic = streak[streak.size - 1 - age]
+      divides_its_window(traffic, window, proposal.span, proposal.at, splitter.options)
+    } else {
+      passing_takes_both_sides(window, proposal.at, proposal.span, splitter.options)
+    }
+  }
+}
