@@ -1,4 +1,5 @@
-// How the far ends of the options behave. README.md quotes the counts, so change the two together.
+// How the far ends of the options behave. README.md's limits sum up these counts, so change the
+// two together.
 
 import hotranges { Options, Splitter, Status }
 import random { Rng }
