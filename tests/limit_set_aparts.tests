@@ -107,3 +107,19 @@ test "but it doesn't start then, and it ends if its obstacle goes" {
   expect not is_set_apart_after([divisible])
   expect not is_set_apart_after([both_sides, HotKey { ..both_sides, weight: 1 }, divisible])
 }
+
+test "nor does a tail's start then, even if a hot key's count was going on" {
+  options = Options { ..setting_apart, max_ranges: 1, sample_size: 10_000 }
+  var splitter = Splitter<Int>.new(options)
+
+  // The hot key moves once. It then gets light enough for an ordinary split, and keeps moving on.
+  (heavy, light) = (Tail { weight: 2700 }, Tail { weight: 600 })
+  for key in [0, 0, 0, 1, 1] { heavy.run_from(edit splitter, 10_000 + key, count: 1) }
+  for key in [1, 1, 1, 2, 2, 3, 3, 4, 4, 5, 5] {
+    light.run_from(edit splitter, 10_000 + key, count: 1)
+  }
+
+  expect statuses(splitter) == [:at_limit]
+  heavy.run_from(edit splitter, 10_006, count: 1)
+  expect statuses(splitter) == [:unsplittable(:hot_key(10_006))]
+}
