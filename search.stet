@@ -114,7 +114,7 @@ pub fn Search.due(
     ) is not none
   }
 
-  needed = windows.size
+  needed: Size = windows.size
   if @hot is some(hot)
       and hot.first_probe(each => each.is_due_in(range, needed)) is some(probe)
       and is_ready(probe, obstacle == :hot_key(hot.key), needed) {

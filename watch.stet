@@ -239,7 +239,8 @@ fn Watch.still_works(self, split: Split<K>, options: Options) -> Bool {
 // The range has stayed busy, so it gets an ordinary split, or else a set-apart, or else an
 // obstacle.
 fn Watch.choose_split(edit self, window: Window, range: Span<K>, options: Options) {
-  proved require @state is :busy, @busy_streak.size >= 3
+  require @busy_streak.size >= 3
+  proved require @state is :busy
 
   if split_point.choose(@busy_streak, range, options) is some(at) {
     // If this split is held back, a set-apart may be the one that's due by the time there's room.
