@@ -141,8 +141,6 @@ proof fn recording_stays_true<K: Ordered + Copy + Owned>(
 
   claim every at, each in watches {
     each.has_samples_of(after, before.partition.span(at), before.options)
-  } by {
-    report_adds(before.history.open, report)
   }
 
   claim every at, each in watches {
